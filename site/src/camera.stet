@@ -1,0 +1,75 @@
+// Where a frame may be. Every frame that's shown or exported comes out of `Camera.fit`.
+import ./geometry { Artwork, Point, Rect, per_pixel }
+
+// A frame of scale `s` is `across * s` wide and `down * s` high, so its shape is always exact.
+pub table Version | label: Str | across: Int | down: Int {
+  wide            | "Wide"     | 16          | 9
+  tall            | "Tall"     | 9           | 16
+}
+
+// The tightest wide frame is 16 by 9 pixels.
+const least_scale = per_pixel
+
+pub data Camera { artwork: Artwork, version: Version }
+
+// The least scale at which a frame is as wide and as high as `rect`.
+pub fn Version.scale_to_cover(self, rect: Rect) -> Int {
+  max(rect.width.ceil_div(@across), rect.height.ceil_div(@down))
+}
+
+pub fn Camera.largest_scale(self) -> Int {
+  bounds = @artwork.bounds()
+  min(bounds.width / @version.across, bounds.height / @version.down)
+}
+
+pub fn Camera.can_hold(self, subject: Rect) -> Bool {
+  @version.scale_to_cover(subject) <= @largest_scale()
+}
+
+// A frame has its version's exact shape, and shows nothing beyond the artwork's edge.
+pub spec fn Camera.allows(self, frame: Rect) -> Bool {
+  frame.width > 0
+    and frame.width * @version.down == frame.height * @version.across
+    and frame.x >= 0
+    and frame.x + frame.width <= @artwork.width * 1000
+    and frame.y >= 0
+    and frame.y + frame.height <= @artwork.height * 1000
+}
+
+// Returns the allowed frame that's nearest to the one asked for and has all of `subject` in it.
+// If the subject is too large for that, the frame shows as much of it as any can.
+pub fn Camera.fit(self, center: Point, scale: Int, subject: Rect? = none) -> Rect {
+  claim @allows(result)
+  claim if subject is some(held) and @artwork.bounds().contains(held) and @can_hold(held) {
+    result.contains(held)
+  }
+
+  needed = if subject is some(held) { @version.scale_to_cover(held) } else { 0 }
+  fitted = max(scale, needed).clamp(least_scale, @largest_scale())
+  (width, height) = (fitted * @version.across, fitted * @version.down)
+
+  var x = center.x - width / 2, y = center.y - height / 2
+  if subject is some(held) {
+    x = between(x, held.x, held.right() - width)
+    y = between(y, held.y, held.bottom() - height)
+  }
+
+  bounds = @artwork.bounds()
+  Rect { x: x.clamp(0, bounds.width - width), y: y.clamp(0, bounds.height - height), width, height }
+}
+
+// The same, for a frame that's asked for as a rectangle of any shape.
+pub fn Camera.cover(self, wanted: Rect, subject: Rect? = none) -> Rect {
+  @fit(wanted.center(), @version.scale_to_cover(wanted), subject: subject)
+}
+
+// The frame that shows the most of the artwork.
+pub fn Camera.overview(self) -> Rect { @cover(@artwork.bounds()) }
+
+fn between(value: Int, a: Int, b: Int) -> Int { value.clamp(min(a, b), max(a, b)) }
+
+// "Too large" is never an excuse: it's only said when no allowed frame at all has room.
+pub proof fn too_large_means_no_frame_has_room(camera: Camera, subject: Rect, frame: Rect) {
+  require camera.allows(frame) and frame.contains(subject)
+  claim camera.can_hold(subject)
+}

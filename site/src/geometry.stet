@@ -1,0 +1,40 @@
+// Points and rectangles on the artwork.
+//
+// Lengths are whole thousandths of a pixel. That's fine enough for the slowest drift to look
+// smooth, and lets "inside the artwork" be exact, with no rounding error to allow for.
+import json { Json }
+
+pub const per_pixel = 1000
+
+const longest_side = 1_000_000
+const farthest = longest_side * per_pixel
+
+pub type Side = Int where 100 <= it <= longest_side, "must be from 100 to 1,000,000 pixels"
+
+// The real drawing's size, in whole pixels.
+pub data Artwork is Json { width: Side, height: Side }
+
+pub data Point is Json { x: Int, y: Int }
+pub data Rect is Json { x: Int, y: Int, width: Int, height: Int }
+
+// What's saved may have been edited by hand, so its numbers are checked before they're added up.
+pub type SavedRect = Rect where is_in_range(it)
+
+fn is_in_range(rect: Rect) -> Bool {
+  0 <= rect.x <= farthest
+    and 0 <= rect.y <= farthest
+    and 1 <= rect.width <= farthest
+    and 1 <= rect.height <= farthest
+}
+
+pub fn Artwork.bounds(self) -> Rect {
+  Rect { x: 0, y: 0, width: @width * per_pixel, height: @height * per_pixel }
+}
+
+pub fn Rect.right(self) -> Int { @x + @width }
+pub fn Rect.bottom(self) -> Int { @y + @height }
+pub fn Rect.center(self) -> Point { Point { x: @x + @width / 2, y: @y + @height / 2 } }
+
+pub fn Rect.contains(self, inner: Rect) -> Bool {
+  @x <= inner.x and inner.right() <= @right() and @y <= inner.y and inner.bottom() <= @bottom()
+}
