@@ -1,0 +1,78 @@
+import ./camera { Version }
+import ./geometry { Artwork }
+import ./helpers { point, rect }
+
+const wide = Camera { artwork: Artwork { width: 16_000, height: 9000 }, version: :wide }
+const west = rect(4200, 4050, 1600, 900)
+const east = rect(10_200, 4050, 1600, 900)
+
+fn width_at(move: Move, time: F64) -> F64 { (F64(move.at(time).1) * 0.016).round() }
+
+test "a steady zoom halves the frame in equal times" {
+  move = Move(wide, rect(0, 0, 16_000, 9000), rect(1000, 1000, 2000, 1125), :steady, :full)
+  expect [0.0, 1.0, 2.0, 3.0].map(n => width_at(move, n / 3.0))
+    == [16_000.0, 8000.0, 4000.0, 2000.0]
+}
+
+test "an eased move starts slowly, and is halfway at half time" {
+  move = Move(wide, west, east, :eased, :off)
+  expect move.at(0.1).0 == point(5168, 4500)
+  expect move.at(0.5).0 == point(8000, 4500)
+}
+
+test "a long journey pulls back until the frame reaches both ends" {
+  widths = PullBack.all.map(pull_back => width_at(Move(wide, west, east, :eased, pull_back), 0.5))
+  expect widths == [6000.0, 3800.0, 1600.0]
+}
+
+test "a short journey doesn't pull back" {
+  expect width_at(Move(wide, west, rect(5700, 4800, 1600, 900), :eased, :full), 0.5) == 1600.0
+}
+
+test "a move to the same place stays still" {
+  expect Move(wide, west, west, :eased, :full).at(0.3) == (west.center(), 100_000)
+}
+
+// These are shares of the artwork, out of 255.
+data Aim { x: u8, y: u8, scale: u8 }
+
+fn Aim.frame(self, camera: Camera) -> Rect {
+  bounds = camera.artwork.bounds()
+  center = Point { x: bounds.width * @x / 255, y: bounds.height * @y / 255 }
+  camera.fit(center, camera.largest_scale() * @scale / 255)
+}
+
+test "a move joins its ends, and never needs an edge to stop it" (
+  artwork: Artwork,
+  version: Version,
+  start: Aim,
+  end: Aim,
+  pace: Pace,
+  pull_back: PullBack,
+) {
+  lens = Camera { artwork, version }
+  (from, to) = (start.frame(lens), end.frame(lens))
+  move = Move(lens, from, to, pace, pull_back)
+  for step in 0..=20 {
+    (center, scale) = move.at(F64(step) / 20.0)
+    frame = lens.fit(center, scale)
+    if step == 0 { expect frame == from }
+    if step == 20 { expect frame == to }
+
+    // Rounding the center and the scale can put an edge out by five thousandths of a pixel.
+    expect (frame.center().x - center.x).abs() <= 5 and (frame.center().y - center.y).abs() <= 5
+    expect frame.width == scale * version.across
+  }
+}
+
+test "a steady journey that pulls back feels as fast all the way" {
+  move = Move(wide, west, rect(12_000, 1000, 800, 450), :steady, :full)
+  speeds = List.filled_by(100, step => {
+    (a, a_scale) = move.at(F64(step) / 100.0)
+    (b, b_scale) = move.at(F64(step + 1) / 100.0)
+    widths_panned = F64(b.x - a.x).hypot(F64(b.y - a.y)) / F64((a_scale + b_scale) * 8)
+    (2.0 * widths_panned).hypot((F64(b_scale) / F64(a_scale)).ln())
+  })
+
+  expect speeds.all(speed => (speed / speeds[0]).is_near(1.0, 0.002))
+}
