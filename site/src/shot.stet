@@ -1,0 +1,34 @@
+// What a keyframe asks for, and how its tall frame is derived from its wide one.
+import json { Json }
+import ./camera { Camera }
+import ./geometry { Point, Rect, SavedRect }
+import ./move { Pace, PullBack }
+
+pub const most_tall_height = 300
+
+pub type TallShift = Int where -100 <= it <= 100
+pub type TallHeight = Int where 100 <= it <= most_tall_height
+
+pub data Shot is Json {
+  framing: SavedRect,             // The wide frame, before it makes room for the subject.
+  subject: Int? = none,           // The id of the subject that's held.
+  tall_shift: TallShift = 0,      // Sideways, as a percentage of half the wide frame's width.
+  tall_height: TallHeight = 100,  // A percentage of the wide frame's height.
+  pace: Pace = :eased,            // These two describe the move that arrives here.
+  pull_back: PullBack = :full,
+}
+
+// `held` is the area of the subject that this shot holds.
+pub fn Shot.frame(self, camera: Camera, held: Rect?) -> Rect {
+  claim camera.allows(result)
+  claim if held is some(area) and camera.artwork.bounds().contains(area) and camera.can_hold(area) {
+    result.contains(area)
+  }
+
+  wide = Camera { ..camera, version: :wide }.cover(@framing, subject: held)
+  if camera.version == :wide { return wide }
+
+  x = (held else wide).center().x + wide.width * @tall_shift / 200
+  scale = (wide.height * @tall_height).ceil_div(100 * camera.version.down)
+  camera.fit(Point { x, y: wide.center().y }, scale, subject: held)
+}
