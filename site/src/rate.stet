@@ -1,0 +1,25 @@
+import json { Json }
+
+pub table Rate | label: Str | per_second: F64 {
+  fps_23_976   | "23.976"   | 24_000.0 / 1001.0
+  fps_24       | "24"       | 24.0
+  fps_25       | "25"       | 25.0
+  fps_29_97    | "29.97"    | 30_000.0 / 1001.0
+  fps_30       | "30"       | 30.0
+  fps_50       | "50"       | 50.0
+  fps_60       | "60"       | 60.0
+}
+
+pub Rate is Json
+
+pub fn Rate.seconds(self, frames: Int) -> F64 { F64(frames) / @per_second }
+
+// The nearest whole number of frames. The limits leave room to add to whatever was typed.
+pub fn Rate.frames(self, seconds: F64) -> Int {
+  (seconds * @per_second).round().to_int_clamped(low: -1_000_000_000, high: 1_000_000_000)
+}
+
+pub fn Rate.time_text(self, frames: Int) -> Text { "{@seconds(frames).to_fixed(2)} s" }
+
+expect Rate.fps_29_97.frames(100.0) == 2997
+expect Rate.fps_25.time_text(38) == "1.52 s"

@@ -1,0 +1,115 @@
+// When each keyframe is reached and left. Time is counted in whole frames, from 0.
+import json { Json }
+import ./rate { Rate }
+import ./shot { Shot }
+
+pub const most_seconds = 300
+const most_frames = most_seconds * 60
+
+pub type FrameCount = Int where 1 <= it <= most_frames
+
+// The camera is still from the frame `arrives` through the frame `leaves`.
+pub data Keyframe is Json { arrives: Int, leaves: Int, shot: Shot }
+
+pub type Timeline {
+  pub readonly rate: Rate,
+  pub readonly frame_count: FrameCount,
+  pub readonly keyframes: List<Keyframe>,
+}
+  claim are_in_order(@keyframes, @frame_count)
+
+pub Timeline is Json
+
+// What the camera is doing at some frame. Both cases hold a keyframe's index.
+pub type Phase = resting(on: Int) | moving(to: Int)
+
+// There's at least one keyframe, they're all within the video, and no two overlap.
+fn are_in_order(keyframes: [Keyframe], frame_count: Int) -> Bool {
+  claim result
+    == (keyframes.size > 0 and every i in 0..keyframes.size {
+      0 <= keyframes[i].arrives <= keyframes[i].leaves < frame_count
+        and every j in 0..i { keyframes[j].leaves < keyframes[i].arrives }
+    })
+
+  var free_from = 0
+  for keyframe in keyframes {
+    if not (free_from <= keyframe.arrives <= keyframe.leaves < frame_count) { return false }
+    free_from = keyframe.leaves + 1
+  }
+
+  not keyframes.is_empty()
+}
+
+// Returns none unless the keyframes are in order and fit the video.
+pub fn Timeline.of(rate: Rate, frame_count: Int, take keyframes: List<Keyframe>) -> Timeline? {
+  if not are_in_order(keyframes, frame_count) { return none }
+  Timeline { rate, frame_count: try FrameCount.of(frame_count), keyframes }
+}
+
+// The camera also rests before the first keyframe and after the last.
+pub fn Timeline.phase_at(self, frame: Int) -> Phase {
+  next = @keyframes.find_where(it => frame <= it.leaves) else return :resting(@keyframes.size - 1)
+  if next == 0 or frame >= @keyframes[next].arrives { :resting(next) } else { :moving(next) }
+}
+
+pub fn Timeline.index_at(self, frame: Int) -> Int? {
+  @keyframes.find_where(it => it.arrives <= frame <= it.leaves)
+}
+
+// Gives this shot to the keyframe at `frame`, which is added if there's none.
+pub fn Timeline.set_shot_at(edit self, frame: Int, shot: Shot) {
+  require 0 <= frame < @frame_count
+
+  next = @keyframes.find_where(it => frame <= it.leaves) else @keyframes.size
+  if next < @keyframes.size and @keyframes[next].arrives <= frame {
+    @keyframes[next].shot = shot
+  } else {
+    @keyframes.insert(next, Keyframe { arrives: frame, leaves: frame, shot })
+  }
+}
+
+pub fn Timeline.change_shots(edit self, change: fn(Shot) -> Shot) {
+  for edit keyframe in @keyframes { keyframe.shot = change(keyframe.shot) }
+}
+
+// The only keyframe is kept.
+pub fn Timeline.remove(edit self, index: Int) {
+  if @keyframes.size > 1 { _ = @keyframes.remove(index) }
+}
+
+// Moves a keyframe and its hold as near to `arrives` as its neighbors allow.
+pub fn Timeline.slide(edit self, index: Int, arrives: Int) {
+  hold = @keyframes[index].leaves - @keyframes[index].arrives
+  earliest = if index == 0 { 0 } else { @keyframes[index - 1].leaves + 1 }
+  start = arrives.clamp(earliest, @latest_departure(index) - hold)
+  @keyframes[index].arrives = start
+  @keyframes[index].leaves = start + hold
+}
+
+// Ends a keyframe's hold as near to `leaves` as the next one allows.
+pub fn Timeline.hold_until(edit self, index: Int, leaves: Int) {
+  end = leaves.clamp(@keyframes[index].arrives, @latest_departure(index))
+  @keyframes[index].leaves = end
+}
+
+fn Timeline.latest_departure(self, index: Int) -> Int {
+  (@keyframes.get(index + 1)?.arrives else @frame_count) - 1
+}
+
+// Keyframes keep their moments, and the last hold may be cut. Returns none if one would be lost.
+pub fn Timeline.with_length(self, frame_count: Int) -> Timeline? {
+  cut = @keyframes.map(it => Keyframe { ..it, leaves: min(it.leaves, frame_count - 1) })
+  Timeline.of(@rate, frame_count, cut)
+}
+
+// Each moment goes to the nearest new frame. Returns none if two keyframes would share one.
+pub fn Timeline.with_rate(self, rate: Rate) -> Timeline? {
+  count = rate.frames(@rate.seconds(@frame_count)).clamp(1, most_frames)
+  moved = @keyframes.map(it => Keyframe {
+    ..it,
+    arrives: min(rate.frames(@rate.seconds(it.arrives)), count - 1),
+    leaves: min(rate.frames(@rate.seconds(it.leaves)), count - 1),
+  })
+
+  Timeline.of(rate, count, moved)
+}

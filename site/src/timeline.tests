@@ -1,0 +1,68 @@
+import ./helpers { rect }
+
+const any_shot = Shot { framing: rect(0, 0, 160, 90) }
+
+fn maybe_timeline(spans: [(Int, Int)]) -> Timeline? {
+  Timeline.of(:fps_30, 300, spans.map(((arrives, leaves)) => Keyframe {
+    arrives,
+    leaves,
+    shot: any_shot,
+  }))
+}
+
+fn three() -> Timeline {
+  maybe_timeline([(30, 60), (120, 150), (240, 270)]) else panic("in order")
+}
+
+fn Timeline.spans(self) -> List<(Int, Int)> { @keyframes.map(it => (it.arrives, it.leaves)) }
+
+test "keyframes that overlap, run past the end or are missing are refused" {
+  expect maybe_timeline([(0, 10), (10, 20)]) is none
+  expect maybe_timeline([(50, 60), (10, 20)]) is none
+  expect maybe_timeline([(0, 300)]) is none
+  expect maybe_timeline([]) is none
+}
+
+test "the camera rests through each hold, and outside the first and last" {
+  phases = [0, 60, 61, 119, 120, 150, 151, 299].map(frame => three().phase_at(frame))
+  expect phases == [
+    :resting(0), :resting(0), :moving(1), :moving(1), :resting(1), :resting(1), :moving(2),
+    :resting(2),
+  ]
+}
+
+test "a shot goes to the keyframe that's there, or else to a new one" {
+  var line = three()
+  other = Shot { ..any_shot, subject: 7 }
+  for frame in [150, 151, 0, 299] { line.set_shot_at(frame, other) }
+  expect line.spans() == [(0, 0), (30, 60), (120, 150), (151, 151), (240, 270), (299, 299)]
+  expect line.keyframes.map(it => it.shot == other) == [true, false, true, true, false, true]
+}
+
+test "a keyframe and its hold stop at the neighbors" {
+  var line = three()
+  line.slide(1, 0)
+  line.slide(2, 999)
+  line.hold_until(0, -5)
+  expect line.spans() == [(30, 30), (61, 91), (269, 299)]
+  line.hold_until(1, 999)
+  expect line.spans()[1] == (61, 268)
+}
+
+test "the only keyframe can't be removed" {
+  var line = three()
+  for _ in 0..3 { line.remove(0) }
+  expect line.spans() == [(240, 270)]
+}
+
+test "a shorter video cuts the last hold, but loses no keyframe" {
+  expect three().with_length(241)?.spans() == [(30, 60), (120, 150), (240, 240)]
+  expect three().with_length(240) is none
+}
+
+test "another frame rate keeps the moments, unless two would meet" {
+  slower = three().with_rate(:fps_24) else panic("there's room")
+  expect slower.frame_count == 240 and slower.spans() == [(24, 48), (96, 120), (192, 216)]
+  crowded = maybe_timeline([(2, 2), (3, 3)]) else panic("in order")
+  expect crowded.with_rate(:fps_24) is none
+}
