@@ -31,6 +31,22 @@ pub fn Artwork.bounds(self) -> Rect {
   Rect { x: 0, y: 0, width: @width * per_pixel, height: @height * per_pixel }
 }
 
+// The nearest rectangle of whole pixels that's on the artwork.
+pub fn Artwork.place(self, rect: Rect) -> Rect {
+  claim @bounds().contains(result)
+
+  width = to_pixels(rect.width).clamp(1, @width)
+  height = to_pixels(rect.height).clamp(1, @height)
+  x = to_pixels(rect.x).clamp(0, @width - width)
+  Rect.from_pixels(x, to_pixels(rect.y).clamp(0, @height - height), width, height)
+}
+
+pub fn to_pixels(length: Int) -> Int { (length + per_pixel / 2).floor_div(per_pixel) }
+
+pub fn Rect.from_pixels(x: Int, y: Int, width: Int, height: Int) -> Rect {
+  Rect { x: x * per_pixel, y: y * per_pixel, width: width * per_pixel, height: height * per_pixel }
+}
+
 pub fn Rect.right(self) -> Int { @x + @width }
 pub fn Rect.bottom(self) -> Int { @y + @height }
 pub fn Rect.center(self) -> Point { Point { x: @x + @width / 2, y: @y + @height / 2 } }

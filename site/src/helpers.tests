@@ -1,8 +1,30 @@
-import ./geometry { Point, Rect }
+import ./geometry { Artwork, Point, Rect }
+import ./plan { Plan, Subject }
+import ./shot { Shot }
+import ./timeline { Keyframe, Timeline }
 
 // These take whole pixels.
 pub fn point(x: Int, y: Int) -> Point { Point { x: x * 1000, y: y * 1000 } }
 
 pub fn rect(x: Int, y: Int, width: Int, height: Int) -> Rect {
   Rect { x: x * 1000, y: y * 1000, width: width * 1000, height: height * 1000 }
+}
+
+pub const gull = 1
+pub const train = 2
+
+// A ten-second video at 30 frames a second. Each shot arrives three seconds after the last, and is
+// held for one. The train is too broad for any tall frame.
+pub fn plan_of(shots: [Shot]) -> Plan {
+  keyframes = List.filled_by(shots.size, i => Keyframe {
+    arrives: i * 90,
+    leaves: i * 90 + 30,
+    shot: shots[i],
+  })
+
+  line = Timeline.of(:fps_30, 300, keyframes) else panic("one to four shots fit")
+  var made = Plan(Artwork { width: 16_000, height: 9600 }, line)
+  made.set_subject(gull, "Gull", rect(2000, 2000, 400, 300))
+  made.set_subject(train, "Train", rect(8000, 6000, 6400, 500))
+  made
 }

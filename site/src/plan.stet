@@ -1,0 +1,35 @@
+// Everything that the editor has decided. The frames and the warnings are worked out from it.
+import json { Json }
+import ./camera { Camera, Version }
+import ./geometry { Artwork, Rect, SavedRect }
+import ./shot { Shot }
+import ./timeline { Timeline }
+
+pub data Subject is Json { name: Text, area: SavedRect }
+
+pub type Plan {
+  pub readonly artwork: Artwork,
+  pub readonly subjects: Map<Int, Subject> = Map(),
+  pub timeline: Timeline,
+}
+  claim every _, subject in @subjects { @artwork.bounds().contains(subject.area) }
+
+pub Plan is Json
+
+pub fn Plan.new(artwork: Artwork, take timeline: Timeline) -> Plan { Plan { artwork, timeline } }
+
+pub fn Plan.camera(self, version: Version) -> Camera { Camera { artwork: @artwork, version } }
+
+pub fn Plan.held_area(self, shot: Shot) -> Rect? {
+  subject = try @subjects.get(try shot.subject)
+  subject.area
+}
+
+pub fn Plan.frame_of(self, shot: Shot, version: Version) -> Rect {
+  shot.frame(@camera(version), @held_area(shot))
+}
+
+// Adds or replaces a subject. An area that's over an edge is slid back in.
+pub fn Plan.set_subject(edit self, id: Int, name: Str, area: Rect) {
+  @subjects[id] = Subject { name, area: @artwork.place(area) }
+}

@@ -1,0 +1,77 @@
+// A plan's rectangle for every frame. The previews, the warnings and the exports all read this.
+import ./camera { Version }
+import ./geometry { Rect }
+import ./move { Move }
+import ./plan { Plan }
+import ./shot { Shot }
+
+pub fn frames(plan: Plan, version: Version) -> List<Rect> {
+  spec keyframes = plan.timeline.keyframes
+
+  // There's exactly one rectangle for each frame.
+  claim result.size == plan.timeline.frame_count
+
+  // None shows anything beyond the artwork's edge, at a keyframe or between two.
+  claim every frame in result { plan.camera(version).allows(frame) }
+
+  // A subject is in view for all of its hold, or is reported.
+  claim every keyframe in keyframes {
+    every at in keyframe.arrives..=keyframe.leaves {
+      shows_or_reports(plan, version, keyframe.shot, result[at])
+    }
+  }
+
+  // The same goes for a move between two keyframes that hold the same subject.
+  claim every i in 1..keyframes.size {
+    every at in keyframes[i - 1].leaves..keyframes[i].arrives {
+      if keyframes[i - 1].shot.subject == keyframes[i].shot.subject {
+        shows_or_reports(plan, version, keyframes[i].shot, result[at])
+      }
+    }
+  }
+
+  moves = List.filled_by(plan.timeline.keyframes.size - 1, i => move_after(plan, version, i))
+  List.filled_by(plan.timeline.frame_count, at => frame_at(plan, version, moves, at))
+}
+
+// The ids of the subjects that are held, but that no frame of this version has room for.
+pub fn too_large(plan: Plan, version: Version) -> List<Int> {
+  claim every id in result {
+    plan.subjects.get(id) is some(subject) and not plan.camera(version).can_hold(subject.area)
+  }
+
+  plan.subjects.keys().filter(id => {
+    subject = plan.subjects.get(id) else return false
+    is_held = plan.timeline.keyframes.any(it => it.shot.subject == id)
+    is_held and not plan.camera(version).can_hold(subject.area)
+  })
+}
+
+spec fn shows_or_reports(plan: Plan, version: Version, shot: Shot, frame: Rect) -> Bool {
+  id = shot.subject else return true
+  area = plan.subjects.get(id)?.area else return true
+  fits_across = frame.x <= area.x and area.x + area.width <= frame.x + frame.width
+  fits_down = frame.y <= area.y and area.y + area.height <= frame.y + frame.height
+  (fits_across and fits_down) or too_large(plan, version).has(id)
+}
+
+fn move_after(plan: Plan, version: Version, index: Int) -> Move {
+  (from, to) = (plan.timeline.keyframes[index].shot, plan.timeline.keyframes[index + 1].shot)
+  (start, end) = (plan.frame_of(from, version), plan.frame_of(to, version))
+  Move(plan.camera(version), start, end, to.pace, to.pull_back)
+}
+
+fn frame_at(plan: Plan, version: Version, moves: [Move], at: Int) -> Rect {
+  keyframes = plan.timeline.keyframes
+  match plan.timeline.phase_at(at) {
+    :resting(on) => plan.frame_of(keyframes[on].shot, version)
+    :moving(next) => {
+      (from, to) = (keyframes[next - 1], keyframes[next])
+      (center, scale) = moves[next - 1].at(F64(at - from.leaves) / F64(to.arrives - from.leaves))
+      held = if from.shot.subject == to.shot.subject { plan.held_area(to.shot) } else { none }
+
+      // The move only proposes a frame, so its floating-point sums need no proof.
+      plan.camera(version).fit(center, scale, subject: held)
+    }
+  }
+}
