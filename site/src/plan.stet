@@ -3,6 +3,7 @@ import json { Json }
 import ./camera { Camera, Version }
 import ./geometry { Artwork, Rect, SavedRect }
 import ./shot { Shot }
+import ./softness { Quality }
 import ./timeline { Timeline }
 
 pub data Subject is Json { name: Text, area: SavedRect }
@@ -11,6 +12,7 @@ pub type Plan {
   pub readonly artwork: Artwork,
   pub readonly subjects: Map<Int, Subject> = Map(),
   pub timeline: Timeline,
+  pub quality: Quality = Quality {},
 }
   claim every _, subject in @subjects { @artwork.bounds().contains(subject.area) }
 
