@@ -1,7 +1,8 @@
-import ./geometry { Artwork, Point, Rect }
-import ./plan { Plan, Subject }
-import ./shot { Shot }
-import ./timeline { Keyframe, Timeline }
+import test_tabs { BrowserTab, css }
+import ./rules/geometry { Artwork, Point, Rect }
+import ./rules/plan { Plan, Subject }
+import ./rules/shot { Shot }
+import ./rules/timeline { Keyframe, Timeline }
 
 // These take whole pixels.
 pub fn point(x: Int, y: Int) -> Point { Point { x: x * 1000, y: y * 1000 } }
@@ -27,4 +28,11 @@ pub fn plan_of(shots: [Shot]) -> Plan {
   made.set_subject(gull, "Gull", rect(2000, 2000, 400, 300))
   made.set_subject(train, "Train", rect(8000, 6000, 6400, 500))
   made
+}
+
+// The parts of the artwork that the wide and the tall preview show, each as "x y width height".
+pub fn shown(tab: BrowserTab) -> (Text, Text) {
+  wide = tab.attribute(css(".preview.is-wide > svg"), "viewBox") else panic("it has a viewBox")
+  tall = tab.attribute(css(".preview.is-tall > svg"), "viewBox") else panic("it has a viewBox")
+  (wide, tall)
 }

@@ -1,4 +1,4 @@
-import ./helpers { rect }
+import ../helpers { rect }
 
 fn with_widths(widths: [Int]) -> List<Rect> { widths.map(width => rect(0, 0, width, 1)) }
 

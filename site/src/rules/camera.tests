@@ -1,4 +1,4 @@
-import ./helpers { rect }
+import ../helpers { rect }
 
 const wide = Camera { artwork: Artwork { width: 8000, height: 4800 }, version: :wide }
 const tall = Camera { ..wide, version: :tall }

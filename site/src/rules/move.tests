@@ -1,6 +1,6 @@
+import ../helpers { point, rect }
 import ./camera { Version }
 import ./geometry { Artwork }
-import ./helpers { point, rect }
 
 const wide = Camera { artwork: Artwork { width: 16_000, height: 9000 }, version: :wide }
 const west = rect(4200, 4050, 1600, 900)

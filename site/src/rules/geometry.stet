@@ -35,13 +35,14 @@ pub fn Artwork.bounds(self) -> Rect {
 pub fn Artwork.place(self, rect: Rect) -> Rect {
   claim @bounds().contains(result)
 
-  width = to_pixels(rect.width).clamp(1, @width)
-  height = to_pixels(rect.height).clamp(1, @height)
-  x = to_pixels(rect.x).clamp(0, @width - width)
-  Rect.from_pixels(x, to_pixels(rect.y).clamp(0, @height - height), width, height)
+  width = whole_pixels(rect.width).clamp(1, @width)
+  height = whole_pixels(rect.height).clamp(1, @height)
+  x = whole_pixels(rect.x).clamp(0, @width - width)
+  Rect.from_pixels(x, whole_pixels(rect.y).clamp(0, @height - height), width, height)
 }
 
-pub fn to_pixels(length: Int) -> Int { (length + per_pixel / 2).floor_div(per_pixel) }
+pub fn in_pixels(length: Int) -> F64 { F64(length) / F64(per_pixel) }
+pub fn whole_pixels(length: Int) -> Int { (length + per_pixel / 2).floor_div(per_pixel) }
 
 pub fn Rect.from_pixels(x: Int, y: Int, width: Int, height: Int) -> Rect {
   Rect { x: x * per_pixel, y: y * per_pixel, width: width * per_pixel, height: height * per_pixel }
@@ -54,3 +55,5 @@ pub fn Rect.center(self) -> Point { Point { x: @x + @width / 2, y: @y + @height 
 pub fn Rect.contains(self, inner: Rect) -> Bool {
   @x <= inner.x and inner.right() <= @right() and @y <= inner.y and inner.bottom() <= @bottom()
 }
+
+pub fn Rect.size_text(self) -> Text { "{whole_pixels(@width)} × {whole_pixels(@height)}" }

@@ -1,5 +1,5 @@
+import ../helpers { rect }
 import ./geometry { Artwork }
-import ./helpers { rect }
 
 const tall = Camera { artwork: Artwork { width: 12_000, height: 6000 }, version: :tall }
 const plain = Shot { framing: rect(1000, 2000, 2560, 1440) }

@@ -1,4 +1,4 @@
-import ./helpers { rect }
+import ../helpers { rect }
 
 const any_shot = Shot { framing: rect(0, 0, 160, 90) }
 

@@ -8,9 +8,14 @@ import ./timeline { Timeline }
 
 pub data Subject is Json { name: Text, area: SavedRect }
 
+// What's behind the sketch, to stand in for the real drawing.
+pub type Backdrop = paper | harbor
+pub Backdrop is Json
+
 pub type Plan {
   pub readonly artwork: Artwork,
   pub readonly subjects: Map<Int, Subject> = Map(),
+  pub backdrop: Backdrop = :paper,
   pub timeline: Timeline,
   pub quality: Quality = Quality {},
 }

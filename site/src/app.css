@@ -1,0 +1,20 @@
+.app {
+  display: grid; height: 100dvh; min-height: 640px;
+  grid-template:
+    "bar bar" auto
+    "stage previews" auto
+    "stage panel" minmax(0, 1fr)
+    "time warnings" auto
+    / minmax(0, 1fr) clamp(380px, 32vw, 560px);
+  gap: 1px; background: var(--border);
+}
+.app > :is(header, div, section) { min-width: 0; background: var(--panel) }
+
+.top-bar { grid-area: bar; display: flex; align-items: center; gap: 4px; padding: 6px 14px }
+.top-bar h1 { margin: 0 auto 0 0; font-size: 1rem }
+.preview-area { grid-area: previews }
+.time-area { grid-area: time }
+
+@media (max-width: 860px) {
+  .app { height: auto; grid-template: "bar" "previews" "stage" "time" "panel" "warnings" / minmax(0, 1fr) }
+}

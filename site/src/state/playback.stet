@@ -1,0 +1,37 @@
+// The playhead.
+import ./editor
+
+var position = 0
+pub var is_playing = false
+
+pub live last_frame = editor.plan.timeline.frame_count - 1
+
+// An edit can shorten the video under the playhead.
+pub live frame = min(@position, @last_frame)
+
+pub fn seek(to: Int) {
+  @is_playing = false
+  @position = to.clamp(0, @last_frame)
+}
+
+pub fn toggle() {
+  if not @is_playing and @frame == @last_frame { @position = 0 }
+  @is_playing = not @is_playing
+}
+
+task play {
+  run while @is_playing
+
+  var exact = F64(@frame)
+  var before = await Window.next_frame()
+  while @frame < @last_frame {
+    now = await Window.next_frame()
+
+    // A hidden tab gets no frames, and shouldn't leap ahead when it's shown again.
+    exact += min(now - before, 250.0) / 1000.0 * editor.plan.timeline.rate.per_second
+    before = now
+    @position = exact.to_int_clamped(low: 0, high: @last_frame)
+  }
+
+  @is_playing = false
+}

@@ -1,0 +1,27 @@
+import test_tabs { css, open_tab, wait }
+import ../helpers { shown }
+
+with test_tabs
+
+test "the previews open on the first keyframe" {
+  tab = open_tab("/")
+  expect shown(tab) == ("200 3600 5600 3150", "1034.063 3600 1771.875 3150")
+  expect tab.texts(css("figcaption"))
+    == ["Wide 5600 × 3150 at 200, 3600", "Tall 1772 × 3150 at 1034, 3600"]
+}
+
+test "playing keeps time, pauses, stops at the end and then starts over" {
+  tab = open_tab("/")
+  tab.set_frame_rate(10)
+  tab.click("Play")
+  wait(4500ms)
+  tab.click("Pause")
+  wait(5s)
+  expect shown(tab).0 == "6300 420 4000 2250"
+  tab.click("Play")
+  wait(21s)
+  expect tab.texts(css(".clock")) == ["23.97 s frame 719"]
+  tab.click("Play")
+  wait(500ms)
+  expect shown(tab).0 == "200 3600 5600 3150"
+}

@@ -1,0 +1,15 @@
+/* These shares give a 16:9 and a 9:16 screen the same height. */
+.previews { display: grid; grid-template-columns: minmax(0, 256fr) minmax(0, 81fr); gap: 10px; padding: 12px 14px 8px }
+.preview { position: relative; margin: 0 }
+.screen { display: block; width: 100%; height: auto; border-radius: 4px; box-shadow: 0 0 0 1.5px var(--version) }
+.is-wide .screen { aspect-ratio: 16 / 9 }
+.is-tall .screen { aspect-ratio: 9 / 16 }
+
+figcaption { margin-top: 6px; font-size: 11px; line-height: 1.35; color: var(--muted-foreground); white-space: nowrap }
+figcaption b { color: var(--version) }
+figcaption span:last-child { display: block }
+
+.soft-mark {
+  position: absolute; top: 5px; left: 5px; padding: 0 6px; border-radius: 3px;
+  font-size: 11px; font-weight: 600; color: var(--ink); background: var(--soft);
+}
