@@ -12,6 +12,7 @@
   --wide: #ffc14d;
   --tall: #5cd6f0;
   --subject: #c9b3ff;
+  --subject-line: #7445e8;
   --soft: #ff8577;
   font-variant-numeric: tabular-nums;
 }

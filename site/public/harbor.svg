@@ -64,7 +64,7 @@
   <use href="#cloud" transform="translate(230 220) scale(0.6)"/>
   <path d="M0 480v-70l110-40 90 30 130-70 90 30 100-40 120-62 80 52 110-84 110 70 120-96 130 70 140-50 170 60v200z" fill="#b4a6c4" stroke-opacity=".35"/>
   <path d="M798 250l32-24 38 24-22-3-12 10-12-10zM1022 230l38-30 48 26-28-2-16 14-16-13z" fill="#fff8ec" stroke="none"/>
-  <path d="M270 480q70-96 150-88q130-48 260-26t300-30v144z" fill="#8fa9a8" stroke-opacity=".45"/>
+  <path d="M270 480q70-96 150-88q130-48 260-26t300-30l60 20v124z" fill="#8fa9a8" stroke-opacity=".45"/>
 
   <!-- The balloon -->
   <g transform="translate(700 112)">

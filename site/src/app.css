@@ -12,6 +12,7 @@
 
 .top-bar { grid-area: bar; display: flex; align-items: center; gap: 4px; padding: 6px 14px }
 .top-bar h1 { margin: 0 auto 0 0; font-size: 1rem }
+.stage-area { grid-area: stage; display: flex; flex-direction: column }
 .preview-area { grid-area: previews }
 .time-area { grid-area: time }
 

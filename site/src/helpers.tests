@@ -36,3 +36,8 @@ pub fn shown(tab: BrowserTab) -> (Text, Text) {
   tall = tab.attribute(css(".preview.is-tall > svg"), "viewBox") else panic("it has a viewBox")
   (wide, tall)
 }
+
+// Where a rectangle is drawn on the stage, in the same form.
+pub fn outline(tab: BrowserTab, selector: Str) -> Text {
+  ["x", "y", "width", "height"].map(name => tab.attribute(css(selector), name) else "?").join(" ")
+}

@@ -48,6 +48,10 @@ pub fn Rect.from_pixels(x: Int, y: Int, width: Int, height: Int) -> Rect {
   Rect { x: x * per_pixel, y: y * per_pixel, width: width * per_pixel, height: height * per_pixel }
 }
 
+pub fn Rect.around(center: Point, width: Int, height: Int) -> Rect {
+  Rect { x: center.x - width / 2, y: center.y - height / 2, width, height }
+}
+
 pub fn Rect.right(self) -> Int { @x + @width }
 pub fn Rect.bottom(self) -> Int { @y + @height }
 pub fn Rect.center(self) -> Point { Point { x: @x + @width / 2, y: @y + @height / 2 } }

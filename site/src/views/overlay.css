@@ -1,0 +1,15 @@
+.line { fill: none; vector-effect: non-scaling-stroke; stroke-linecap: round }
+.shade { fill: var(--well); opacity: 0.3 }
+.subject { stroke: var(--subject-line); stroke-width: 1.5; stroke-dasharray: 5 4 }
+.framing { stroke: white; opacity: 0.35 }
+.trail { stroke: white; stroke-width: 2.5; opacity: 0.85 }
+.frame { stroke: var(--version); stroke-width: 2.5 }
+
+/* This box lies exactly over the stage's viewBox. */
+.labels {
+  position: absolute; inset: 0; margin: auto; pointer-events: none;
+  width: min(100cqw, 100cqh * var(--shape)); height: min(100cqh, 100cqw / var(--shape));
+}
+.labels span { position: absolute; padding: 0 5px; font-size: 11px; font-weight: 600; line-height: 16px; white-space: nowrap }
+.subject-name { translate: 0 -100%; border-radius: 3px 3px 3px 0; color: white; background: var(--subject-line) }
+.keyframe-number { border-radius: 0 0 4px; color: var(--ink); background: rgb(255 255 255 / 0.85) }
