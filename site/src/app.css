@@ -11,7 +11,6 @@
 .app > :is(header, div, section) { min-width: 0; background: var(--panel) }
 
 .top-bar { grid-area: bar; display: flex; align-items: center; gap: 4px; padding: 6px 14px }
-.top-bar h1 { margin: 0 auto 0 0; font-size: 1rem }
 .stage-area { grid-area: stage; display: flex; flex-direction: column }
 .preview-area { grid-area: previews }
 .time-area { grid-area: time }

@@ -1,12 +1,16 @@
+import widgets/tooltips
+import ./views/lanes { Lanes }
 import ./views/previews { Previews }
 import ./views/stage { Stage }
+import ./views/top_bar { TopBar }
 import ./views/transport { Transport }
 
 view Page() {
   <main class="app dark">
-    <header class="top-bar"><h1>"Pan and Zoom Planner"</h1></header>
+    <header class="top-bar"><TopBar/></header>
     <div class="stage-area"><Stage/></div>
     <div class="preview-area"><Previews/></div>
-    <section class="time-area" aria-label="Timeline"><Transport/></section>
+    <section class="time-area" aria-label="Timeline"><Transport/><Lanes/></section>
+    <tooltips.Tooltips/>
   </main>
 }

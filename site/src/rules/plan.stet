@@ -27,10 +27,8 @@ pub fn Plan.new(artwork: Artwork, take timeline: Timeline) -> Plan { Plan { artw
 
 pub fn Plan.camera(self, version: Version) -> Camera { Camera { artwork: @artwork, version } }
 
-pub fn Plan.held_area(self, shot: Shot) -> Rect? {
-  subject = try @subjects.get(try shot.subject)
-  subject.area
-}
+pub fn Plan.held_by(self, shot: Shot) -> read Subject? { @subjects.get(try shot.subject) }
+pub fn Plan.held_area(self, shot: Shot) -> Rect? { @held_by(shot)?.area }
 
 pub fn Plan.frame_of(self, shot: Shot, version: Version) -> Rect {
   shot.frame(@camera(version), @held_area(shot))

@@ -21,5 +21,13 @@ pub fn Rate.frames(self, seconds: F64) -> Int {
 
 pub fn Rate.time_text(self, frames: Int) -> Text { "{@seconds(frames).to_fixed(2)} s" }
 
+// The seconds to mark along a video, which are at most twelve round numbers.
+pub fn Rate.ruler_seconds(self, frame_count: Int) -> List<Int> {
+  length = @seconds(frame_count).round().to_int_clamped(low: 1)
+  step = [1, 2, 5, 10, 15, 30].first_where(it => it * 12 >= length) else 60
+  List.filled_by(length.ceil_div(step), mark => mark * step)
+}
+
+expect Rate.fps_30.ruler_seconds(900) == [0, 5, 10, 15, 20, 25]
 expect Rate.fps_29_97.frames(100.0) == 2997
 expect Rate.fps_25.time_text(38) == "1.52 s"

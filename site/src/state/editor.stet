@@ -1,10 +1,24 @@
 // The plan that's open, and what's worked out from it.
+import storage
+import extra/undo
 import ../rules/camera { Version }
 import ../rules/geometry { Rect }
+import ../rules/plan { Plan }
 import ../rules/sample
 import ../rules/track
 
-pub var plan = sample.harbor()
+// What a gesture that's under way would make of the plan. It's shown, but isn't saved yet.
+data Draft { gesture: Int, plan: Plan }
+
+live saved = storage.slot("plan", sample.harbor(), on.outside_change: forget_history())
+
+var history = undo.History<Plan>.new(max_steps: 200)
+var draft: Draft? = none
+var gestures_begun = 0
+
+pub live plan = @draft?.plan else @saved.value
+pub live can_undo = @history.can_undo()
+pub live can_redo = @history.can_redo()
 
 pub live wide_frames = track.frames(@plan, :wide)
 pub live tall_frames = track.frames(@plan, :tall)
@@ -14,4 +28,54 @@ pub fn rect_at(version: Version, frame: Int) -> Rect {
     :wide => @wide_frames[frame]
     :tall => @tall_frames[frame]
   }
+}
+
+// Makes a change as one step of Undo. Any gesture is dropped, since it began from the older plan.
+pub fn change(make: fn(edit Plan)) {
+  cancel()
+  var changed = copy @saved.value
+  @history.change(edit changed, make)
+  if changed != @saved.value { @saved.set(changed) }
+}
+
+// Returns a number for the gesture, which stops working once anything interrupts it.
+pub fn begin() -> Int {
+  @gestures_begun += 1
+  @draft = Draft { gesture: @gestures_begun, plan: @saved.value }
+  @gestures_begun
+}
+
+pub fn is_under_way(gesture: Int) -> Bool { @draft?.gesture == gesture }
+
+// Each preview starts again from the saved plan, so dragging back undoes what dragging out did.
+pub fn preview(gesture: Int, make: fn(edit Plan)) {
+  if not is_under_way(gesture) { return }
+  var changed = @saved.value
+  make(edit changed)
+  @draft = Draft { gesture, plan: changed }
+}
+
+pub fn finish(gesture: Int) {
+  finished = @plan
+  if is_under_way(gesture) { change(it => it = finished) }
+}
+
+pub fn cancel() { @draft = none }
+
+pub fn step_back() {
+  cancel()
+  var restored = copy @saved.value
+  if @history.undo(edit restored) { @saved.set(restored) }
+}
+
+pub fn step_forward() {
+  cancel()
+  var restored = copy @saved.value
+  if @history.redo(edit restored) { @saved.set(restored) }
+}
+
+// Once another tab has saved, an Undo here would erase its work.
+fn forget_history() {
+  cancel()
+  @history.clear()
 }

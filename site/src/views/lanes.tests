@@ -1,0 +1,77 @@
+import test_tabs { BrowserTab, css, open_tab }
+import ../helpers { shown }
+
+with test_tabs
+
+// Where a frame of the sample's 720 is along the lanes.
+fn x_of(tab: BrowserTab, frame: Int) -> F64 {
+  tab.bounding_box(css("#lanes")).width * F64(frame) / 720.0
+}
+
+// Leaves the pointer down, in the row of keyframes.
+fn pull_along(tab: BrowserTab, from: Int, to: Int) {
+  tab.point_at(css("#lanes"), x_of(tab, from), 40.0)
+  tab.pointer_down()
+  tab.point_at(css("#lanes"), x_of(tab, (from + to) / 2), 40.0)
+  tab.point_at(css("#lanes"), x_of(tab, to), 40.0)
+}
+
+fn second_arrival(tab: BrowserTab) -> Text {
+  tab.click("Keyframe 2")
+  tab.texts(css(".clock b"))[0]
+}
+
+test "scrubbing moves the playhead and the previews, and changes nothing" {
+  tab = open_tab("/")
+  pull_along(tab, 80, 360)
+  tab.pointer_up()
+  expect tab.texts(css(".clock")) == ["12.00 s frame 360"]
+  expect shown(tab).0 == "12700 5200 2400 1350" and tab.is_disabled("Undo")
+}
+
+test "dragging a keyframe is one step to undo, and is saved" {
+  tab = open_tab("/")
+  pull_along(tab, 130, 160)
+  tab.pointer_up()
+  expect second_arrival(tab) == "5.00 s"
+  tab.click("Undo")
+  expect second_arrival(tab) == "4.00 s" and tab.is_disabled("Undo")
+  tab.click("Redo")
+  tab.reload()
+  expect second_arrival(tab) == "5.00 s"
+}
+
+test "a hold can be dragged out as far as the next keyframe" {
+  tab = open_tab("/")
+  pull_along(tab, 147, 400)
+  tab.pointer_up()
+  expect tab.texts(css(".clock")) == ["7.47 s frame 224"] and shown(tab).0 == "6300 420 4000 2250"
+}
+
+test "a touch that's interrupted changes nothing" {
+  tab = open_tab("/")
+  tab.finger_down(css("#lanes"), x_of(tab, 130), 40.0)
+  tab.finger_move(css("#lanes"), x_of(tab, 190), 40.0)
+  expect tab.texts(css(".clock b")) == ["6.00 s"]
+  tab.cancel_touch()
+  expect second_arrival(tab) == "4.00 s" and tab.is_disabled("Undo")
+}
+
+test "another tab's change ends a drag here, and Undo can't erase it" {
+  (here, there) = (open_tab("/"), open_tab("/"))
+  pull_along(here, 235, 265)
+  here.pointer_up()
+  pull_along(here, 130, 70)
+  pull_along(there, 130, 160)
+  there.pointer_up()
+  here.pointer_up()
+  expect second_arrival(here) == "5.00 s" and here.is_disabled("Undo")
+}
+
+test "editing goes on when the browser can't save" {
+  tab = open_tab("/")
+  tab.set_storage_full(true)
+  pull_along(tab, 130, 160)
+  tab.pointer_up()
+  expect second_arrival(tab) == "5.00 s"
+}

@@ -1,0 +1,24 @@
+import icons { Icon }
+import ../state/editor
+
+pub view TopBar() {
+  <h1><Icon name={icons.scan_search}/><span>"Pan and Zoom Planner"</span></h1>
+  <button
+    class="ghost icon"
+    aria-label="Undo"
+    data-tip="Undo"
+    disabled={not editor.can_undo}
+    on.click={editor.step_back()}
+  >
+    <Icon name={icons.undo_2}/>
+  </button>
+  <button
+    class="ghost icon"
+    aria-label="Redo"
+    data-tip="Redo"
+    disabled={not editor.can_redo}
+    on.click={editor.step_forward()}
+  >
+    <Icon name={icons.redo_2}/>
+  </button>
+}
