@@ -41,3 +41,23 @@ pub fn shown(tab: BrowserTab) -> (Text, Text) {
 pub fn outline(tab: BrowserTab, selector: Str) -> Text {
   ["x", "y", "width", "height"].map(name => tab.attribute(css(selector), name) else "?").join(" ")
 }
+
+// Drags between two of the artwork's pixels, and leaves the pointer down.
+pub fn pull(tab: BrowserTab, from: (F64, F64), to: (F64, F64)) {
+  tab.point_at(css("#stage"), from.0, from.1)
+  tab.pointer_down()
+  tab.point_at(css("#stage"), (from.0 + to.0) / 2.0, (from.1 + to.1) / 2.0)
+  tab.point_at(css("#stage"), to.0, to.1)
+}
+
+pub fn drag(tab: BrowserTab, from: (F64, F64), to: (F64, F64)) {
+  pull(tab, from, to)
+  tab.pointer_up()
+}
+
+// Reads "x y width height" to the nearest pixel, since a pointer's position isn't exact.
+pub fn rounded(numbers: Str) -> List<Int> {
+  numbers.words()
+    .list()
+    .map(word => (word.to_float() else panic("a number")).round().to_int_clamped())
+}

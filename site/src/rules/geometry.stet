@@ -52,12 +52,37 @@ pub fn Rect.around(center: Point, width: Int, height: Int) -> Rect {
   Rect { x: center.x - width / 2, y: center.y - height / 2, width, height }
 }
 
+pub fn Rect.between(a: Point, b: Point) -> Rect {
+  Rect { x: min(a.x, b.x), y: min(a.y, b.y), width: (a.x - b.x).abs(), height: (a.y - b.y).abs() }
+}
+
 pub fn Rect.right(self) -> Int { @x + @width }
 pub fn Rect.bottom(self) -> Int { @y + @height }
 pub fn Rect.center(self) -> Point { Point { x: @x + @width / 2, y: @y + @height / 2 } }
+
+pub fn Rect.corners(self) -> [Point; 4] {
+  (right, bottom) = (@right(), @bottom())
+  [
+    Point { x: @x, y: @y },
+    Point { x: right, y: @y },
+    Point { x: right, y: bottom },
+    Point { x: @x, y: bottom },
+  ]
+}
+
+pub fn Rect.nearest(self, point: Point) -> Point {
+  Point { x: point.x.clamp(@x, @right()), y: point.y.clamp(@y, @bottom()) }
+}
+
+pub fn Rect.has(self, point: Point) -> Bool { @nearest(point) == point }
 
 pub fn Rect.contains(self, inner: Rect) -> Bool {
   @x <= inner.x and inner.right() <= @right() and @y <= inner.y and inner.bottom() <= @bottom()
 }
 
 pub fn Rect.size_text(self) -> Text { "{whole_pixels(@width)} × {whole_pixels(@height)}" }
+
+// The larger of the distances across and down.
+pub fn Point.distance_to(self, other: Point) -> Int {
+  max((@x - other.x).abs(), (@y - other.y).abs())
+}

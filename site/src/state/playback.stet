@@ -9,8 +9,10 @@ pub live last_frame = editor.plan.timeline.frame_count - 1
 // An edit can shorten the video under the playhead.
 pub live frame = min(@position, @last_frame)
 
+pub fn pause() { @is_playing = false }
+
 pub fn seek(to: Int) {
-  @is_playing = false
+  pause()
   @position = to.clamp(0, @last_frame)
 }
 

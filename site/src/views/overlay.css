@@ -4,6 +4,8 @@
 .framing { stroke: white; opacity: 0.35 }
 .trail { stroke: white; stroke-width: 2.5; opacity: 0.85 }
 .frame { stroke: var(--version); stroke-width: 2.5 }
+.handle-edge { stroke: var(--ink); stroke-width: 12 }
+.handle { stroke: white; stroke-width: 9 }
 
 /* This box lies exactly over the stage's viewBox. */
 .labels {

@@ -1,6 +1,6 @@
 // What the stage draws over the stand-in.
 import ../rules/camera { Version }
-import ../rules/geometry { Rect, in_pixels }
+import ../rules/geometry { Point, Rect, in_pixels }
 import ../state/editor
 import ../state/playback
 
@@ -41,10 +41,19 @@ pub view CameraOutlines() {
   <Outline class="line frame is-wide" area={editor.rect_at(:wide, playback.frame)}/>
 }
 
+// A line of no length is drawn as just its caps, which keep their size on the screen.
+pub view Handles(area: Rect) {
+  <path class="line handle-edge" d={dots(area.corners())}/>
+  <path class="line handle" d={dots(area.corners())}/>
+}
+
+fn dots(points: [Point]) -> Text {
+  points.map(point => "M{in_pixels(point.x)} {in_pixels(point.y)}h0").join("")
+}
+
 // The dots are evenly spaced in time, so they spread out where the camera is fast.
 fn trail(frames: [Rect]) -> Text {
-  centers = frames.chunks(frames.size.ceil_div(most_trail_dots)).map(chunk => chunk[0].center())
-  centers.map(center => "M{in_pixels(center.x)} {in_pixels(center.y)}h0").join("")
+  dots(frames.chunks(frames.size.ceil_div(most_trail_dots)).map(chunk => chunk[0].center()))
 }
 
 // Names are HTML, so that they keep their size however the stage is magnified.

@@ -4,15 +4,62 @@ import extra/gestures { Motion }
 import extra/zoomable/buttons { Buttons }
 import extra/zoomable/zoom { Zoom }
 import ../rules/desk { Desk, Screen, most_zoom }
+import ../rules/geometry { Point }
+import ../rules/grip { Grip }
 import ../state/editor
-import ./overlay { CameraOutlines, Labels, SubjectOutlines }
+import ../state/tools
+import ./overlay { CameraOutlines, Handles, Labels, SubjectOutlines }
 import ./stand_in { StandIn, Viewport }
 
 var magnified = Zoom()
+var pointers = gestures.Pointers()
+var cursor: Literal = "crosshair"
 
 live surface = Desk { artwork: editor.plan.artwork, zoom: @magnified }
 
 fn screen_of(event: PointerEvent) -> Screen { Screen { width: event.width, height: event.height } }
+
+fn point_of(event: PointerEvent) -> Point { @surface.point_at(event.x, event.y, screen_of(event)) }
+
+fn reach_of(event: PointerEvent) -> Int {
+  @surface.length_of(if event.touch { 22.0 } else { 10.0 }, screen_of(event))
+}
+
+fn press(event: PointerEvent) {
+  if event.button != 0 { return }
+  @pointers.press(event)
+
+  // A second finger turns the edit into a pinch.
+  if @pointers.count() == 1 {
+    tools.press(point_of(event), reach_of(event))
+  } else {
+    editor.cancel()
+  }
+}
+
+fn follow(event: PointerEvent) {
+  if @pointers.count() == 0 {
+    @cursor = cursor_for(Grip.at(point_of(event), tools.target, reach_of(event)))
+  }
+
+  motion = @pointers.move(event) else return
+  if motion.pointer_count == 1 {
+    tools.pull(point_of(event))
+  } else {
+    @magnified = @surface.zoom_after(motion, screen_of(event))
+  }
+}
+
+fn lift(event: PointerEvent) {
+  tools.release()
+  if @pointers.lift(event) { tools.tap(point_of(event)) }
+}
+
+fn cursor_for(held: Grip) -> Literal {
+  :stretch(anchor, corner) = held else return "move"
+  if anchor == corner { return "crosshair" }
+  if (anchor.x < corner.x) == (anchor.y < corner.y) { "nwse-resize" } else { "nesw-resize" }
+}
 
 fn turn_wheel(event: PointerEvent) {
   // A stage that has nowhere to pan leaves the wheel to scroll the page.
@@ -34,11 +81,20 @@ pub view Stage() {
       area={@surface.window()}
       role="img"
       aria-label="Stage"
+      style.cursor={@cursor}
+      on.pointerdown={press(event)}
+      on.pointermove={follow(event)}
+      on.pointerup={lift(event)}
+      on.pointercancel={
+        @pointers.cancel(event)
+        editor.cancel()
+      }
       on.wheel={turn_wheel(event)}
     >
       <StandIn/>
       <CameraOutlines/>
       <SubjectOutlines/>
+      if tools.target is some(area) { <Handles area={area}/> }
     </Viewport>
     <Labels window={@surface.window()}/>
     <Buttons

@@ -1,5 +1,5 @@
 import test_tabs { css, open_tab }
-import ../helpers { outline, shown }
+import ../helpers { drag, outline, pull, rounded, shown }
 
 with test_tabs
 
@@ -9,4 +9,57 @@ test "the stage outlines the frames that the previews show, and names the subjec
   expect tab.texts(css(".subject-name")) == ["Lighthouse", "Balloon", "Train", "Cat", "Whale"]
   expect tab.count(css(".framing")) == 6
   expect tab.attribute(css(".trail"), "d")?.starts_with("M3000 5175h0") == true
+}
+
+test "a dragged frame stops at the artwork's edge, and where it would lose its subject" {
+  tab = open_tab("/")
+  pull(tab, (4000.0, 5000.0), (500.0, 5100.0))
+  expect rounded(shown(tab).0) == [0, 3700, 5600, 3150]
+  tab.point_at(css("#stage"), 17_000.0, 9000.0)
+  tab.pointer_up()
+  expect shown(tab).0 == "1500 3820 5600 3150"
+  tab.click("Undo")
+  expect shown(tab).0 == "200 3600 5600 3150"
+}
+
+test "a corner resizes the frame, and a drag outside it draws a new one" {
+  tab = open_tab("/")
+  tab.click("Keyframe 6")
+  drag(tab, (17_520.0, 9585.0), (8480.0, 3000.0))
+  expect rounded(shown(tab).0) == [480, 0, 8000, 4500]
+  drag(tab, (16_000.0, 8000.0), (12_800.0, 7000.0))
+  expect rounded(shown(tab).0) == [12_800, 6200, 3200, 1800] and tab.count(css(".marker")) == 6
+}
+
+test "a drag between keyframes adds one, but a click only goes to one" {
+  tab = open_tab("/")
+  tab.point_at(css("#lanes"), 90.0, 10.0)
+  tab.pointer_down()
+  tab.pointer_up()
+  drag(tab, (16_000.0, 9000.0), (14_400.0, 8500.0))
+  expect tab.texts(css(".marker.current button")) == ["2"] and tab.count(css(".marker")) == 7
+  drag(tab, (14_500.0, 6000.0), (14_500.0, 6000.0))
+  expect shown(tab).0 == "12700 5200 2400 1350" and tab.count(css(".marker")) == 7
+}
+
+test "a drag follows the pointer on a magnified stage" {
+  tab = open_tab("/")
+  tab.click("Keyframe 3")
+  tab.click("Zoom in")
+  expect tab.attribute(css("#stage"), "viewBox") == "4230 2208 9540 5184"
+  tab.scroll_by(css("#stage"), 60.0, 30.0)
+  drag(tab, (8000.0, 5000.0), (8300.0, 4000.0))
+  expect rounded(shown(tab).0) == [4800, 1800, 6880, 3870]
+}
+
+test "a second finger drops the edit and magnifies the stage" {
+  tab = open_tab("/")
+  before = tab.attribute(css("#stage"), "viewBox")
+  tab.finger_down(css("#stage"), 4000.0, 5000.0)
+  tab.finger_move(css("#stage"), 5000.0, 5000.0)
+  tab.finger_down(css("#stage"), 9000.0, 5000.0, finger: 2)
+  tab.finger_move(css("#stage"), 12_000.0, 5000.0, finger: 2)
+  tab.finger_up(finger: 2)
+  tab.finger_up()
+  expect tab.is_disabled("Undo") and tab.attribute(css("#stage"), "viewBox") != before
 }

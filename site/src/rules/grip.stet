@@ -1,0 +1,41 @@
+// What a drag does to a rectangle, which depends on where it took hold.
+import ./camera { Version }
+import ./geometry { Point, Rect }
+
+// To draw a new rectangle is to stretch one whose corners begin at the same point.
+pub type Grip = whole(Rect) | stretch(anchor: Point, corner: Point)
+
+// `reach` is how far from a corner a press still takes hold of it.
+pub fn Grip.at(point: Point, target: Rect?, reach: Int) -> Grip {
+  rect = target else return :stretch(point, point)
+
+  // The middle of a small rectangle has to stay free for moving it.
+  allowed = if rect.has(point) { min(reach, min(rect.width, rect.height) / 3) } else { reach }
+  corner = rect.corners().min_by(it => it.distance_to(point)) else panic("there are four corners")
+  if corner.distance_to(point) <= allowed {
+    opposite = Point { x: rect.x + rect.right() - corner.x, y: rect.y + rect.bottom() - corner.y }
+    return :stretch(opposite, corner)
+  }
+
+  if rect.has(point) { :whole(rect) } else { :stretch(point, point) }
+}
+
+// A corner stops at `bounds`. A whole rectangle is left for its owner to slide back in.
+pub fn Grip.pulled(self, dx: Int, dy: Int, bounds: Rect) -> Rect {
+  match self {
+    :whole(rect) => Rect { ..rect, x: rect.x + dx, y: rect.y + dy }
+    :stretch(anchor, corner) =>
+      Rect.between(anchor, bounds.nearest(Point { x: corner.x + dx, y: corner.y + dy }))
+  }
+}
+
+// The same, but the rectangle grows away from its anchor until it's 16:9.
+pub fn Grip.pulled_wide(self, dx: Int, dy: Int, bounds: Rect) -> Rect {
+  rect = @pulled(dx, dy, bounds)
+  :stretch(anchor, _) = self else return rect
+  scale = Version.wide.scale_to_cover(rect)
+  (width, height) = (scale * Version.wide.across, scale * Version.wide.down)
+  x = if rect.x < anchor.x { anchor.x - width } else { anchor.x }
+  y = if rect.y < anchor.y { anchor.y - height } else { anchor.y }
+  Rect { x, y, width, height }
+}
