@@ -19,3 +19,12 @@
 
 .is-wide { --version: var(--wide) }
 .is-tall { --version: var(--tall) }
+
+h2 { margin: 0; font-size: 0.95rem }
+
+/* The side panels share these. */
+.panel-heading { display: flex; align-items: center; gap: 4px; min-height: 28px }
+.panel-heading h2 { margin-right: auto }
+.fields { display: grid; grid-template-columns: repeat(auto-fit, minmax(30%, 1fr)); gap: 8px 10px }
+.fields label { gap: 3px; margin: 0; font-size: 12px; color: var(--muted-foreground) }
+.fields :is(input, select) { width: 100%; min-width: 0 }

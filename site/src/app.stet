@@ -1,4 +1,6 @@
 import widgets/tooltips
+import ./state/playback
+import ./views/camera_panel { CameraPanel }
 import ./views/lanes { Lanes }
 import ./views/previews { Previews }
 import ./views/stage { Stage }
@@ -10,6 +12,7 @@ view Page() {
     <header class="top-bar"><TopBar/></header>
     <div class="stage-area"><Stage/></div>
     <div class="preview-area"><Previews/></div>
+    <div class="panel-area" on.focusin={playback.pause()}><CameraPanel/></div>
     <section class="time-area" aria-label="Timeline"><Transport/><Lanes/></section>
     <tooltips.Tooltips/>
   </main>

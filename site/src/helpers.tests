@@ -61,3 +61,15 @@ pub fn rounded(numbers: Str) -> List<Int> {
     .list()
     .map(word => (word.to_float() else panic("a number")).round().to_int_clamped())
 }
+
+pub fn enter(tab: BrowserTab, field: Str, text: Str) {
+  tab.type(field, text)
+  tab.press("enter")
+}
+
+// Clicks the ruler at one of the sample's 720 frames.
+pub fn scrub_to(tab: BrowserTab, frame: Int) {
+  tab.point_at(css("#lanes"), tab.bounding_box(css("#lanes")).width * F64(frame) / 720.0, 10.0)
+  tab.pointer_down()
+  tab.pointer_up()
+}

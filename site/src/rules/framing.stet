@@ -1,4 +1,5 @@
 // The changes that an editor makes to what a keyframe shows.
+import ./camera { Version }
 import ./geometry { Rect }
 import ./plan { Plan }
 import ./shot { Shot }
@@ -12,4 +13,23 @@ pub fn reframe(edit plan: Plan, frame: Int, wanted: Rect) {
     ..(existing else Shot { framing: fitted }),
     framing: fitted,
   })
+}
+
+// The wide frame stays where it is, unless the subject is out of view.
+pub fn holding(plan: Plan, shot: Shot, subject: Int?) -> Shot {
+  kept = Shot { ..shot, subject, framing: plan.frame_of(shot, :wide), tall_shift: 0 }
+  area = plan.held_area(kept) else return kept
+  if kept.framing.contains(area) { kept } else { Shot { ..kept, framing: close_up(plan, area) } }
+}
+
+// Leaves some air round a subject. It stays far enough back to be sharp, unless the artwork is so
+// small that this would hardly be a close-up.
+fn close_up(plan: Plan, area: Rect) -> Rect {
+  wide = plan.camera(:wide)
+  airy = wide.version.scale_to_cover(area) * 140 / 100
+  wide.fit(area.center(), max(airy, min(sharp_scale(plan, :wide), wide.largest_scale() / 3)))
+}
+
+fn sharp_scale(plan: Plan, version: Version) -> Int {
+  plan.quality.sharp_width(version).ceil_div(version.across)
 }

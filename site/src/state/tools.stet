@@ -44,3 +44,9 @@ pub fn tap(point: Point) {
   tightest = under.min_by(it => editor.plan.frame_of(it.shot, :wide).width) else return
   playback.seek(tightest.arrives)
 }
+
+pub fn add_keyframe() {
+  (frame, shown) = (playback.frame, editor.rect_at(:wide, playback.frame))
+  playback.pause()
+  editor.change(it => framing.reframe(edit it, frame, shown))
+}

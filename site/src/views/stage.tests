@@ -1,5 +1,5 @@
 import test_tabs { css, open_tab }
-import ../helpers { drag, outline, pull, rounded, shown }
+import ../helpers { drag, outline, pull, rounded, scrub_to, shown }
 
 with test_tabs
 
@@ -33,9 +33,7 @@ test "a corner resizes the frame, and a drag outside it draws a new one" {
 
 test "a drag between keyframes adds one, but a click only goes to one" {
   tab = open_tab("/")
-  tab.point_at(css("#lanes"), 90.0, 10.0)
-  tab.pointer_down()
-  tab.pointer_up()
+  scrub_to(tab, 75)
   drag(tab, (16_000.0, 9000.0), (14_400.0, 8500.0))
   expect tab.texts(css(".marker.current button")) == ["2"] and tab.count(css(".marker")) == 7
   drag(tab, (14_500.0, 6000.0), (14_500.0, 6000.0))

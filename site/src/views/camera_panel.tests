@@ -1,0 +1,76 @@
+import test_tabs { css, open_tab }
+import ../helpers { enter, scrub_to, shown }
+
+with test_tabs
+
+test "typed values frame the shot, and a field shows what was allowed" {
+  tab = open_tab("/")
+  tab.click("Keyframe 6")
+  enter(tab, "Width", "3200")
+  enter(tab, "Left", "99999")
+  enter(tab, "Top", "250")
+  expect shown(tab) == ("14800 250 3200 1800", "15893.75 250 1012.5 1800")
+  expect tab.value("Left") == "14800"
+  for mistake in ["wide", "", "9223372036854775807"] { enter(tab, "Width", mistake) }
+  expect shown(tab).0 == "14800 250 3200 1800"
+}
+
+test "a typed moment or hold stops at the next keyframe" {
+  tab = open_tab("/")
+  tab.click("Keyframe 2")
+  enter(tab, "At (s)", "5.5")
+  expect tab.texts(css(".clock")) == ["5.50 s frame 165"]
+  enter(tab, "Hold (s)", "99999999999999999999")
+  expect tab.value("Hold (s)") == "1.97"
+}
+
+test "choosing a subject that's out of view frames it, and letting go leaves the frame there" {
+  tab = open_tab("/")
+  tab.type("Keep in view", "Balloon")
+  expect shown(tab).0 == "6384 416 4032 2268"
+  tab.type("Keep in view", "Nothing")
+  expect shown(tab).0 == "6384 416 4032 2268"
+}
+
+test "choosing one that's in view moves only the tall frame" {
+  tab = open_tab("/")
+  tab.click("Keyframe 6")
+  tab.type("Keep in view", "Cat")
+  expect shown(tab) == ("480 0 17040 9585", "11184.217 0 5391.567 9585.008")
+}
+
+test "the sliders adjust the tall frame, and are saved" {
+  tab = open_tab("/")
+  enter(tab, "Tall: more room", "160")
+  enter(tab, "Tall: left or right", "20")
+  tab.reload()
+  expect shown(tab) == ("200 3600 5600 3150", "1062.5 2655 2835 5040")
+}
+
+test "a keyframe can be deleted and another added, but one always stays" {
+  tab = open_tab("/")
+  for _ in 0..5 {
+    tab.click("Keyframe 1")
+    tab.click("Delete")
+  }
+
+  expect tab.is_visible("Resting on keyframe 1")
+  tab.click("Keyframe 1")
+  expect tab.is_disabled("Delete")
+  scrub_to(tab, 60)
+  tab.click("Add a keyframe here")
+  expect tab.value("At (s)") == "2" and tab.value("Width") == "17040"
+}
+
+test "the journey from the cat to the whale pulls back, unless it's told not to" {
+  tab = open_tab("/")
+  scrub_to(tab, 450)
+  expect tab.is_visible("Moving from keyframe 4 to 5") and helpers.rounded(shown(tab).0)[2] > 9000
+  tab.click("Keyframe 5")
+  tab.type("Pull back if it's far", "Not at all")
+  tab.type("Move to here", "Steady")
+  scrub_to(tab, 420)
+
+  // That's a quarter of the way, by ratio, from 2400 to 3840.
+  expect helpers.rounded(shown(tab).0)[2] == 2699
+}
