@@ -16,6 +16,10 @@
 .panel-area { grid-area: panel; display: flex; flex-direction: column; gap: 8px; padding: 8px 14px 14px; overflow: auto }
 .time-area { grid-area: time }
 
+/* The list scrolls, so that a new warning can't resize the stage in the middle of a drag. */
+.warning-area { grid-area: warnings; contain: size; padding: 8px 14px; overflow: auto }
+
 @media (max-width: 860px) {
   .app { height: auto; grid-template: "bar" "previews" "stage" "time" "panel" "warnings" / minmax(0, 1fr) }
+  .warning-area { contain: none; min-height: 10rem }
 }

@@ -6,6 +6,7 @@ import ./views/previews { Previews }
 import ./views/stage { Stage }
 import ./views/top_bar { TopBar }
 import ./views/transport { Transport }
+import ./views/warnings { Warnings }
 
 view Page() {
   <main class="app dark">
@@ -14,6 +15,7 @@ view Page() {
     <div class="preview-area"><Previews/></div>
     <div class="panel-area" on.focusin={playback.pause()}><CameraPanel/></div>
     <section class="time-area" aria-label="Timeline"><Transport/><Lanes/></section>
+    <section class="warning-area" aria-label="Warnings"><Warnings/></section>
     <tooltips.Tooltips/>
   </main>
 }

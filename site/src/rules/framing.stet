@@ -2,7 +2,8 @@
 import ./camera { Version }
 import ./geometry { Rect }
 import ./plan { Plan }
-import ./shot { Shot }
+import ./shot { Shot, most_tall_height }
+import ./softness { Stretch }
 
 // Frames `wanted` at this moment, as nearly as is allowed. Between keyframes, that adds one.
 pub fn reframe(edit plan: Plan, frame: Int, wanted: Rect) {
@@ -28,6 +29,39 @@ fn close_up(plan: Plan, area: Rect) -> Rect {
   wide = plan.camera(:wide)
   airy = wide.version.scale_to_cover(area) * 140 / 100
   wide.fit(area.center(), max(airy, min(sharp_scale(plan, :wide), wide.largest_scale() / 3)))
+}
+
+pub fn can_be_sharp(plan: Plan, version: Version) -> Bool {
+  sharp_scale(plan, version) <= plan.camera(version).largest_scale()
+}
+
+// Widens the keyframes in a soft stretch. A move is never tighter than its ends, so that's enough.
+pub fn sharpen(edit plan: Plan, version: Version, stretch: Stretch) {
+  for keyframe in copy plan.timeline.keyframes {
+    if keyframe.leaves < stretch.first or keyframe.arrives > stretch.last { continue }
+    shot = sharpened(plan, keyframe.shot, version)
+    plan.timeline.set_shot_at(keyframe.arrives, shot)
+  }
+}
+
+fn sharpened(plan: Plan, shot: Shot, version: Version) -> Shot {
+  (wide, scale) = (plan.frame_of(shot, :wide), sharp_scale(plan, version))
+  if version == :wide {
+    return Shot { ..shot, framing: plan.camera(:wide).fit(wide.center(), scale) }
+  }
+
+  // The tall frame's height is a limited multiple of the wide one's, so that may have to grow too.
+  percent = (scale * version.down * 100).ceil_div(wide.height)
+  if percent <= most_tall_height {
+    return Shot { ..shot, tall_height: max(percent, shot.tall_height) }
+  }
+
+  wide_scale = (scale * version.down * 100).ceil_div(most_tall_height * Version.wide.down)
+  Shot {
+    ..shot,
+    framing: plan.camera(:wide).fit(wide.center(), wide_scale),
+    tall_height: most_tall_height,
+  }
 }
 
 fn sharp_scale(plan: Plan, version: Version) -> Int {

@@ -5,6 +5,7 @@ import ../rules/camera { Version }
 import ../rules/geometry { Rect }
 import ../rules/plan { Plan }
 import ../rules/sample
+import ../rules/softness { Stretch }
 import ../rules/track
 
 // What a gesture that's under way would make of the plan. It's shown, but isn't saved yet.
@@ -22,6 +23,15 @@ pub live can_redo = @history.can_redo()
 
 pub live wide_frames = track.frames(@plan, :wide)
 pub live tall_frames = track.frames(@plan, :tall)
+live wide_soft = @plan.quality.soft_stretches(:wide, @wide_frames)
+live tall_soft = @plan.quality.soft_stretches(:tall, @tall_frames)
+
+pub fn soft_stretches(version: Version) -> List<Stretch> {
+  match version {
+    :wide => @wide_soft
+    :tall => @tall_soft
+  }
+}
 
 pub fn rect_at(version: Version, frame: Int) -> Rect {
   match version {

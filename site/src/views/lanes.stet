@@ -3,6 +3,7 @@ import page
 import ../rules/timeline { Keyframe }
 import ../state/editor
 import ../state/playback
+import ./zoom_graph { ZoomGraph }
 
 type Part = playhead | keyframe(Int) | hold_end(Int)
 
@@ -76,6 +77,7 @@ pub view Lanes() {
         <Marker index={index} keyframe={keyframe}/>
       }
     </div>
+    <ZoomGraph/>
     <div class="playhead" style.left="{percent(playback.frame)}%"></div>
   </div>
 }

@@ -14,4 +14,4 @@
 }
 .labels span { position: absolute; padding: 0 5px; font-size: 11px; font-weight: 600; line-height: 16px; white-space: nowrap }
 .subject-name { translate: 0 -100%; border-radius: 3px 3px 3px 0; color: white; background: var(--subject-line) }
-.keyframe-number { border-radius: 0 0 4px; color: var(--ink); background: rgb(255 255 255 / 0.85) }
+.keyframe-number { translate: 5px 5px; border-radius: 3px; color: var(--ink); background: rgb(255 255 255 / 0.85) }

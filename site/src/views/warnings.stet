@@ -1,0 +1,71 @@
+import icons { Icon }
+import ../rules/camera { Version }
+import ../rules/framing
+import ../rules/softness { Stretch }
+import ../rules/track
+import ../state/editor
+import ../state/playback
+
+live oversized =
+  Version.all.flat_map(version => track.too_large(editor.plan, version).map(id => (version, id)))
+
+live soft = Version.all.flat_map(version => editor.soft_stretches(version).map(it => (version, it)))
+live count = @oversized.size + @soft.size
+
+pub view Warnings() {
+  <header class="panel-heading">
+    <h2 aria-live="polite">
+      if @count == 0 { "No warnings" } else { {@count.with_noun("warning", "warnings")} }
+    </h2>
+  </header>
+  if @count == 0 {
+    <p class="all-clear">
+      <Icon name={icons.circle_check}/>
+      "Every frame is sharp, and every held subject fits both versions."
+    </p>
+  }
+  <ul tabindex="-1">
+    for index, (version, id) in @oversized key index { <TooLarge version={version} id={id}/> }
+    for index, (version, stretch) in @soft key index { <Soft version={version} stretch={stretch}/> }
+  </ul>
+}
+
+view TooLarge(version: Version, id: Int) {
+  subject = editor.plan.subjects.get(id) else return
+  first_hold = editor.plan.timeline.keyframes.first_where(it => it.shot.subject == id) else return
+  largest = editor.plan.camera(version).overview()
+
+  <li class="is-{version.name}">
+    <button class="plain message" on.click={playback.seek(first_hold.arrives)}>
+      <b>"{version.label}: "</b>"{subject.name} is too large to fit "
+      <small>
+        "It's {subject.area.size_text()}, and the largest frame is {largest.size_text()}."
+      </small>
+    </button>
+  </li>
+}
+
+view Soft(version: Version, stretch: Stretch) {
+  live rate = editor.plan.timeline.rate
+  live percent =
+    editor.plan.quality.resolution.enlargement(version, editor.rect_at(version, stretch.worst))
+
+  <li class="is-{version.name}">
+    <button class="plain message" on.click={playback.seek(stretch.worst)}>
+      <b>"{version.label}: "</b>
+      "soft from {@rate.time_text(stretch.first)} to {@rate.time_text(stretch.last)} "
+      <small>"The artwork is enlarged to as much as {@percent}%."</small>
+    </button>
+    if framing.can_be_sharp(editor.plan, version) {
+      <button
+        class="small"
+        data-tip="Widen these keyframes just enough to be sharp"
+        on.click={editor.change(it => framing.sharpen(edit it, version, stretch))}
+      >
+        "Widen"
+      </button>
+    } else {
+      <small class="hopeless">"Needs larger artwork"</small>
+    }
+  </li>
+}
