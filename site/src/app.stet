@@ -1,3 +1,4 @@
+import widgets/toasts
 import widgets/tooltips
 import ./state/playback
 import ./views/camera_panel { CameraPanel }
@@ -16,6 +17,7 @@ view Page() {
     <div class="panel-area" on.focusin={playback.pause()}><CameraPanel/></div>
     <section class="time-area" aria-label="Timeline"><Transport/><Lanes/></section>
     <section class="warning-area" aria-label="Warnings"><Warnings/></section>
+    <toasts.ToastList/>
     <tooltips.Tooltips/>
   </main>
 }

@@ -1,6 +1,7 @@
 import icons { Icon }
 import ../state/editor
 import ../state/playback
+import ./video_settings { VideoSettings }
 
 pub view Transport() {
   live line = editor.plan.timeline
@@ -17,5 +18,6 @@ pub view Transport() {
       <b>{@line.rate.time_text(playback.frame)}</b>
       <span class="muted">" frame {playback.frame}"</span>
     </p>
+    <div class="end"><VideoSettings/></div>
   </div>
 }

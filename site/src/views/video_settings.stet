@@ -1,0 +1,81 @@
+import icons { Icon }
+import widgets/menus
+import widgets/toasts
+import ../rules/rate { Rate }
+import ../rules/softness { Resolution }
+import ../rules/timeline { most_seconds }
+import ../state/editor
+import ../state/playback
+import ./number_fields { TimeField }
+
+live line = editor.plan.timeline
+live quality = editor.plan.quality
+
+fn set_length(frame_count: Int) {
+  if not (1 <= frame_count <= @line.rate.frames(F64(most_seconds))) {
+    return toasts.show("A video can last from one frame to {most_seconds} seconds.", kind: :warning)
+  }
+
+  changed = @line.with_length(frame_count) else return toasts.show(
+    "That would cut off a keyframe. Move or delete it first.",
+    kind: :warning,
+  )
+
+  editor.change(it => it.timeline = changed)
+}
+
+fn set_rate(chosen: Rate) {
+  changed = @line.with_rate(chosen) else return toasts.show(
+    "Two keyframes would share a frame. Move them apart first.",
+    kind: :warning,
+  )
+
+  moment = @line.rate.seconds(playback.frame)
+  editor.change(it => it.timeline = changed)
+  playback.seek(chosen.frames(moment))
+}
+
+pub view VideoSettings() {
+  <menus.Popover id="video-settings" class="ghost small" popup_label="Video settings">
+    view label() {
+      <Icon name={icons.settings_2}/>
+      "{@line.rate.time_text(@line.frame_count)} · {@line.rate.label} fps · {@quality.resolution.label}"
+    }
+    <div class="stack">
+      <div class="fields">
+        <TimeField
+          label="Length (s)"
+          frames={@line.frame_count}
+          rate={@line.rate}
+          on.enter={set_length(value)}
+        />
+        <label>
+          "Frames a second"
+          <select value={@line.rate} on.change={set_rate(value)}>
+            for choice in Rate.all { <option value={choice.name}>{choice.label}</option> }
+          </select>
+        </label>
+      </div>
+      <div class="fields">
+        <label>
+          "Resolution"
+          <select
+            value={@quality.resolution}
+            on.change={editor.change(it => it.quality.resolution = value)}
+          >
+            for choice in Resolution.all { <option value={choice.name}>{choice.label}</option> }
+          </select>
+        </label>
+        <label>
+          "Soft above (%)"
+          <input
+            inputmode="numeric"
+            value={@quality.tolerance}
+            on.change={editor.change(it => it.quality.tolerance = value)}
+          />
+        </label>
+      </div>
+      <small class="muted">"At 100%, one pixel of the artwork fills one pixel of the video."</small>
+    </div>
+  </menus.Popover>
+}

@@ -1,0 +1,37 @@
+import test_tabs { css, open_tab }
+import ../helpers { enter }
+
+with test_tabs
+
+const settings = css("#video-settings")
+
+test "a length that's out of range, or would lose a keyframe, is refused with its reason" {
+  tab = open_tab("/")
+  tab.click(settings)
+  enter(tab, "Length (s)", "22")
+  expect tab.is_visible("That would cut off a keyframe. Move or delete it first.")
+  enter(tab, "Length (s)", "301")
+  expect tab.is_visible("A video can last from one frame to 300 seconds.")
+  expect tab.value("Length (s)") == "24"
+  enter(tab, "Length (s)", "22.5")
+  expect tab.texts(settings) == ["22.50 s · 30 fps · 1080p"]
+}
+
+test "the playhead and the keyframes keep their moments at another rate" {
+  tab = open_tab("/")
+  tab.click("Keyframe 2")
+  tab.click(settings)
+  tab.type("Frames a second", "50")
+  expect tab.texts(css(".clock")) == ["4.00 s frame 200"] and tab.value("Hold (s)") == "1"
+}
+
+test "the warnings follow the resolution and the tolerance" {
+  tab = open_tab("/")
+  tab.click(settings)
+  tab.type("Resolution", "4K")
+  expect tab.texts(css("li.is-wide small")) == ["The artwork is enlarged to as much as 160%."]
+  enter(tab, "Soft above (%)", "0")
+  expect tab.count(css("li.is-wide")) == 1
+  enter(tab, "Soft above (%)", "160")
+  expect tab.count(css("li.is-wide")) == 0
+}
