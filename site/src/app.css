@@ -13,7 +13,7 @@
 .top-bar { grid-area: bar; display: flex; align-items: center; gap: 4px; padding: 6px 14px }
 .stage-area { grid-area: stage; display: flex; flex-direction: column }
 .preview-area { grid-area: previews }
-.panel-area { grid-area: panel; display: flex; flex-direction: column; gap: 8px; padding: 8px 14px 14px; overflow: auto }
+.panel-area { grid-area: panel; overflow: auto }
 .time-area { grid-area: time }
 
 /* The list scrolls, so that a new warning can't resize the stage in the middle of a drag. */

@@ -1,13 +1,19 @@
 // The changes that an editor makes to what a keyframe shows.
 import ./camera { Version }
-import ./geometry { Rect }
+import ./geometry { Point, Rect }
 import ./plan { Plan }
 import ./shot { Shot, most_tall_height }
 import ./softness { Stretch }
+import ./timeline { Keyframe }
+
+pub fn tightest_at(plan: Plan, point: Point) -> Keyframe? {
+  under = plan.timeline.keyframes.filter(it => plan.frame_of(it.shot, :wide).has(point))
+  under.min_by(it => plan.frame_of(it.shot, :wide).width)
+}
 
 // Frames `wanted` at this moment, as nearly as is allowed. Between keyframes, that adds one.
 pub fn reframe(edit plan: Plan, frame: Int, wanted: Rect) {
-  existing = plan.timeline.index_at(frame).map(index => plan.timeline.keyframes[index].shot)
+  existing = plan.timeline.shot_at(frame)
   held = if existing is some(shot) { plan.held_area(shot) } else { none }
   fitted = plan.camera(:wide).cover(wanted, subject: held)
   plan.timeline.set_shot_at(frame, Shot {
@@ -25,7 +31,7 @@ pub fn holding(plan: Plan, shot: Shot, subject: Int?) -> Shot {
 
 // Leaves some air round a subject. It stays far enough back to be sharp, unless the artwork is so
 // small that this would hardly be a close-up.
-fn close_up(plan: Plan, area: Rect) -> Rect {
+pub fn close_up(plan: Plan, area: Rect) -> Rect {
   wide = plan.camera(:wide)
   airy = wide.version.scale_to_cover(area) * 140 / 100
   wide.fit(area.center(), max(airy, min(sharp_scale(plan, :wide), wide.largest_scale() / 3)))

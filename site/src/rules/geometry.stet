@@ -59,6 +59,7 @@ pub fn Rect.between(a: Point, b: Point) -> Rect {
 pub fn Rect.right(self) -> Int { @x + @width }
 pub fn Rect.bottom(self) -> Int { @y + @height }
 pub fn Rect.center(self) -> Point { Point { x: @x + @width / 2, y: @y + @height / 2 } }
+pub fn Rect.shifted(self, dx: Int, dy: Int) -> Rect { Rect { ..self, x: @x + dx, y: @y + dy } }
 
 pub fn Rect.corners(self) -> [Point; 4] {
   (right, bottom) = (@right(), @bottom())

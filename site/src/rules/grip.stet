@@ -20,10 +20,12 @@ pub fn Grip.at(point: Point, target: Rect?, reach: Int) -> Grip {
   if rect.has(point) { :whole(rect) } else { :stretch(point, point) }
 }
 
+pub fn Grip.is_new(self) -> Bool { self is :stretch(anchor, corner) and anchor == corner }
+
 // A corner stops at `bounds`. A whole rectangle is left for its owner to slide back in.
 pub fn Grip.pulled(self, dx: Int, dy: Int, bounds: Rect) -> Rect {
   match self {
-    :whole(rect) => Rect { ..rect, x: rect.x + dx, y: rect.y + dy }
+    :whole(rect) => rect.shifted(dx, dy)
     :stretch(anchor, corner) =>
       Rect.between(anchor, bounds.nearest(Point { x: corner.x + dx, y: corner.y + dy }))
   }

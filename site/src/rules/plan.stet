@@ -38,3 +38,14 @@ pub fn Plan.frame_of(self, shot: Shot, version: Version) -> Rect {
 pub fn Plan.set_subject(edit self, id: Int, name: Str, area: Rect) {
   @subjects[id] = Subject { name, area: @artwork.place(area) }
 }
+
+// The keyframes that held it keep the wide framing that they had.
+pub fn Plan.remove_subject(edit self, id: Int) {
+  before = copy self
+  @timeline.change_shots(shot => {
+    if shot.subject != id { return shot }
+    Shot { ..shot, subject: none, framing: before.frame_of(shot, :wide) }
+  })
+
+  @subjects.retain((other, _) => other != id)
+}

@@ -40,9 +40,11 @@ fn are_in_order(keyframes: [Keyframe], frame_count: Int) -> Bool {
   not keyframes.is_empty()
 }
 
-// Returns none unless the keyframes are in order and fit the video.
+pub fn longest_video(rate: Rate) -> Int { rate.frames(F64(most_seconds)) }
+
+// Returns none unless the keyframes are in order and fit the video, which mustn't be too long.
 pub fn Timeline.of(rate: Rate, frame_count: Int, take keyframes: List<Keyframe>) -> Timeline? {
-  if not are_in_order(keyframes, frame_count) { return none }
+  if frame_count > longest_video(rate) or not are_in_order(keyframes, frame_count) { return none }
   Timeline { rate, frame_count: try FrameCount.of(frame_count), keyframes }
 }
 
@@ -55,6 +57,8 @@ pub fn Timeline.phase_at(self, frame: Int) -> Phase {
 pub fn Timeline.index_at(self, frame: Int) -> Int? {
   @keyframes.find_where(it => it.arrives <= frame <= it.leaves)
 }
+
+pub fn Timeline.shot_at(self, frame: Int) -> Shot? { @keyframes[try @index_at(frame)].shot }
 
 // Gives this shot to the keyframe at `frame`, which is added if there's none.
 pub fn Timeline.set_shot_at(edit self, frame: Int, shot: Shot) {
@@ -104,7 +108,7 @@ pub fn Timeline.with_length(self, frame_count: Int) -> Timeline? {
 
 // Each moment goes to the nearest new frame. Returns none if two keyframes would share one.
 pub fn Timeline.with_rate(self, rate: Rate) -> Timeline? {
-  count = rate.frames(@rate.seconds(@frame_count)).clamp(1, most_frames)
+  count = rate.frames(@rate.seconds(@frame_count)).clamp(1, longest_video(rate))
   moved = @keyframes.map(it => Keyframe {
     ..it,
     arrives: min(rate.frames(@rate.seconds(it.arrives)), count - 1),

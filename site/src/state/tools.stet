@@ -2,34 +2,69 @@
 import ../rules/framing
 import ../rules/geometry { Point, Rect }
 import ../rules/grip { Grip }
+import ../rules/subjects
 import ./editor
 import ./playback
 
-data Drag { gesture: Int, grip: Grip, from: Point, frame: Int }
+pub table Tool | label: Str | hint: Str {
+  subjects     | "Subjects" | "Drag a box round something that matters. Click one to adjust it."
+  camera       | "Camera"   | "Pick a moment below, then drag the frame or draw a new one."
+}
 
+type Aim = framing_at(frame: Int) | subject(id: Int)
+
+data Drag { gesture: Int, aim: Aim, grip: Grip, from: Point }
+
+pub var tool = Tool.camera
+var chosen_id: Int? = none
 var drag: Drag? = none
 
+// Undo can take away the subject that was chosen.
+pub live selected: Int? = if @chosen_id is some(id) and editor.plan.subjects.has(id) {
+  id
+} else {
+  none
+}
+
 // The rectangle that has handles.
-pub live target: Rect? = editor.rect_at(:wide, playback.frame)
+pub live target: Rect? = match @tool {
+  :camera => editor.rect_at(:wide, playback.frame)
+  :subjects => if @selected is some(id) { editor.plan.subjects.get(id)?.area } else { none }
+}
+
+pub fn pick(chosen: Tool) {
+  editor.cancel()
+  @tool = chosen
+}
+
+pub fn select(id: Int?) { @chosen_id = id }
 
 pub fn press(point: Point, reach: Int) {
   playback.pause()
-  @drag = Drag {
-    gesture: editor.begin(),
-    grip: Grip.at(point, @target, reach),
-    from: point,
-    frame: playback.frame,
+  held = Grip.at(point, @target, reach)
+  aim: Aim = match (@tool, @selected) {
+    (:camera, _) => :framing_at(playback.frame)
+    (:subjects, some(id)) if not held.is_new() => :subject(id)
+    (:subjects, _) => :subject(subjects.unused_id(editor.plan))
   }
+
+  @drag = Drag { gesture: editor.begin(), aim, grip: held, from: point }
 }
 
 pub fn pull(point: Point) {
   held = @drag else return
-  wanted = held.grip.pulled_wide(
-    point.x - held.from.x,
-    point.y - held.from.y,
-    editor.plan.artwork.bounds(),
-  )
-  editor.preview(held.gesture, it => framing.reframe(edit it, held.frame, wanted))
+  (dx, dy, bounds) = (point.x - held.from.x, point.y - held.from.y, editor.plan.artwork.bounds())
+  match held.aim {
+    :framing_at(frame) => {
+      wanted = held.grip.pulled_wide(dx, dy, bounds)
+      editor.preview(held.gesture, it => framing.reframe(edit it, frame, wanted))
+    }
+    :subject(id) => {
+      wanted = held.grip.pulled(dx, dy, bounds)
+      editor.preview(held.gesture, it => subjects.mark(edit it, id, wanted))
+      select(id)
+    }
+  }
 }
 
 pub fn release() {
@@ -37,12 +72,13 @@ pub fn release() {
   @drag = none
 }
 
-// Goes to the tightest keyframe that shows this point.
 pub fn tap(point: Point) {
-  under =
-    editor.plan.timeline.keyframes.filter(it => editor.plan.frame_of(it.shot, :wide).has(point))
-  tightest = under.min_by(it => editor.plan.frame_of(it.shot, :wide).width) else return
-  playback.seek(tightest.arrives)
+  match @tool {
+    :camera => if framing.tightest_at(editor.plan, point) is some(found) {
+      playback.seek(found.arrives)
+    }
+    :subjects => select(subjects.smallest_at(editor.plan, point))
+  }
 }
 
 pub fn add_keyframe() {

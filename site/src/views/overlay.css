@@ -1,6 +1,7 @@
 .line { fill: none; vector-effect: non-scaling-stroke; stroke-linecap: round }
 .shade { fill: var(--well); opacity: 0.3 }
 .subject { stroke: var(--subject-line); stroke-width: 1.5; stroke-dasharray: 5 4 }
+.subject.selected { fill: var(--subject-line); fill-opacity: 0.15; stroke-width: 2.5; stroke-dasharray: none }
 .framing { stroke: white; opacity: 0.35 }
 .trail { stroke: white; stroke-width: 2.5; opacity: 0.85 }
 .frame { stroke: var(--version); stroke-width: 2.5 }

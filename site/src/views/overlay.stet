@@ -3,6 +3,7 @@ import ../rules/camera { Version }
 import ../rules/geometry { Point, Rect, in_pixels }
 import ../state/editor
 import ../state/playback
+import ../state/tools
 
 const most_trail_dots = 240
 
@@ -18,7 +19,11 @@ pub view Outline(area: Rect, ...rect) {
 
 pub view SubjectOutlines() {
   for id, subject in editor.plan.subjects key id {
-    <Outline class="line subject" area={subject.area}/>
+    <Outline
+      class="line subject"
+      class.selected={tools.tool == :subjects and tools.selected == id}
+      area={subject.area}
+    />
   }
 }
 
@@ -62,13 +67,15 @@ pub view Labels(window: Rect) {
     for id, subject in editor.plan.subjects key id {
       <Label class="subject-name" window={window} area={subject.area} text={subject.name}/>
     }
-    for index, keyframe in editor.plan.timeline.keyframes key index {
-      <Label
-        class="keyframe-number"
-        window={window}
-        area={editor.plan.frame_of(keyframe.shot, :wide)}
-        text="{index + 1}"
-      />
+    if tools.tool == :camera {
+      for index, keyframe in editor.plan.timeline.keyframes key index {
+        <Label
+          class="keyframe-number"
+          window={window}
+          area={editor.plan.frame_of(keyframe.shot, :wide)}
+          text="{index + 1}"
+        />
+      }
     }
   </div>
 }

@@ -57,7 +57,7 @@ fn lift(event: PointerEvent) {
 
 fn cursor_for(held: Grip) -> Literal {
   :stretch(anchor, corner) = held else return "move"
-  if anchor == corner { return "crosshair" }
+  if held.is_new() { return "crosshair" }
   if (anchor.x < corner.x) == (anchor.y < corner.y) { "nwse-resize" } else { "nesw-resize" }
 }
 
@@ -92,7 +92,7 @@ pub view Stage() {
       on.wheel={turn_wheel(event)}
     >
       <StandIn/>
-      <CameraOutlines/>
+      if tools.tool == :camera { <CameraOutlines/> }
       <SubjectOutlines/>
       if tools.target is some(area) { <Handles area={area}/> }
     </Viewport>

@@ -3,7 +3,7 @@ import widgets/menus
 import widgets/toasts
 import ../rules/rate { Rate }
 import ../rules/softness { Resolution }
-import ../rules/timeline { most_seconds }
+import ../rules/timeline { longest_video, most_seconds }
 import ../state/editor
 import ../state/playback
 import ./number_fields { TimeField }
@@ -12,7 +12,7 @@ live line = editor.plan.timeline
 live quality = editor.plan.quality
 
 fn set_length(frame_count: Int) {
-  if not (1 <= frame_count <= @line.rate.frames(F64(most_seconds))) {
+  if not (1 <= frame_count <= longest_video(@line.rate)) {
     return toasts.show("A video can last from one frame to {most_seconds} seconds.", kind: :warning)
   }
 

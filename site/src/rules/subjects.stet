@@ -1,0 +1,68 @@
+// Marking subjects, and sending the camera to them.
+import ./framing
+import ./geometry { Point, Rect }
+import ./plan { Plan }
+import ./shot { Shot }
+import ./timeline { Keyframe, Timeline }
+
+pub fn unused_id(plan: Plan) -> Int {
+  var id = 1
+  while plan.subjects.has(id) { id += 1 }
+  id
+}
+
+pub fn smallest_at(plan: Plan, point: Point) -> Int? {
+  under = plan.subjects.map((id, it) => (id, it.area)).filter(((_, area)) => area.has(point))
+  under.min_by(((_, area)) => area.width + area.height).map(((id, _)) => id)
+}
+
+// Gives a subject this area, and adds it if it's new. One that's moved takes along the framings
+// that hold it.
+pub fn mark(edit plan: Plan, id: Int, wanted: Rect) {
+  before = plan.subjects.get(id) else return plan.set_subject(id, "Subject {id}", wanted)
+  (area, wide) = (plan.artwork.place(wanted), plan.camera(:wide))
+  (dx, dy) = (area.x - before.area.x, area.y - before.area.y)
+  plan.set_subject(id, before.name, area)
+  if area != before.area.shifted(dx, dy) { return }
+  plan.timeline.change_shots(shot => {
+    if shot.subject != id { return shot }
+    Shot { ..shot, framing: wide.cover(shot.framing.shifted(dx, dy)) }
+  })
+}
+
+// Holds a subject in close-up. A new keyframe stays for a second, if there's room.
+pub fn visit(edit plan: Plan, id: Int, frame: Int) {
+  area = plan.subjects.get(id)?.area else return
+  existing = plan.timeline.shot_at(frame)
+  close = framing.close_up(plan, area)
+  plan.timeline.set_shot_at(frame, Shot {
+    ..(existing else Shot { framing: close }),
+    framing: close,
+    subject: id,
+    tall_shift: 0,
+  })
+
+  if existing is none and plan.timeline.index_at(frame) is some(index) {
+    leaves = frame + plan.timeline.rate.frames(1.0)
+    plan.timeline.hold_until(index, leaves)
+  }
+}
+
+// Visits each subject in the order that they were marked, and ends on the whole artwork. A hold
+// takes one beat and a move takes two. The video is lengthened if a beat would be under a second,
+// and the result is none if that makes it too long.
+pub fn tour(plan: Plan) -> Timeline? {
+  var shots =
+    plan.subjects.map((id, it) => Shot { framing: framing.close_up(plan, it.area), subject: id })
+  shots.push(Shot { framing: plan.camera(:wide).overview() })
+
+  beats = shots.size * 3 - 2
+  count = max(plan.timeline.frame_count, plan.timeline.rate.frames(F64(beats)))
+  keyframes = List.filled_by(shots.size, i => Keyframe {
+    arrives: i * 3 * count / beats,
+    leaves: (i * 3 + 1) * count / beats - 1,
+    shot: shots[i],
+  })
+
+  Timeline.of(plan.timeline.rate, count, keyframes)
+}

@@ -1,0 +1,31 @@
+import ../helpers { gull, plan_of, rect, train }
+
+const on_gull = Shot { framing: rect(1000, 1500, 3200, 1800), subject: gull }
+
+test "a moved subject takes along only the framings that hold it" {
+  var made = plan_of([on_gull, Shot { ..on_gull, subject: none }])
+  mark(edit made, gull, rect(5000, 2100, 400, 300))
+  expect made.timeline.keyframes.map(it => it.shot.framing)
+    == [rect(4000, 1600, 3200, 1800), on_gull.framing]
+}
+
+test "a new subject doesn't inherit the holds of a deleted one" {
+  var made = plan_of([on_gull])
+  made.remove_subject(gull)
+  expect unused_id(made) == gull and made.timeline.keyframes[0].shot.subject is none
+}
+
+test "a tour spreads its stops over the video, and ends on the whole artwork" {
+  toured = tour(plan_of([on_gull])) else panic("there's room")
+  expect toured.keyframes.map(it => (it.arrives, it.leaves)) == [(0, 41), (128, 170), (257, 299)]
+  expect toured.keyframes.map(it => it.shot.subject) == [gull, train, none]
+  expect toured.keyframes.map(it => it.shot.framing.width / 1000) == [1920, 8960, 16_000]
+}
+
+test "a tour lengthens the video, up to its limit" {
+  var made = plan_of([on_gull])
+  for id in 3..=99 { mark(edit made, id, rect(id, id, 10, 10)) }
+  expect tour(made)?.frame_count == 298 * 30
+  mark(edit made, 100, rect(0, 0, 10, 10))
+  expect tour(made) is none
+}

@@ -1,0 +1,66 @@
+import test_tabs { BrowserTab, css, open_tab, role }
+import ../helpers { drag, enter, outline, scrub_to, shown }
+
+with test_tabs
+
+fn open_subjects() -> BrowserTab {
+  tab = open_tab("/")
+  tab.click("Subjects")
+  tab
+}
+
+test "a subject is marked, named, moved and held" {
+  tab = open_subjects()
+  drag(tab, (9200.0, 8300.0), (6800.0, 6000.0))
+  expect tab.value("Name") == "Subject 6"
+  enter(tab, "Name", " Ship ")
+  enter(tab, "Name", "  ")
+  drag(tab, (8000.0, 7000.0), (8100.0, 9500.0))
+  expect outline(tab, ".subject.selected") == "6900 7300 2400 2300" and tab.value("Name") == "Ship"
+  enter(tab, "Height", "1800")
+  scrub_to(tab, 60)
+  tab.click("Hold it at 2.00 s")
+  expect shown(tab).0 == "5860 6940 4480 2520" and tab.value("Hold (s)") == "1"
+  expect tab.texts(css(".held-name"))[..3] == ["Lighthouse", "Ship", "Balloon"]
+}
+
+test "a click selects a subject, and marks nothing" {
+  tab = open_subjects()
+  drag(tab, (8400.0, 1500.0), (8400.0, 1500.0))
+  expect tab.value("Name") == "Balloon"
+  drag(tab, (500.0, 500.0), (500.0, 500.0))
+  expect tab.count(css(".subject.selected")) == 0 and tab.is_disabled("Undo")
+}
+
+test "a held subject that grows pushes both frames out, until it's reported" {
+  tab = open_subjects()
+  tab.click(role(:button, "Lighthouse"))
+  enter(tab, "Width", "5400")
+  expect shown(tab) == ("1300 3600 5600 3150", "1500 0 5400 9600")
+  expect tab.count(css(".message"), showing: "Lighthouse is too large") == 0
+  enter(tab, "Width", "5401")
+  expect tab.count(css(".message"), showing: "Lighthouse is too large") == 1
+}
+
+test "deleting a subject keeps its keyframe and clears its warning" {
+  tab = open_subjects()
+  tab.click(role(:button, "Train"))
+  tab.click("Delete")
+  expect tab.is_visible("1 warning") and tab.count(css(".marker")) == 6
+}
+
+test "undoing a new subject takes its form away" {
+  tab = open_subjects()
+  tab.click("Add")
+  expect tab.is_visible("Name")
+  tab.click("Undo")
+  expect tab.is_visible("5 subjects") and not tab.is_visible("Name")
+}
+
+test "a tour visits every subject" {
+  tab = open_subjects()
+  tab.click("Add")
+  tab.click("Tour them all")
+  expect tab.texts(css(".held-name"))[..6]
+    == ["Lighthouse", "Balloon", "Train", "Cat", "Whale", "Subject 6"]
+}

@@ -1,0 +1,31 @@
+// The tabs choose both what a drag on the stage does and which panel shows.
+import widgets/tabs
+import ../state/playback
+import ../state/tools { Tool }
+import ./camera_panel { CameraPanel }
+import ./subjects_panel { SubjectsPanel }
+
+pub view ToolTabs() {
+  <div class="tool-bar">
+    <tabs.Tabs
+      id="tools"
+      aria-label="Tools"
+      items={Tool.all}
+      selected={tools.tool}
+      on.select={tools.pick(value)}
+    >
+      view label(tool) { {tool.label} }
+    </tabs.Tabs>
+    <p class="muted">{tools.tool.hint}</p>
+  </div>
+}
+
+// Playing would take a keyframe's fields away from someone who's typing in them.
+pub view ToolPanel() {
+  <tabs.Panel id="tools" class="tool-panel" on.focusin={playback.pause()}>
+    match tools.tool {
+      :subjects => <SubjectsPanel/>
+      :camera => <CameraPanel/>
+    }
+  </tabs.Panel>
+}
