@@ -61,6 +61,15 @@ pub fn Rect.bottom(self) -> Int { @y + @height }
 pub fn Rect.center(self) -> Point { Point { x: @x + @width / 2, y: @y + @height / 2 } }
 pub fn Rect.shifted(self, dx: Int, dy: Int) -> Rect { Rect { ..self, x: @x + dx, y: @y + dy } }
 
+pub fn Rect.stretched(self, from: Artwork, to: Artwork) -> Rect {
+  Rect {
+    x: @x * to.width / from.width,
+    y: @y * to.height / from.height,
+    width: @width * to.width / from.width,
+    height: @height * to.height / from.height,
+  }
+}
+
 pub fn Rect.corners(self) -> [Point; 4] {
   (right, bottom) = (@right(), @bottom())
   [

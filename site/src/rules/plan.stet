@@ -3,8 +3,9 @@ import json { Json }
 import ./camera { Camera, Version }
 import ./geometry { Artwork, Rect, SavedRect }
 import ./shot { Shot }
+import ./sketch { Stroke }
 import ./softness { Quality }
-import ./timeline { Timeline }
+import ./timeline { Keyframe, Timeline }
 
 pub data Subject is Json { name: Text, area: SavedRect }
 
@@ -16,6 +17,7 @@ pub type Plan {
   pub readonly artwork: Artwork,
   pub readonly subjects: Map<Int, Subject> = Map(),
   pub backdrop: Backdrop = :paper,
+  pub sketch: List<Stroke> = [],
   pub timeline: Timeline,
   pub quality: Quality = Quality {},
 }
@@ -24,6 +26,13 @@ pub type Plan {
 pub Plan is Json
 
 pub fn Plan.new(artwork: Artwork, take timeline: Timeline) -> Plan { Plan { artwork, timeline } }
+
+// Twenty seconds of the whole artwork.
+pub fn Plan.blank(artwork: Artwork) -> Plan {
+  whole = Shot { framing: Camera { artwork, version: :wide }.overview() }
+  line = Timeline.of(:fps_30, 600, [Keyframe { arrives: 0, leaves: 30, shot: whole }])
+  Plan(artwork, line else panic("one keyframe is in order"))
+}
 
 pub fn Plan.camera(self, version: Version) -> Camera { Camera { artwork: @artwork, version } }
 
@@ -48,4 +57,20 @@ pub fn Plan.remove_subject(edit self, id: Int) {
   })
 
   @subjects.retain((other, _) => other != id)
+}
+
+// The same picture at another size. Subjects and framings keep their places in it.
+pub fn Plan.resized(self, artwork: Artwork) -> Plan {
+  var changed = Plan { ..self, artwork, subjects: Map() }
+  for id, subject in @subjects {
+    changed.set_subject(id, subject.name, subject.area.stretched(@artwork, artwork))
+  }
+
+  wide = changed.camera(:wide)
+  changed.timeline.change_shots(shot => Shot {
+    ..shot,
+    framing: wide.cover(shot.framing.stretched(@artwork, artwork)),
+  })
+
+  changed
 }

@@ -1,11 +1,12 @@
 // Draws the stand-in for the artwork, inside an <svg> whose units are the artwork's pixels.
-import ../rules/geometry { Rect, in_pixels }
+import ../rules/geometry { Artwork, Rect, in_pixels }
+import ../rules/sketch { Stroke }
 import ../state/editor
 
 pub view StandIn() {
   live artwork = editor.plan.artwork
 
-  <rect width={@artwork.width} height={@artwork.height} fill="#f3ecdc"/>
+  <rect class="paper" width={@artwork.width} height={@artwork.height}/>
   if editor.plan.backdrop == :harbor {
     <image
       href="/harbor.svg"
@@ -14,6 +15,17 @@ pub view StandIn() {
       preserveAspectRatio="none"
     />
   }
+  for index, stroke in editor.plan.sketch key index {
+    <PencilLine stroke={stroke} artwork={@artwork}/>
+  }
+}
+
+view PencilLine(stroke: Stroke, artwork: Artwork) {
+  <polyline
+    class="pencil"
+    points={stroke.points(artwork)}
+    stroke-width={F64(artwork.width * artwork.height).sqrt() / 330.0}
+  />
 }
 
 // An <svg> that shows this part of the artwork.

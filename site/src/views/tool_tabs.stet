@@ -2,6 +2,7 @@
 import widgets/tabs
 import ../state/playback
 import ../state/tools { Tool }
+import ./artwork_panel { ArtworkPanel }
 import ./camera_panel { CameraPanel }
 import ./subjects_panel { SubjectsPanel }
 
@@ -24,6 +25,7 @@ pub view ToolTabs() {
 pub view ToolPanel() {
   <tabs.Panel id="tools" class="tool-panel" on.focusin={playback.pause()}>
     match tools.tool {
+      :artwork => <ArtworkPanel/>
       :subjects => <SubjectsPanel/>
       :camera => <CameraPanel/>
     }

@@ -1,7 +1,10 @@
 import icons { Icon }
 import ../state/editor
+import ./new_plan { NewPlanDialog }
 
 pub view TopBar() {
+  var is_starting = false
+
   <h1><Icon name={icons.scan_search}/><span>"Pan and Zoom Planner"</span></h1>
   <button
     class="ghost icon"
@@ -21,4 +24,6 @@ pub view TopBar() {
   >
     <Icon name={icons.redo_2}/>
   </button>
+  <button class="ghost" on.click={@is_starting = true}>"New"</button>
+  if @is_starting { <NewPlanDialog on.close={@is_starting = false}/> }
 }

@@ -1,0 +1,2 @@
+form { align-items: end }
+button { justify-self: stretch }
