@@ -1,5 +1,8 @@
+import uploads
+import widgets/dialog
 import widgets/toasts
 import widgets/tooltips
+import ./state/picture
 import ./views/lanes { Lanes }
 import ./views/previews { Previews }
 import ./views/stage { Stage }
@@ -11,11 +14,15 @@ import ./views/warnings { Warnings }
 view Page() {
   <main class="app dark">
     <header class="top-bar"><TopBar/></header>
-    <div class="stage-area"><ToolTabs/><Stage/></div>
+    <uploads.DropZone class="stage-area" on.files={for file in value { picture.choose(file) }}>
+      <ToolTabs/>
+      <Stage/>
+    </uploads.DropZone>
     <div class="preview-area"><Previews/></div>
     <div class="panel-area"><ToolPanel/></div>
     <section class="time-area" aria-label="Timeline"><Transport/><Lanes/></section>
     <section class="warning-area" aria-label="Warnings"><Warnings/></section>
+    <dialog.ConfirmDialog/>
     <toasts.ToastList/>
     <tooltips.Tooltips/>
   </main>

@@ -10,7 +10,7 @@ import ./timeline { Keyframe, Timeline }
 pub data Subject is Json { name: Text, area: SavedRect }
 
 // What's behind the sketch, to stand in for the real drawing.
-pub type Backdrop = paper | harbor
+pub type Backdrop = paper | harbor | picture(storage_key: Text)
 pub Backdrop is Json
 
 pub type Plan {

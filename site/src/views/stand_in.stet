@@ -2,6 +2,7 @@
 import ../rules/geometry { Artwork, Rect, in_pixels }
 import ../rules/sketch { Stroke }
 import ../state/editor
+import ../state/picture
 
 pub view StandIn() {
   live artwork = editor.plan.artwork
@@ -14,6 +15,11 @@ pub view StandIn() {
       height={@artwork.height}
       preserveAspectRatio="none"
     />
+  }
+  if picture.shown is some(file) {
+    <foreignObject width={@artwork.width} height={@artwork.height}>
+      <img file={file} alt=""/>
+    </foreignObject>
   }
   for index, stroke in editor.plan.sketch key index {
     <PencilLine stroke={stroke} artwork={@artwork}/>

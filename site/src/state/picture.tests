@@ -1,0 +1,55 @@
+import test_tabs { BrowserTab, becomes_true, css, open_tab }
+import ../helpers { shown }
+
+with test_tabs
+
+// A gray BMP file of 320 by 200 pixels.
+fn gray_picture() -> List<u8> {
+  var bytes: List<u8> = ['B', 'M']
+  header: List<u32> = [54 + 320 * 200 * 3, 0, 54, 40, 320, 200, (24 << 16) | 1, 0, 0, 0, 0, 0, 0]
+  for word in header { bytes.put_le32(word) }
+  bytes.grow_by(320 * 200 * 3, 128)
+  bytes
+}
+
+fn drop_on_stage(contents: [u8]) -> BrowserTab {
+  tab = open_tab("/")
+  tab.click("Artwork")
+  tab.add_file("art.bmp", "image/bmp", contents)
+  tab.drop_files(css("#stage"), ["art.bmp"])
+  tab
+}
+
+fn answer(tab: BrowserTab, button: Str) {
+  expect becomes_true(10s, () => tab.is_visible(button))
+  tab.click(button)
+  expect shows_picture(tab)
+}
+
+fn shows_picture(tab: BrowserTab) -> Bool {
+  becomes_true(10s, () => tab.count(css("svg img")) == 3)
+}
+
+test "a full-size picture sets the artwork's size, and outlasts a reload" {
+  tab = drop_on_stage(gray_picture())
+  answer(tab, "Yes, use 320 × 200")
+  expect tab.value("Width (px)") == "320" and tab.value("Height (px)") == "200"
+  tab.reload()
+  expect shows_picture(tab)
+}
+
+test "a small copy leaves the size alone, and Undo brings back a removed picture" {
+  tab = drop_on_stage(gray_picture())
+  answer(tab, "No, keep 18000 × 9600")
+  expect shown(tab).0 == "200 3600 5600 3150"
+  tab.click("Remove it")
+  expect tab.count(css("svg img, image")) == 0
+  tab.click("Undo")
+  expect shows_picture(tab)
+}
+
+test "a file that isn't a picture is refused" {
+  tab = drop_on_stage("words".bytes)
+  expect becomes_true(10s, () => tab.has_text(css(".toast"), "That isn't a picture"))
+  expect tab.is_disabled("Undo")
+}
