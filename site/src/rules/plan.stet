@@ -61,7 +61,7 @@ pub fn Plan.remove_subject(edit self, id: Int) {
 
 // The same picture at another size. Subjects and framings keep their places in it.
 pub fn Plan.resized(self, artwork: Artwork) -> Plan {
-  var changed = Plan { ..self, artwork, subjects: Map() }
+  var changed = Plan { ..copy self, artwork, subjects: Map() }
   for id, subject in @subjects {
     changed.set_subject(id, subject.name, subject.area.stretched(@artwork, artwork))
   }
