@@ -10,7 +10,7 @@ live oversized =
   Version.all.flat_map(version => track.too_large(editor.plan, version).map(id => (version, id)))
 
 live soft = Version.all.flat_map(version => editor.soft_stretches(version).map(it => (version, it)))
-live count = @oversized.size + @soft.size
+pub live count = @oversized.size + @soft.size
 
 pub view Warnings() {
   <header class="panel-heading">

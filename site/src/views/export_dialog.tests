@@ -1,0 +1,51 @@
+import json
+import test_tabs { css, open_tab }
+import ../helpers { enter, scrub_to, shown }
+
+with test_tabs
+
+fn numbers(cells: [Str]) -> List<F64> { cells.map(cell => cell.to_float() else panic("a number")) }
+
+test "the table shows the chosen version's values" {
+  tab = open_tab("/")
+  tab.click("Export")
+  expect tab.is_visible("2 warnings left")
+  expect tab.texts(css("tbody tr")).has("0 0.000 200.000 3600.000 5600.000 3150.000 34.29")
+  tab.click("Tall, 1080 × 1920")
+  expect tab.texts(css("tbody tr")).has("1 0.033 1034.063 3600.000 1771.875 3150.000 60.95")
+}
+
+test "each version's file has what its preview shows in the middle of a move" {
+  tab = open_tab("/")
+  scrub_to(tab, 450)
+  (wide, tall) = shown(tab)
+  tab.click("Export")
+  tab.click("Wide as CSV")
+  tab.click("Tall, 1080 × 1920")
+  tab.click("Tall as CSV")
+  expect tab.downloads().map(file => file.name) == ["wide.csv", "tall.csv"]
+  for index, preview in [wide, tall] {
+    text = tab.downloads()[index].text()
+    expect text.lines().size == 721
+    expect numbers(text.lines()[451].split(',').list())[2..6] == numbers(preview.words().list())
+  }
+
+  tab.click("Copy tall for After Effects")
+  expect tab.copied()?.contains("\t0\t1920.000\t5175.000\t0\t") == true
+}
+
+test "the longest video exports all its frames" {
+  set_time_limit(120s)
+  tab = open_tab("/")
+  tab.click(css("#video-settings"))
+  enter(tab, "Length (s)", "300")
+  tab.type("Frames a second", "60")
+  tab.press("escape")
+  tab.click("Export")
+  tab.click("Both as JSON")
+  text = tab.downloads()[0].text()
+  file = json.parse(text)
+  for version in Version.all {
+    expect file.at(version.name).at("frames").decode<List<exports.Row>>().size == 18_000
+  }
+}
