@@ -1,6 +1,7 @@
 // The plan that's open, and what's worked out from it.
 import storage
 import extra/undo
+import widgets/toasts
 import ../rules/camera { Version }
 import ../rules/geometry { Rect }
 import ../rules/plan { Plan }
@@ -25,6 +26,12 @@ pub live wide_frames = track.frames(@plan, :wide)
 pub live tall_frames = track.frames(@plan, :tall)
 live wide_soft = @plan.quality.soft_stretches(:wide, @wide_frames)
 live tall_soft = @plan.quality.soft_stretches(:tall, @tall_frames)
+
+task report_unreadable {
+  run while @saved.is_unreadable
+
+  toasts.show("The plan that was saved here can't be read, so this is the sample.", kind: :warning)
+}
 
 pub fn soft_stretches(version: Version) -> List<Stretch> {
   match version {

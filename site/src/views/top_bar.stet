@@ -1,10 +1,9 @@
 import icons { Icon }
 import ../state/editor
 import ./export_dialog { ExportDialog }
-import ./new_plan { NewPlanDialog }
+import ./plan_menu { PlanMenu }
 
 pub view TopBar() {
-  var is_starting = false
   var is_exporting = false
 
   <h1><Icon name={icons.scan_search}/><span>"Pan and Zoom Planner"</span></h1>
@@ -26,8 +25,7 @@ pub view TopBar() {
   >
     <Icon name={icons.redo_2}/>
   </button>
-  <button class="ghost" on.click={@is_starting = true}>"New"</button>
+  <PlanMenu/>
   <button class="primary" on.click={@is_exporting = true}>"Export"</button>
   if @is_exporting { <ExportDialog on.close={@is_exporting = false}/> }
-  if @is_starting { <NewPlanDialog on.close={@is_starting = false}/> }
 }

@@ -1,0 +1,59 @@
+import test_tabs { BrowserTab, becomes_true, css, open_blank_tab, open_tab }
+import ../helpers { enter }
+
+with test_tabs
+
+fn open_file(tab: BrowserTab, text: Str) {
+  tab.add_file("plan.json", "application/json", text)
+  tab.click("File")
+  tab.type(css(".file-menu input"), "plan.json")
+}
+
+test "a saved plan opens in another browser" {
+  here = open_tab("/")
+  enter(here, "Width", "6400")
+  here.click("File")
+  here.click("Save this plan")
+  there = open_tab("/", browser: "laptop")
+  open_file(there, here.downloads()[0].text())
+  expect becomes_true(5s, () => there.value("Width") == "6400")
+  there.click("File")
+  there.click("Open the sample")
+  expect there.value("Width") == "5600"
+  there.click("Undo")
+  expect there.value("Width") == "6400"
+}
+
+test "a file that breaks a plan's rules is refused" {
+  (sound, damaged) = each(
+    (`"arrives":120`, `"arrives":20`),
+    (`"width":18000`, `"width":9000`),
+    (`"x":200000`, `"x":9223372036854775807`),
+    (`"x":1500000`, `"x":9223372036854775807`),
+    (`"timeline"`, `"time"`),
+  )
+
+  tab = open_tab("/")
+  open_file(tab, json.encode(sample.harbor()).replace(sound, damaged))
+  expect becomes_true(4s, () => tab.is_visible("That file isn't a plan, or it has been damaged."))
+  expect tab.is_disabled("Undo")
+}
+
+test "a plan whose picture is elsewhere says so" {
+  var elsewhere = sample.harbor()
+  elsewhere.backdrop = :picture("picture/elsewhere")
+  tab = open_tab("/")
+  open_file(tab, json.encode(elsewhere))
+  tab.click("Artwork")
+  expect becomes_true(
+    5s,
+    () => tab.is_visible("This plan's picture isn't in this browser. Choose it again."),
+  )
+}
+
+test "a stored plan that can't be read is replaced by the sample, with a notice" {
+  tab = open_blank_tab()
+  tab.store(:local, "plan", "[]")
+  tab.visit("/")
+  expect tab.is_visible("The plan that was saved here can't be read, so this is the sample.")
+}
