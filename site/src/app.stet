@@ -2,6 +2,7 @@ import uploads
 import widgets/dialog
 import widgets/toasts
 import widgets/tooltips
+import ./state/commands
 import ./state/picture
 import ./views/lanes { Lanes }
 import ./views/previews { Previews }
@@ -12,7 +13,7 @@ import ./views/transport { Transport }
 import ./views/warnings { Warnings }
 
 view Page() {
-  <main class="app dark">
+  <main class="app dark" on.keydown={commands.press(event)}>
     <header class="top-bar"><TopBar/></header>
     <uploads.DropZone class="stage-area" on.files={for file in value { picture.choose(file) }}>
       <ToolTabs/>

@@ -19,6 +19,7 @@ var draft: Draft? = none
 var gestures_begun = 0
 
 pub live plan = @draft?.plan else @saved.value
+pub live has_draft = @plan != @saved.value
 pub live can_undo = @history.can_undo()
 pub live can_redo = @history.can_redo()
 

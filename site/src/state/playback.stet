@@ -9,6 +9,10 @@ pub live last_frame = editor.plan.timeline.frame_count - 1
 // An edit can shorten the video under the playhead.
 pub live frame = min(@position, @last_frame)
 
+live arrivals = editor.plan.timeline.keyframes.map(it => it.arrives)
+pub live previous_keyframe: Int? = @arrivals.last_where(it => it < @frame)
+pub live next_keyframe: Int? = @arrivals.first_where(it => it > @frame)
+
 pub fn pause() { @is_playing = false }
 
 pub fn seek(to: Int) {

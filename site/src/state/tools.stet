@@ -98,3 +98,10 @@ pub fn add_keyframe() {
   playback.pause()
   editor.change(it => framing.reframe(edit it, frame, shown))
 }
+
+pub fn delete() {
+  if @tool == :subjects and @selected is some(id) { editor.change(it => it.remove_subject(id)) }
+  if @tool == :camera and editor.plan.timeline.index_at(playback.frame) is some(index) {
+    editor.change(it => it.timeline.remove(index))
+  }
+}

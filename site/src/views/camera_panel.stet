@@ -5,6 +5,7 @@ import ../rules/geometry { Rect }
 import ../rules/move { Pace, PullBack }
 import ../rules/shot { Shot, most_tall_height }
 import ../rules/timeline { Keyframe }
+import ../state/commands
 import ../state/editor
 import ../state/playback
 import ../state/tools
@@ -36,11 +37,7 @@ pub view CameraPanel() {
 view KeyframeForm(index: Int, keyframe: Keyframe) {
   <header class="panel-heading">
     <h2>"Keyframe {index + 1}"</h2>
-    <button
-      class="ghost small"
-      disabled={@line.keyframes.size == 1}
-      on.click={editor.change(it => it.timeline.remove(index))}
-    >
+    <button class="ghost small" disabled={@line.keyframes.size == 1} on.click={tools.delete()}>
       <Icon name={icons.trash_2}/>"Delete"
     </button>
   </header>
@@ -77,7 +74,7 @@ view KeyframeForm(index: Int, keyframe: Keyframe) {
     </label>
     <FramingFields keyframe={keyframe}/>
   </div>
-  <div class="fields">
+  <div class="fields" on.keydown={commands.keep_arrows(event)}>
     <TallSliders keyframe={keyframe}/>
   </div>
   if index > 0 {

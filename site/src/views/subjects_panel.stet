@@ -87,7 +87,7 @@ view SubjectForm(id: Int) {
     <button on.click={visit()}>
       <Icon name={icons.focus}/>"Hold it at {editor.plan.timeline.rate.time_text(playback.frame)}"
     </button>
-    <button class="ghost end" on.click={editor.change(it => it.remove_subject(id))}>
+    <button class="ghost end" on.click={tools.delete()}>
       <Icon name={icons.trash_2}/>"Delete"
     </button>
   </div>

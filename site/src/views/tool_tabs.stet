@@ -1,5 +1,6 @@
 // The tabs choose both what a drag on the stage does and which panel shows.
 import widgets/tabs
+import ../state/commands
 import ../state/playback
 import ../state/tools { Tool }
 import ./artwork_panel { ArtworkPanel }
@@ -7,7 +8,7 @@ import ./camera_panel { CameraPanel }
 import ./subjects_panel { SubjectsPanel }
 
 pub view ToolTabs() {
-  <div class="tool-bar">
+  <div class="tool-bar" on.keydown={commands.keep_arrows(event)}>
     <tabs.Tabs
       id="tools"
       aria-label="Tools"

@@ -1,6 +1,7 @@
 import icons { Icon }
 import ../state/editor
 import ./export_dialog { ExportDialog }
+import ./help { Help }
 import ./plan_menu { PlanMenu }
 
 pub view TopBar() {
@@ -25,6 +26,7 @@ pub view TopBar() {
   >
     <Icon name={icons.redo_2}/>
   </button>
+  <Help/>
   <PlanMenu/>
   <button class="primary" on.click={@is_exporting = true}>"Export"</button>
   if @is_exporting { <ExportDialog on.close={@is_exporting = false}/> }

@@ -7,6 +7,9 @@ pub view Transport() {
   live line = editor.plan.timeline
 
   <div class="row transport">
+    <SkipButton label="Previous keyframe" to={playback.previous_keyframe}>
+      <Icon name={icons.skip_back}/>
+    </SkipButton>
     <button
       class="icon play"
       aria-label={if playback.is_playing { "Pause" } else { "Play" }}
@@ -14,10 +17,25 @@ pub view Transport() {
     >
       <Icon name={if playback.is_playing { icons.pause } else { icons.play }}/>
     </button>
+    <SkipButton label="Next keyframe" to={playback.next_keyframe}>
+      <Icon name={icons.skip_forward}/>
+    </SkipButton>
     <p class="clock">
       <b>{@line.rate.time_text(playback.frame)}</b>
       <span class="muted">" frame {playback.frame}"</span>
     </p>
     <div class="end"><VideoSettings/></div>
   </div>
+}
+
+view SkipButton(label: Str, to: Int?, children: view()) {
+  <button
+    class="ghost icon"
+    aria-label={label}
+    data-tip={label}
+    disabled={to is none}
+    on.click={playback.seek(to else return)}
+  >
+    children()
+  </button>
 }

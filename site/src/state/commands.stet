@@ -1,0 +1,51 @@
+// The keyboard's shortcuts.
+import widgets/shortcuts
+import ./editor
+import ./playback
+import ./tools
+
+pub table Action | label: Str                       | keys: Str {
+  play           | "Play or pause"                  | "space"
+  frame_back     | "Previous frame"                 | "left"
+  frame_on       | "Next frame"                     | "right"
+  keyframe_back  | "Previous keyframe"              | "j"
+  keyframe_on    | "Next keyframe"                  | "k"
+  add            | "Add a keyframe"                 | "a"
+  delete         | "Delete the keyframe or subject" | "delete"
+  cancel         | "Cancel a drag"                  | "escape"
+  undo           | "Undo"                           | "mod+z"
+  redo           | "Redo"                           | "mod+shift+z"
+}
+
+pub live all = Action.all.map(id => shortcuts.Command { id, label: id.label, keys: id.keys })
+
+var listener = shortcuts.Listener()
+
+pub fn press(event: KeyEvent) {
+  // With no drag to cancel, Escape is left for whatever is open.
+  usable = @all.filter(command => command.id != :cancel or editor.has_draft)
+  if @listener.press(event, usable) is some(id) { run(id) }
+}
+
+// For a control that uses the arrow keys itself.
+pub fn keep_arrows(event: KeyEvent) {
+  if event.key.starts_with("Arrow") { event.stop_propagation() }
+}
+
+fn run(id: Action) {
+  // In the middle of a drag, Undo should take back only the drag.
+  was_dragging = editor.has_draft
+  editor.cancel()
+  match id {
+    :play => playback.toggle()
+    :frame_back => playback.seek(playback.frame - 1)
+    :frame_on => playback.seek(playback.frame + 1)
+    :keyframe_back => playback.seek(playback.previous_keyframe else return)
+    :keyframe_on => playback.seek(playback.next_keyframe else return)
+    :add => tools.add_keyframe()
+    :delete => tools.delete()
+    :cancel => {}
+    :undo => if not was_dragging { editor.step_back() }
+    :redo => editor.step_forward()
+  }
+}
