@@ -28,15 +28,16 @@ pub fn toggle() {
 task play {
   run while @is_playing
 
-  var exact = F64(@frame)
+  var frames_due = 0.0
   var before = await Window.next_frame()
   while @frame < @last_frame {
     now = await Window.next_frame()
 
     // A hidden tab gets no frames, and shouldn't leap ahead when it's shown again.
-    exact += min(now - before, 250.0) / 1000.0 * editor.plan.timeline.rate.per_second
+    frames_due += min(now - before, 250.0) / 1000.0 * editor.plan.timeline.rate.per_second
     before = now
-    @position = exact.to_int_clamped(low: 0, high: @last_frame)
+    @position = min(@frame + frames_due.to_int_clamped(), @last_frame)
+    frames_due -= frames_due.trunc()
   }
 
   @is_playing = false

@@ -4,28 +4,30 @@ import ../state/playback
 import ./video_settings { VideoSettings }
 
 pub view Transport() {
-  live line = editor.plan.timeline
-
   <div class="row transport">
-    <SkipButton label="Previous keyframe" to={playback.previous_keyframe}>
-      <Icon name={icons.skip_back}/>
-    </SkipButton>
-    <button
-      class="icon play"
-      aria-label={if playback.is_playing { "Pause" } else { "Play" }}
-      on.click={playback.toggle()}
-    >
-      <Icon name={if playback.is_playing { icons.pause } else { icons.play }}/>
-    </button>
-    <SkipButton label="Next keyframe" to={playback.next_keyframe}>
-      <Icon name={icons.skip_forward}/>
-    </SkipButton>
-    <p class="clock">
-      <b>{@line.rate.time_text(playback.frame)}</b>
-      <span class="muted">" frame {playback.frame}"</span>
-    </p>
+    <PlayControls/>
     <div class="end"><VideoSettings/></div>
   </div>
+}
+
+pub view PlayControls() {
+  <SkipButton label="Previous keyframe" to={playback.previous_keyframe}>
+    <Icon name={icons.skip_back}/>
+  </SkipButton>
+  <button
+    class="icon play"
+    aria-label={if playback.is_playing { "Pause" } else { "Play" }}
+    on.click={playback.toggle()}
+  >
+    <Icon name={if playback.is_playing { icons.pause } else { icons.play }}/>
+  </button>
+  <SkipButton label="Next keyframe" to={playback.next_keyframe}>
+    <Icon name={icons.skip_forward}/>
+  </SkipButton>
+  <p class="clock">
+    <b>{editor.plan.timeline.rate.time_text(playback.frame)}</b>
+    <span class="muted">" frame {playback.frame}"</span>
+  </p>
 }
 
 view SkipButton(label: Str, to: Int?, children: view()) {
