@@ -10,8 +10,8 @@
 }
 .app > :is(header, div, section) { min-width: 0; background: var(--panel) }
 
-.top-bar { grid-area: bar; display: flex; align-items: center; gap: 4px; padding: 6px 14px }
-.stage-area { grid-area: stage; display: flex; flex-direction: column; border-radius: 0 }
+.top-bar { grid-area: bar; display: flex; flex-wrap: wrap; align-items: center; justify-content: space-between; gap: 4px; padding: 6px 14px }
+.stage-area { grid-area: stage; position: relative; display: flex; flex-direction: column; border-radius: 0 }
 .stage-area.dropping { z-index: 1; outline: 2px dashed var(--wide) }
 .preview-area { grid-area: previews }
 .panel-area { grid-area: panel; overflow: auto }

@@ -13,7 +13,7 @@ pub table Pace | label: Str {
   steady       | "Steady"
 }
 
-// At a share of 1, the middle of a long journey shows the centers of both its ends.
+// At a share of 1, a long journey between frames of one size widens until it spans their centers.
 pub table PullBack | label: Str   | share: F64 {
   full             | "Fully"      | 1.0
   half             | "Halfway"    | 0.5

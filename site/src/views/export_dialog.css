@@ -1,2 +1,2 @@
-.export { width: min(46rem, 96vw); max-width: none }
+.export { width: min(56rem, 96vw); max-width: none }
 .values { min-width: 0; margin: 0; padding: 0 }

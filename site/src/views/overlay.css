@@ -2,7 +2,7 @@
 .shade { fill: var(--well); opacity: 0.3 }
 .subject { stroke: var(--subject-line); stroke-width: 1.5; stroke-dasharray: 5 4 }
 .subject.selected { fill: var(--subject-line); fill-opacity: 0.15; stroke-width: 2.5; stroke-dasharray: none }
-.framing { stroke: white; opacity: 0.35 }
+.framing { stroke: white; opacity: 0.55 }
 .trail { stroke: white; stroke-width: 2.5; opacity: 0.85 }
 .frame { stroke: var(--version); stroke-width: 2.5 }
 .handle-edge { stroke: var(--ink); stroke-width: 12 }
@@ -14,5 +14,10 @@
   width: min(100cqw, 100cqh * var(--shape)); height: min(100cqh, 100cqw / var(--shape));
 }
 .labels span { position: absolute; padding: 0 5px; font-size: 11px; font-weight: 600; line-height: 16px; white-space: nowrap }
-.subject-name { translate: 0 -100%; border-radius: 3px 3px 3px 0; color: white; background: var(--subject-line) }
+.subject-name { translate: 6px -100%; border-radius: 3px 3px 0 0; color: white; background: var(--subject-line) }
 .keyframe-number { translate: 5px 5px; border-radius: 3px; color: var(--ink); background: rgb(255 255 255 / 0.85) }
+
+@container (max-width: 560px) {
+  .labels span { padding: 0 3px; font-size: 9px; line-height: 12px }
+  .trail { stroke-width: 1.5 }
+}

@@ -13,3 +13,6 @@ figcaption span:last-child { display: block }
   position: absolute; top: 5px; left: 5px; padding: 0 6px; border-radius: 3px;
   font-size: 11px; font-weight: 600; color: var(--ink); background: var(--soft);
 }
+
+.block { fill: var(--subject-line); opacity: 0.16 }
+text { fill: var(--subject-line); font-weight: 600; text-anchor: middle; dominant-baseline: central; text-rendering: geometricPrecision }

@@ -1,2 +1,1 @@
-form { align-items: end }
-button { justify-self: stretch }
+button { align-self: end; justify-self: stretch }

@@ -97,6 +97,8 @@ pub view Stage() {
       if tools.target is some(area) { <Handles area={area}/> }
     </Viewport>
     <Labels window={@surface.window()}/>
+  </div>
+  <div class="magnifier">
     <Buttons
       can_zoom_in={@magnified.scale < most_zoom}
       can_zoom_out={@magnified.scale > 1.0}

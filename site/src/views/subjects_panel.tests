@@ -64,3 +64,11 @@ test "a tour visits every subject" {
   expect tab.texts(css(".held-name"))[..6]
     == ["Lighthouse", "Balloon", "Train", "Cat", "Whale", "Subject 6"]
 }
+
+test "on blank paper, the previews show the subjects themselves" {
+  tab = open_tab("/")
+  expect tab.count(css(".preview text")) == 0
+  for button in ["New", "Start", "Subjects", "Add"] { tab.click(button) }
+  expect tab.texts(css(".preview text")) == ["Subject 1", "Subject 1"]
+  expect outline(tab, ".is-wide .block") == "5200 3200 1600 1600"
+}

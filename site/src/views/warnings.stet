@@ -21,7 +21,7 @@ pub view Warnings() {
   if @count == 0 {
     <p class="all-clear">
       <Icon name={icons.circle_check}/>
-      "Every frame is sharp, and every held subject fits both versions."
+      "No frame is enlarged past {editor.plan.quality.tolerance}%, and every held subject fits."
     </p>
   }
   <ul tabindex="-1">

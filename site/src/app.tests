@@ -1,0 +1,25 @@
+import test_tabs { css, open_tab }
+
+with test_tabs
+
+test "each tool fits a phone and a small laptop" {
+  tab = open_tab("/")
+  for (width, height) in [(360, 740), (1024, 680)] {
+    tab.resize(width, height)
+    for tool in ["Artwork", "Subjects", "Camera"] {
+      tab.click(tool)
+      expect not tab.overflows_horizontally(css("html, .panel-area"))
+    }
+  }
+}
+
+test "no column of the export is cut off" {
+  tab = open_tab("/")
+  tab.click("Export")
+  expect tab.bounding_box(css("table")).width < tab.bounding_box(css("dialog")).width
+}
+
+test "nothing that's done at random breaks the page" {
+  set_time_limit(180s)
+  open_tab("/").run_random_steps(150)
+}
