@@ -30,5 +30,8 @@ pub fn Shot.frame(self, camera: Camera, held: Rect?) -> Rect {
 
   x = (held else wide).center().x + wide.width * @tall_shift / 200
   scale = (wide.height * @tall_height).ceil_div(100 * camera.version.down)
-  camera.fit(Point { x, y: wide.center().y }, scale, subject: held)
+
+  // A broad subject gets a tenth of its width to spare, so that it doesn't touch a phone's edges.
+  airy = ((held?.width else 0) * 11).ceil_div(10 * camera.version.across)
+  camera.fit(Point { x, y: wide.center().y }, max(scale, airy), subject: held)
 }

@@ -10,7 +10,7 @@ test "the tall frame is the middle of the wide one, at the same height" {
 
 test "it centers on a held subject, and grows if that's too broad" {
   expect plain.frame(tall, rect(1100, 2100, 200, 200)) == rect(795, 2000, 810, 1440)
-  expect plain.frame(tall, rect(1100, 2100, 1800, 200)) == rect(1100, 1120, 1800, 3200)
+  expect plain.frame(tall, rect(1100, 2100, 1800, 200)) == rect(1010, 960, 1980, 3520)
 }
 
 test "it can be shifted and given more height, but not off its subject" {
