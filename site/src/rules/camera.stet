@@ -73,3 +73,10 @@ pub proof fn too_large_means_no_frame_has_room(camera: Camera, subject: Rect, fr
   require camera.allows(frame) and frame.contains(subject)
   claim camera.can_hold(subject)
 }
+
+// Fitting does no harm: a frame that already keeps the rules is left exactly as it was set.
+pub proof fn a_good_frame_is_left_alone(camera: Camera, frame: Rect, subject: Rect?) {
+  require camera.allows(frame) and frame.width >= least_scale * camera.version.across
+  require if subject is some(held) { frame.contains(held) }
+  claim camera.cover(frame, subject: subject) == frame
+}

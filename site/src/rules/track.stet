@@ -14,6 +14,13 @@ pub fn frames(plan: Plan, version: Version) -> List<Rect> {
   // None shows anything beyond the artwork's edge, at a keyframe or between two.
   claim every frame in result { plan.camera(version).allows(frame) }
 
+  // The camera stays on each keyframe's own frame for all of its hold.
+  claim every keyframe in keyframes {
+    every at in keyframe.arrives..=keyframe.leaves {
+      result[at] == plan.frame_of(keyframe.shot, version)
+    }
+  }
+
   // A subject is in view for all of its hold, or is reported.
   claim every keyframe in keyframes {
     every at in keyframe.arrives..=keyframe.leaves {
