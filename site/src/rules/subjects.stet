@@ -30,7 +30,8 @@ pub fn mark(edit plan: Plan, id: Int, wanted: Rect) {
   })
 }
 
-// Holds a subject in close-up. A new keyframe stays for a second, if there's room.
+// Holds a subject in close-up. A new keyframe stays for a second, but leaves at least half of the
+// time before the next one for the move.
 pub fn visit(edit plan: Plan, id: Int, frame: Int) {
   area = plan.subjects.get(id)?.area else return
   existing = plan.timeline.shot_at(frame)
@@ -43,7 +44,8 @@ pub fn visit(edit plan: Plan, id: Int, frame: Int) {
   })
 
   if existing is none and plan.timeline.index_at(frame) is some(index) {
-    leaves = frame + plan.timeline.rate.frames(1.0)
+    next = plan.timeline.keyframes.get(index + 1)?.arrives else plan.timeline.frame_count
+    leaves = frame + min(plan.timeline.rate.frames(1.0), (next - frame) / 2)
     plan.timeline.hold_until(index, leaves)
   }
 }

@@ -29,3 +29,10 @@ test "a tour lengthens the video, up to its limit" {
   mark(edit made, 100, rect(0, 0, 10, 10))
   expect tour(made) is none
 }
+
+test "a visit just before a keyframe leaves time to move there" {
+  var made = plan_of([on_gull, on_gull])
+  visit(edit made, train, 70)
+  expect made.timeline.keyframes.map(it => (it.arrives, it.leaves))
+    == [(0, 30), (70, 80), (90, 120)]
+}
