@@ -23,7 +23,10 @@ var listener = shortcuts.Listener()
 
 pub fn press(event: KeyEvent) {
   // With no drag to cancel, Escape is left for whatever is open.
-  usable = @all.filter(command => command.id != :cancel or editor.has_draft)
+  var usable = @all.filter(command => command.id != :cancel or editor.has_draft)
+
+  // A Mac's Delete key is Backspace to the browser.
+  usable.push(shortcuts.Command { id: Action.delete, label: "Delete", keys: "backspace" })
   if @listener.press(event, usable) is some(id) { run(id) }
 }
 

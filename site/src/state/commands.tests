@@ -21,7 +21,7 @@ test "adding a keyframe twice adds one, and Delete follows the tool" {
   tab.press("ctrl+z")
   tab.click("Subjects")
   tab.click(role(:button, "Cat"))
-  tab.press("delete")
+  tab.press(each("delete", "backspace"))
   expect tab.count(css(".marker")) == 7 and tab.is_visible("4 subjects")
 }
 
