@@ -1,0 +1,52 @@
+import ./framing
+import ./rate { Rate }
+import ./subjects
+import ./track
+
+// A rectangle in hundredths of the artwork, which may be empty, inside out or far over the edge.
+data Rough { x: i8, y: i8, width: i8, height: i8 }
+
+type Edit =
+  | reframe(at: u8, wanted: Rough)
+  | mark(id: u8, wanted: Rough)
+  | visit(id: u8, at: u8)
+  | remove_subject(id: u8)
+  | slide(index: u8, to: i16)
+  | resize(Artwork)
+  | set_rate(Rate)
+  | tour
+
+fn Rough.on(self, made: Plan) -> Rect {
+  (across, down) = (made.artwork.width * 10, made.artwork.height * 10)
+  Rect { x: across * @x, y: down * @y, width: across * @width, height: down * @height }
+}
+
+fn apply(edit made: Plan, change: Edit) {
+  (frames, keyframes) = (made.timeline.frame_count, made.timeline.keyframes.size)
+  before = copy made
+  match change {
+    :reframe(at, wanted) => framing.reframe(edit made, frames * at / 256, wanted.on(before))
+    :mark(id, wanted) => subjects.mark(edit made, id % 3, wanted.on(before))
+    :visit(id, at) => subjects.visit(edit made, id % 3, frames * at / 256)
+    :remove_subject(id) => made.remove_subject(id % 3)
+    :slide(index, to) => made.timeline.slide(Int(index) % keyframes, to)
+    :resize(artwork) => made = before.resized(artwork)
+    :set_rate(chosen) => made.timeline = before.timeline.with_rate(chosen) else return
+    :tour => made.timeline = subjects.tour(before) else panic("three subjects always fit")
+  }
+}
+
+// The claims say nothing of a call that panics, which is what this looks for.
+test "after any edits, a plan has its frames and can be read back" (
+  artwork: Artwork,
+  changes: List<Edit>,
+) {
+  set_time_limit(120s)
+  var made = Plan.blank(artwork)
+  for change in changes { apply(edit made, change) }
+  for version in Version.all {
+    expect track.frames(made, version).all(frame => made.artwork.bounds().contains(frame))
+  }
+
+  expect json.try_decode<Plan>(json.encode(made)) == made
+}
