@@ -75,3 +75,12 @@ test "editing goes on when the browser can't save" {
   tab.pointer_up()
   expect second_arrival(tab) == "5.00 s"
 }
+
+test "the ruler, a keyframe and the playhead agree on where four seconds is" {
+  tab = open_tab("/")
+  tab.click("Keyframe 2")
+  left = tab.bounding_box(css("#lanes")).x + x_of(tab, 120)
+  for part in [css(".ruler span", text: "4 s"), css(".marker.current"), css(".playhead")] {
+    expect tab.bounding_box(part).x.is_near(left, 1.5)
+  }
+}

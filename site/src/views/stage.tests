@@ -61,3 +61,18 @@ test "a second finger drops the edit and magnifies the stage" {
   tab.finger_up()
   expect tab.is_disabled("Undo") and tab.attribute(css("#stage"), "viewBox") != before
 }
+
+test "names and numbers stay by their outlines, however the stage is magnified" {
+  tab = open_tab("/")
+  if each(false, true) { tab.click("Zoom in") }
+  names = tab.bounding_boxes(css(".subject-name"))
+  for index, box in tab.bounding_boxes(css(".subject")) {
+    expect names[index].x.is_near(box.x + 6.0, 2.0)
+    expect (names[index].y + names[index].height).is_near(box.y, 2.0)
+  }
+
+  numbers = tab.bounding_boxes(css(".keyframe-number"))
+  for index, box in tab.bounding_boxes(css(".framing")) {
+    expect numbers[index].x.is_near(box.x + 5.0, 2.0) and numbers[index].y.is_near(box.y + 5.0, 2.0)
+  }
+}
