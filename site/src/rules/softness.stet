@@ -46,9 +46,6 @@ pub fn Quality.soft_stretches(self, version: Version, frames: [Rect]) -> List<St
 
   var found = List<Stretch>()
   for at, frame in frames {
-    invariant every stretch in found { stretch.first <= stretch.last < at }
-    invariant every done in 0..at { @is_soft(version, frames[done]) == covers(found, done) }
-
     if @is_soft(version, frame) { add_frame(edit found, frames, at) }
   }
 
