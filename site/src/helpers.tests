@@ -42,6 +42,9 @@ pub fn outline(tab: BrowserTab, selector: Str) -> Text {
   ["x", "y", "width", "height"].map(name => tab.attribute(css(selector), name) else "?").join(" ")
 }
 
+// The figures under the wide and the tall preview.
+pub fn captions(tab: BrowserTab) -> List<Text> { tab.texts(css(".preview figcaption")) }
+
 // Drags between two of the artwork's pixels, and leaves the pointer down.
 pub fn pull(tab: BrowserTab, from: (F64, F64), to: (F64, F64)) {
   tab.point_at(css("#stage"), from.0, from.1)

@@ -1,5 +1,5 @@
 import test_tabs { css, open_tab }
-import ../helpers { enter, scrub_to, shown }
+import ../helpers { captions, enter, scrub_to, shown }
 
 with test_tabs
 
@@ -73,4 +73,41 @@ test "the journey from the cat to the whale pulls back, unless it's told not to"
 
   // That's a quarter of the way, by ratio, from 2400 to 3840.
   expect helpers.rounded(shown(tab).0)[2] == 2699
+}
+
+test "a keyframe that's added where a subject is kept holds it, and both frames stay" {
+  tab = open_tab("/")
+  tab.click("Keyframe 2")
+  tab.type("Keep in view", "Lighthouse")
+  enter(tab, "Width", "12000")
+  scrub_to(tab, 75)
+  before = captions(tab)
+  expect before == ["Wide 8198 × 4611 at 119, 2839", "Tall 2594 × 4611 at 623, 2839"]
+  if each(false, true) { tab.press("a") } else { tab.click("Add a keyframe here") }
+  expect captions(tab) == before
+  expect tab.texts(css(".held-name"))[..4] == ["Lighthouse", "Lighthouse", "Lighthouse", "Train"]
+  tab.click("Undo")
+  expect tab.count(css(".marker")) == 6 and captions(tab) == before
+}
+
+test "a keyframe that's added where the camera rests has the same subject and tall frame" {
+  tab = open_tab("/")
+  enter(tab, "Tall: more room", "160")
+  enter(tab, "Tall: left or right", "20")
+  enter(tab, "At (s)", "2")
+  scrub_to(tab, 15)
+  tab.click("Add a keyframe here")
+  expect shown(tab) == ("200 3600 5600 3150", "1062.5 2655 2835 5040")
+  expect tab.texts(css(".current .held-name")) == ["Lighthouse"]
+}
+
+test "where no subject is kept, a new keyframe holds nothing, and its sliders come nearest" {
+  tab = open_tab("/")
+  scrub_to(tab, 75)
+  wide = shown(tab).0
+  expect captions(tab)[1] == "Tall 4157 × 7391 at 4290, 281"
+  tab.click("Add a keyframe here")
+  expect captions(tab)[1] == "Tall 4158 × 7392 at 4281, 0" and shown(tab).0 == wide
+  expect tab.value("Tall: left or right") == "16" and tab.value("Tall: more room") == "236"
+  expect tab.value("Keep in view") == ""
 }

@@ -1,5 +1,5 @@
 import test_tabs { css, open_tab }
-import ../helpers { drag, outline, pull, rounded, scrub_to, shown }
+import ../helpers { drag, enter, outline, pull, rounded, scrub_to, shown }
 
 with test_tabs
 
@@ -38,6 +38,21 @@ test "a drag between keyframes adds one, but a click only goes to one" {
   expect tab.texts(css(".marker.current button")) == ["2"] and tab.count(css(".marker")) == 7
   drag(tab, (14_500.0, 6000.0), (14_500.0, 6000.0))
   expect shown(tab).0 == "12700 5200 2400 1350" and tab.count(css(".marker")) == 7
+}
+
+test "a keyframe that's made by a drag holds the kept subject only while that's in its frame" {
+  tab = open_tab("/")
+  enter(tab, "At (s)", "2")
+  scrub_to(tab, 15)
+  drag(tab, (4000.0, 5000.0), (4500.0, 5000.0))
+  expect rounded(shown(tab).0) == [700, 3600, 5600, 3150]
+  expect rounded(shown(tab).1) == [1034, 3600, 1772, 3150]
+  expect tab.texts(css(".current .held-name")) == ["Lighthouse"]
+  tab.click("Undo")
+  drag(tab, (4000.0, 5000.0), (10_000.0, 5000.0))
+  expect rounded(shown(tab).0) == [6200, 3600, 5600, 3150]
+  expect rounded(shown(tab).1) == [8114, 3600, 1772, 3150]
+  expect tab.value("Keep in view") == ""
 }
 
 test "a drag follows the pointer on a magnified stage" {
