@@ -11,6 +11,16 @@ pub fn rect(x: Int, y: Int, width: Int, height: Int) -> Rect {
   Rect { x: x * 1000, y: y * 1000, width: width * 1000, height: height * 1000 }
 }
 
+// A part of any artwork, in shares out of 255.
+pub data Patch { x: u8, y: u8, width: u8, height: u8 }
+
+pub fn Patch.on(self, artwork: Artwork) -> Rect {
+  (across, down) = (artwork.width, artwork.height)
+  artwork.place(
+    rect(across * @x / 255, down * @y / 255, across * @width / 255, down * @height / 255)
+  )
+}
+
 pub const gull = 1
 pub const train = 2
 

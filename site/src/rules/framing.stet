@@ -5,6 +5,7 @@ import ./plan { Plan }
 import ./shot { Shot, most_tall_height }
 import ./softness { Stretch }
 import ./timeline { Keyframe }
+import ./track
 
 pub fn tightest_at(plan: Plan, point: Point) -> Keyframe? {
   under = plan.timeline.keyframes.filter(it => plan.frame_of(it.shot, :wide).has(point))
@@ -20,6 +21,21 @@ pub fn reframe(edit plan: Plan, frame: Int, wanted: Rect) {
     ..(existing else Shot { framing: fitted }),
     framing: fitted,
   })
+}
+
+// Makes a keyframe of what's showing at this moment.
+pub fn add_keyframe(edit plan: Plan, frame: Int) {
+  // Each frame keeps the subject that it kept before, so `track.frames` still has that in view.
+  claim every at in 0..plan.timeline.frame_count {
+    plan.timeline.kept_at(at) == (old plan).timeline.kept_at(at)
+  }
+
+  // There's a keyframe here, with the wide frame that was showing.
+  claim plan.timeline.shot_at(frame) is some(shot)
+    and plan.frame_of(shot, :wide) == track.frames(old plan, :wide)[frame]
+
+  wide = track.frames(plan, :wide)[frame]
+  reframe(edit plan, frame, wide)
 }
 
 // The wide frame stays where it is, unless the subject is out of view.

@@ -1,6 +1,8 @@
-import ../helpers { gull, plan_of, rect }
+import ../helpers { Patch, gull, plan_of, rect }
+import ./geometry { Artwork }
+import ./shot { TallHeight, TallShift }
 import ./softness { Quality }
-import ./track
+import ./timeline { Timeline }
 
 test "widening every soft stretch leaves none" (
   sizes: [u8; 3],
@@ -18,4 +20,70 @@ test "widening every soft stretch leaves none" (
   }
 
   expect quality.soft_stretches(version, track.frames(made, version)).is_empty()
+}
+
+data Stop { framing: Patch, is_free: Bool, tall_shift: TallShift, tall_height: TallHeight }
+
+// The camera rests until frame 2, moves until frame 8, and then rests again.
+data Journey { artwork: Artwork, subject: Patch, stops: [Stop; 2] }
+type FreeFrame = Int where 0 <= it <= 10 and it != 2 and it != 8
+
+fn Journey.planned(self) -> Plan {
+  keyframes = List.filled_by(2, i => Keyframe {
+    arrives: 2 + i * 6,
+    leaves: 2 + i * 6,
+    shot: Shot {
+      framing: @stops[i].framing.on(@artwork),
+      subject: if @stops[i].is_free { none } else { gull },
+      tall_shift: @stops[i].tall_shift,
+      tall_height: @stops[i].tall_height,
+    },
+  })
+
+  var made = Plan(@artwork, Timeline.of(:fps_30, 11, keyframes) else panic("they're in order"))
+  made.set_subject(gull, "Gull", @subject.on(@artwork))
+  made
+}
+
+fn Journey.keeps_subject(self, frame: FreeFrame) -> Bool {
+  (frame > 8 or not @stops[0].is_free) and (frame < 2 or not @stops[1].is_free)
+}
+
+test "no setting of a slider comes nearer to the old tall frame than a new keyframe's" (
+  journey: Journey,
+  frame: FreeFrame,
+) {
+  var made = journey.planned()
+  before = track.frames(made, :tall)[frame]
+  add_keyframe(edit made, frame)
+  after = track.frames(made, :tall)[frame]
+  if frame < 2 or frame > 8 { expect after == before }
+
+  added = made.timeline.shot_at(frame) else panic("a keyframe was added")
+  for tall_height in 100..=300 {
+    other = made.frame_of(Shot { ..added, tall_height }, :tall)
+    expect (after.height - before.height).abs() <= (other.height - before.height).abs()
+  }
+
+  for tall_shift in -100..=100 {
+    other = made.frame_of(Shot { ..added, tall_shift }, :tall)
+    expect (after.center().x - before.center().x).abs()
+      <= (other.center().x - before.center().x).abs()
+  }
+}
+
+test "a drawn keyframe stays where it's put, and holds a kept subject that's all inside it" (
+  journey: Journey,
+  frame: FreeFrame,
+  drawn: Patch,
+) {
+  var made = journey.planned()
+  wide = made.camera(:wide).cover(drawn.on(journey.artwork))
+  reframe(edit made, frame, drawn.on(journey.artwork))
+  expect track.frames(made, :wide)[frame] == wide
+  if journey.keeps_subject(frame) and wide.contains(journey.subject.on(journey.artwork)) {
+    expect made.timeline.shot_at(frame) == Shot { framing: wide, subject: gull }
+  } else {
+    expect made.timeline.shot_at(frame) == Shot { framing: wide }
+  }
 }

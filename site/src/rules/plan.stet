@@ -39,6 +39,10 @@ pub fn Plan.camera(self, version: Version) -> Camera { Camera { artwork: @artwor
 pub fn Plan.held_by(self, shot: Shot) -> read Subject? { @subjects.get(try shot.subject) }
 pub fn Plan.held_area(self, shot: Shot) -> Rect? { @held_by(shot)?.area }
 
+pub fn Plan.kept_area(self, frame: Int) -> Rect? {
+  @subjects.get(try @timeline.kept_at(frame))?.area
+}
+
 pub fn Plan.frame_of(self, shot: Shot, version: Version) -> Rect {
   shot.frame(@camera(version), @held_area(shot))
 }

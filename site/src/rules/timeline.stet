@@ -54,6 +54,26 @@ pub fn Timeline.phase_at(self, frame: Int) -> Phase {
   if next == 0 or frame >= @keyframes[next].arrives { :resting(next) } else { :moving(next) }
 }
 
+// The id of the subject that's kept in view at this frame. A move keeps one if both its ends hold
+// it.
+pub fn Timeline.kept_at(self, frame: Int) -> Int? {
+  spec first = @keyframes[0]
+  spec last = @keyframes[@keyframes.size - 1]
+  claim if frame < first.arrives { result == first.shot.subject }
+  claim if frame > last.leaves { result == last.shot.subject }
+  claim every keyframe in @keyframes {
+    if keyframe.arrives <= frame <= keyframe.leaves { result == keyframe.shot.subject }
+  }
+
+  match @phase_at(frame) {
+    :resting(on) => @keyframes[on].shot.subject
+    :moving(to) => {
+      subject = @keyframes[to].shot.subject
+      if @keyframes[to - 1].shot.subject == subject { subject } else { none }
+    }
+  }
+}
+
 pub fn Timeline.index_at(self, frame: Int) -> Int? {
   @keyframes.find_where(it => it.arrives <= frame <= it.leaves)
 }

@@ -3,7 +3,6 @@ import ./camera { Version }
 import ./geometry { Rect }
 import ./move { Move }
 import ./plan { Plan }
-import ./shot { Shot }
 
 pub fn frames(plan: Plan, version: Version) -> List<Rect> {
   spec keyframes = plan.timeline.keyframes
@@ -24,7 +23,7 @@ pub fn frames(plan: Plan, version: Version) -> List<Rect> {
   // A subject is in view for all of its hold, or is reported.
   claim every keyframe in keyframes {
     every at in keyframe.arrives..=keyframe.leaves {
-      shows_or_reports(plan, version, keyframe.shot, result[at])
+      shows_or_reports(plan, version, keyframe.shot.subject, result[at])
     }
   }
 
@@ -32,9 +31,14 @@ pub fn frames(plan: Plan, version: Version) -> List<Rect> {
   claim every i in 1..keyframes.size {
     every at in keyframes[i - 1].leaves..keyframes[i].arrives {
       if keyframes[i - 1].shot.subject == keyframes[i].shot.subject {
-        shows_or_reports(plan, version, keyframes[i].shot, result[at])
+        shows_or_reports(plan, version, keyframes[i].shot.subject, result[at])
       }
     }
+  }
+
+  // And it goes for wherever a subject is kept, which includes the rests at the video's two ends.
+  claim every at in 0..result.size {
+    shows_or_reports(plan, version, plan.timeline.kept_at(at), result[at])
   }
 
   moves = List.filled_by(plan.timeline.keyframes.size - 1, i => move_after(plan, version, i))
@@ -54,8 +58,8 @@ pub fn too_large(plan: Plan, version: Version) -> List<Int> {
   })
 }
 
-spec fn shows_or_reports(plan: Plan, version: Version, shot: Shot, frame: Rect) -> Bool {
-  id = shot.subject else return true
+spec fn shows_or_reports(plan: Plan, version: Version, subject: Int?, frame: Rect) -> Bool {
+  id = subject else return true
   area = plan.subjects.get(id)?.area else return true
   fits_across = frame.x <= area.x and area.x + area.width <= frame.x + frame.width
   fits_down = frame.y <= area.y and area.y + area.height <= frame.y + frame.height
@@ -75,10 +79,9 @@ fn frame_at(plan: Plan, version: Version, moves: [Move], at: Int) -> Rect {
     :moving(next) => {
       (from, to) = (keyframes[next - 1], keyframes[next])
       (center, scale) = moves[next - 1].at(F64(at - from.leaves) / F64(to.arrives - from.leaves))
-      held = if from.shot.subject == to.shot.subject { plan.held_area(to.shot) } else { none }
 
       // The move only proposes a frame, so its floating-point sums need no proof.
-      plan.camera(version).fit(center, scale, subject: held)
+      plan.camera(version).fit(center, scale, subject: plan.kept_area(at))
     }
   }
 }

@@ -1,4 +1,5 @@
 import ../helpers { gull, plan_of, rect, train }
+import ./shot { Shot }
 
 const whole = Shot { framing: rect(0, 0, 16_000, 9000) }
 const corner = Shot { framing: rect(0, 0, 4000, 2250) }

@@ -94,9 +94,9 @@ pub fn tap(point: Point) {
 }
 
 pub fn add_keyframe() {
-  (frame, shown) = (playback.frame, editor.rect_at(:wide, playback.frame))
+  frame = playback.frame
   playback.pause()
-  editor.change(it => framing.reframe(edit it, frame, shown))
+  editor.change(it => framing.add_keyframe(edit it, frame))
 }
 
 pub fn delete() {
