@@ -34,8 +34,11 @@ These are proved for every plan, in `site/src/rules`. Most of the claims are in 
 - **No frame shows anything beyond the artwork's edge,** at a keyframe or between two, and each is
   exactly 16:9 or 9:16.
 - **A held subject is wholly inside both versions, or is on that version's list of subjects that
-  are too large.** That covers every frame of its hold, and of a move between two keyframes that
-  both hold it. It's listed only if no frame of that shape inside the artwork could contain it.
+  are too large.** That covers every frame of its hold, and wherever it's *kept*: in a move between
+  two keyframes that both hold it, and in the rest before the first keyframe or after the last, if
+  that one holds it. It's listed only if no frame of that shape inside the artwork could contain it.
+- **Adding a keyframe with the button or its key never takes a kept subject out of either version.**
+  Every frame keeps the subject that it kept before, and the wide frame at that moment is unchanged.
 - **Each version's export has exactly one row for each frame,** in order, with that frame's
   rectangle. Writing the rows out as text is only tested, as are their times, centers and scales.
 - The camera is still throughout a hold, and a wide framing that keeps the rules and is at least 16
@@ -47,8 +50,9 @@ These are proved for every plan, in `site/src/rules`. Most of the claims are in 
 The proofs say nothing of a call that panics. Generated runs of edits look for those.
 
 The rest is only tested: that a zoom feels even, that a long journey pulls back, that a move curves
-away from an edge without bumping into it, where the tall frame is put, that Widen works, and all
-that the page draws and does. The After Effects text has never been pasted into After Effects.
+away from an edge without bumping into it, where the tall frame is put, what a dragged or drawn
+keyframe holds, that Widen works, and all that the page draws and does. The After Effects text has
+never been pasted into After Effects.
 
 ## Choices that the brief left open
 
@@ -58,6 +62,11 @@ that the page draws and does. The After Effects text has never been pasted into 
   Each version decides for itself, so the tall one pulls back more for a sideways trip.
 - **The tall frame** is as high as the wide one and is centered across on the held subject. It grows
   if the subject is too broad, and two sliders adjust it.
+- **A keyframe from the button or its key** starts with the sliders that come nearest to the tall
+  frame that was showing: first in size, and then from left to right. If several settings give the
+  same frame, it gets the least.
+- **A keyframe that's made by dragging or drawing** holds the kept subject if its wide frame contains
+  all of it, and otherwise nothing. Its sliders start at 0 and 100.
 - **A subject that's too large** gets the largest frame there is.
 - **Soft** means that a pixel of the artwork fills more than one of the video. That tolerance is in
   the video's settings, above the timeline.

@@ -2,7 +2,7 @@
 import ./camera { Version }
 import ./geometry { Point, Rect }
 import ./plan { Plan }
-import ./shot { Shot, most_tall_height }
+import ./shot { Shot, most_tall_height, tall_heights, tall_shifts }
 import ./softness { Stretch }
 import ./timeline { Keyframe }
 import ./track
@@ -14,13 +14,22 @@ pub fn tightest_at(plan: Plan, point: Point) -> Keyframe? {
 
 // Frames `wanted` at this moment, as nearly as is allowed. Between keyframes, that adds one.
 pub fn reframe(edit plan: Plan, frame: Int, wanted: Rect) {
-  existing = plan.timeline.shot_at(frame)
-  held = if existing is some(shot) { plan.held_area(shot) } else { none }
-  fitted = plan.camera(:wide).cover(wanted, subject: held)
-  plan.timeline.set_shot_at(frame, Shot {
-    ..(existing else Shot { framing: fitted }),
-    framing: fitted,
-  })
+  wide = plan.camera(:wide)
+  shot = match plan.timeline.shot_at(frame) {
+    some(existing) => Shot {
+      ..existing,
+      framing: wide.cover(wanted, subject: plan.held_area(existing)),
+    }
+    none => drawn_shot(plan, frame, wide.cover(wanted))
+  }
+
+  plan.timeline.set_shot_at(frame, shot)
+}
+
+// It lets go of a kept subject that's not all inside it, so that the frame can be dragged away.
+fn drawn_shot(plan: Plan, frame: Int, framing: Rect) -> Shot {
+  is_inside = plan.kept_area(frame) is some(area) and framing.contains(area)
+  Shot { framing, subject: if is_inside { plan.timeline.kept_at(frame) } else { none } }
 }
 
 // Makes a keyframe of what's showing at this moment.
@@ -35,7 +44,32 @@ pub fn add_keyframe(edit plan: Plan, frame: Int) {
     and plan.frame_of(shot, :wide) == track.frames(old plan, :wide)[frame]
 
   wide = track.frames(plan, :wide)[frame]
-  reframe(edit plan, frame, wide)
+  if plan.timeline.shot_at(frame) is not none { return reframe(edit plan, frame, wide) }
+
+  plain = Shot { framing: wide, subject: plan.timeline.kept_at(frame) }
+  added = with_tall_near(plan, plain, track.frames(plan, :tall)[frame])
+  plan.timeline.set_shot_at(frame, added)
+}
+
+// Sets the sliders for the size that's nearest to `wanted`, and then for the nearest place.
+fn with_tall_near(plan: Plan, shot: Shot, wanted: Rect) -> Shot {
+  claim result.framing == shot.framing and result.subject == shot.subject
+
+  tall_height = best_setting(tall_heights, it => {
+    plan.frame_of(Shot { ..shot, tall_height: it }, :tall).height - wanted.height
+  })
+
+  tall_shift = best_setting(tall_shifts, it => {
+    plan.frame_of(Shot { ..shot, tall_height, tall_shift: it }, :tall).center().x
+      - wanted.center().x
+  })
+
+  Shot { ..shot, tall_height, tall_shift }
+}
+
+// Each setting is tried, since an edge or the subject can stop the frame. In a tie, the least wins.
+fn best_setting(settings: [Int], miss: fn(Int) -> Int) -> Int {
+  settings.min_by(it => (miss(it).abs(), it.abs())) else panic("a slider has settings")
 }
 
 // The wide frame stays where it is, unless the subject is out of view.

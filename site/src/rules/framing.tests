@@ -1,5 +1,6 @@
 import ../helpers { Patch, gull, plan_of, rect }
 import ./geometry { Artwork }
+import ./sample
 import ./shot { TallHeight, TallShift }
 import ./softness { Quality }
 import ./timeline { Timeline }
@@ -20,6 +21,43 @@ test "widening every soft stretch leaves none" (
   }
 
   expect quality.soft_stretches(version, track.frames(made, version)).is_empty()
+}
+
+test "the lighthouse stays in both versions on either side of a new keyframe" {
+  var made = sample.harbor()
+  second = holding(made, made.timeline.keyframes[1].shot, 1)
+  made.timeline.set_shot_at(120, second)
+  reframe(edit made, 120, Rect.around(second.framing.center(), 12_000_000, 0))
+  add_keyframe(edit made, 75)
+  for version in Version.all {
+    expect track.frames(made, version)[..151].all(it => it.contains(rect(1500, 3820, 840, 2560)))
+  }
+}
+
+test "adding a keyframe where there's one already leaves its settings alone" {
+  shot = Shot {
+    framing: rect(0, 0, 16_000, 9000),
+    subject: gull,
+    tall_shift: -90,
+    tall_height: 250,
+  }
+
+  var made = plan_of([shot])
+  add_keyframe(edit made, 10)
+  expect made == plan_of([shot])
+}
+
+test "of the settings that give the same tall frame, a new keyframe gets the least" {
+  shot = Shot {
+    framing: rect(0, 0, 16_000, 9000),
+    subject: gull,
+    tall_shift: -90,
+    tall_height: 250,
+  }
+
+  var made = plan_of([shot])
+  add_keyframe(edit made, 200)
+  expect made.timeline.shot_at(200) == Shot { ..shot, tall_shift: 0, tall_height: 107 }
 }
 
 data Stop { framing: Patch, is_free: Bool, tall_shift: TallShift, tall_height: TallHeight }

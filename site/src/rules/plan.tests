@@ -8,6 +8,7 @@ data Rough { x: i8, y: i8, width: i8, height: i8 }
 
 type Edit =
   | reframe(at: u8, wanted: Rough)
+  | add_keyframe(at: u8)
   | mark(id: u8, wanted: Rough)
   | visit(id: u8, at: u8)
   | remove_subject(id: u8)
@@ -26,6 +27,7 @@ fn apply(edit made: Plan, change: Edit) {
   before = copy made
   match change {
     :reframe(at, wanted) => framing.reframe(edit made, frames * at / 256, wanted.on(before))
+    :add_keyframe(at) => framing.add_keyframe(edit made, frames * at / 256)
     :mark(id, wanted) => subjects.mark(edit made, id % 3, wanted.on(before))
     :visit(id, at) => subjects.visit(edit made, id % 3, frames * at / 256)
     :remove_subject(id) => made.remove_subject(id % 3)

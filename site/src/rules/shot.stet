@@ -9,6 +9,10 @@ pub const most_tall_height = 300
 pub type TallShift = Int where -100 <= it <= 100
 pub type TallHeight = Int where 100 <= it <= most_tall_height
 
+// Every setting of the two sliders, in rising order.
+pub const tall_shifts: List<Int> = List.filled_by(201, i => i - 100)
+pub const tall_heights: List<Int> = List.filled_by(most_tall_height - 99, i => i + 100)
+
 pub data Shot is Json {
   framing: SavedRect,             // The wide frame, before it makes room for the subject.
   subject: Int? = none,           // The id of the subject that's held.
@@ -24,6 +28,8 @@ pub fn Shot.frame(self, camera: Camera, held: Rect?) -> Rect {
   claim if held is some(area) and camera.artwork.bounds().contains(area) and camera.can_hold(area) {
     result.contains(area)
   }
+
+  claim camera.cover(result, subject: held) == result
 
   wide = Camera { ..camera, version: :wide }.cover(@framing, subject: held)
   if camera.version == :wide { return wide }

@@ -41,6 +41,11 @@ pub fn frames(plan: Plan, version: Version) -> List<Rect> {
     shows_or_reports(plan, version, plan.timeline.kept_at(at), result[at])
   }
 
+  // Fitting a frame again wouldn't move it, so any of them can become a keyframe.
+  claim every at in 0..result.size {
+    plan.camera(version).cover(result[at], subject: plan.kept_area(at)) == result[at]
+  }
+
   moves = List.filled_by(plan.timeline.keyframes.size - 1, i => move_after(plan, version, i))
   List.filled_by(plan.timeline.frame_count, at => frame_at(plan, version, moves, at))
 }
@@ -73,6 +78,9 @@ fn move_after(plan: Plan, version: Version, index: Int) -> Move {
 }
 
 fn frame_at(plan: Plan, version: Version, moves: [Move], at: Int) -> Rect {
+  claim shows_or_reports(plan, version, plan.timeline.kept_at(at), result)
+  claim plan.camera(version).cover(result, subject: plan.kept_area(at)) == result
+
   keyframes = plan.timeline.keyframes
   match plan.timeline.phase_at(at) {
     :resting(on) => plan.frame_of(keyframes[on].shot, version)
