@@ -1,4 +1,5 @@
-import test_tabs { BrowserTab, css }
+import json
+import test_tabs { BrowserTab, css, open_blank_tab, role }
 import ./rules/geometry { Artwork, Point, Rect }
 import ./rules/plan { Plan, Subject }
 import ./rules/shot { Shot }
@@ -38,6 +39,26 @@ pub fn plan_of(shots: [Shot]) -> Plan {
   made.set_subject(gull, "Gull", rect(2000, 2000, 400, 300))
   made.set_subject(train, "Train", rect(8000, 6000, 6400, 500))
   made
+}
+
+pub const panorama = Artwork { width: 20_000, height: 5000 }
+pub const upright = Artwork { width: 4000, height: 12_000 }
+
+pub fn open_saved(text: Str) -> BrowserTab {
+  tab = open_blank_tab()
+  tab.store(:local, "plan", text)
+  tab.visit("/")
+  tab
+}
+
+// A blank plan with one subject, which is selected.
+pub fn open_with_tower(artwork: Artwork, area: Rect) -> BrowserTab {
+  var made = Plan.blank(artwork)
+  made.set_subject(1, "Tower", area)
+  tab = open_saved(json.encode(made))
+  tab.click("Subjects")
+  tab.click(role(:button, "Tower"))
+  tab
 }
 
 // The parts of the artwork that the wide and the tall preview show, each as "x y width height".

@@ -1,5 +1,5 @@
 import test_tabs { css, open_tab }
-import ../helpers { enter, rounded, shown }
+import ../helpers { enter, open_with_tower, panorama, rect, rounded, shown, upright }
 
 with test_tabs
 
@@ -16,6 +16,35 @@ test "the sample's warnings give their figures, and lead to their frames" {
   expect shown(tab).1 == "5210 0 5400 9600" and tab.count(css(".soft-mark")) == 0
   tab.click(css(".message", showing: "soft"))
   expect tab.texts(css(".is-tall .soft-mark")) == ["Soft 143%"]
+}
+
+test "a subject from edge to edge isn't too large, and both exports have all of it" {
+  (artwork, area, start_column, length) = each(
+    (panorama, rect(3000, 0, 1500, 5000), 3, "5000.000"),
+    (upright, rect(0, 5000, 4000, 800), 2, "4000.000"),
+  )
+
+  tab = open_with_tower(artwork, area)
+  tab.click("Hold it at 0.00 s")
+  expect tab.texts(css(".message")) == [] and tab.is_visible("No warnings")
+  for button in ["Export", "Wide as CSV", "Tall, 1080 × 1920", "Tall as CSV"] { tab.click(button) }
+  expect tab.downloads().map(file => file.text().lines().size) == [601, 601]
+  for file in tab.downloads() {
+    for line in file.text().lines()[1..] {
+      cells = line.split(',').list()
+      expect cells[start_column] == "0.000" and cells[start_column + 2] == length
+    }
+  }
+}
+
+test "a warning rounds the largest frame's size down" {
+  tab = open_with_tower(panorama, rect(3000, 2000, 2812, 1000))
+  tab.click("Hold it at 0.00 s")
+  expect tab.is_visible("No warnings")
+  tab.click("Subjects")
+  enter(tab, "Width", "2813")
+  expect tab.texts(css(".message"))
+    == ["Tall: Tower is too large to fit It's 2813 × 1000, and the largest frame is 2812 × 5000."]
 }
 
 test "Widen goes just far enough, and leaves the other version alone if that's sharp" {
