@@ -1,5 +1,5 @@
 // Where a frame may be. Every frame that's shown or exported comes out of `Camera.fit`.
-import ./geometry { Artwork, Point, Rect, per_pixel }
+import ./geometry { Artwork, Point, Rect, per_pixel, whole_pixels }
 
 // A frame of scale `s` is `across * s` wide and `down * s` high, so its shape is always exact.
 pub table Version | label: Str | across: Int | down: Int {
@@ -24,6 +24,28 @@ pub fn Camera.largest_scale(self) -> Int {
 
 pub fn Camera.can_hold(self, subject: Rect) -> Bool {
   @version.scale_to_cover(subject) <= @largest_scale()
+}
+
+// Some true 16:9 or 9:16 rectangle inside the artwork has room for the subject. So one that's as
+// broad as the subject mustn't be too high, and one that's as high mustn't be too broad.
+pub spec fn Camera.truly_fits(self, subject: Rect) -> Bool {
+  (width, height) = (@artwork.width * 1000, @artwork.height * 1000)
+  subject.width <= width
+    and subject.height <= height
+    and subject.width * @version.down <= height * @version.across
+    and subject.height * @version.across <= width * @version.down
+}
+
+// The largest frame's size in whole pixels, as a warning gives it.
+pub fn Camera.room(self) -> (Int, Int) {
+  claim every subject: Rect {
+    if subject.width % 1000 == 0 and subject.height % 1000 == 0 {
+      @truly_fits(subject)
+        == (subject.width <= result.0 * 1000 and subject.height <= result.1 * 1000)
+    }
+  }
+
+  (whole_pixels(@overview().width), whole_pixels(@overview().height))
 }
 
 // A frame has its version's exact shape, and shows nothing beyond the artwork's edge.

@@ -53,7 +53,7 @@ pub fn frames(plan: Plan, version: Version) -> List<Rect> {
 // The ids of the subjects that are held, but that no frame of this version has room for.
 pub fn too_large(plan: Plan, version: Version) -> List<Int> {
   claim every id in result {
-    plan.subjects.get(id) is some(subject) and not plan.camera(version).can_hold(subject.area)
+    plan.subjects.get(id) is some(subject) and not plan.camera(version).truly_fits(subject.area)
   }
 
   plan.subjects.keys().filter(id => {

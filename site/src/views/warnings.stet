@@ -33,14 +33,12 @@ pub view Warnings() {
 view TooLarge(version: Version, id: Int) {
   subject = editor.plan.subjects.get(id) else return
   first_hold = editor.plan.timeline.keyframes.first_where(it => it.shot.subject == id) else return
-  largest = editor.plan.camera(version).overview()
+  (width, height) = editor.plan.camera(version).room()
 
   <li class="is-{version.name}">
     <button class="plain message" on.click={playback.seek(first_hold.arrives)}>
       <b>"{version.label}: "</b>"{subject.name} is too large to fit "
-      <small>
-        "It's {subject.area.size_text()}, and the largest frame is {largest.size_text()}."
-      </small>
+      <small>"It's {subject.area.size_text()}, and the largest frame is {width} × {height}."</small>
     </button>
   </li>
 }
