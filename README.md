@@ -32,11 +32,14 @@ until the page is reloaded or another tab changes the plan.
 These are proved for every plan, in `site/src/rules`. Most of the claims are in `track.stet`.
 
 - **No frame shows anything beyond the artwork's edge,** at a keyframe or between two, and each is
-  exactly 16:9 or 9:16.
+  exactly 16:9 or 9:16, apart from the largest. That one spans the artwork from edge to edge, and
+  its other side may be short of the exact shape by less than a thousandth of a pixel.
 - **A held subject is wholly inside both versions, or is on that version's list of subjects that
   are too large.** That covers every frame of its hold, and wherever it's *kept*: in a move between
   two keyframes that both hold it, and in the rest before the first keyframe or after the last, if
-  that one holds it. It's listed only if no frame of that shape inside the artwork could contain it.
+  that one holds it. It's listed only if no true 16:9 or 9:16 rectangle inside the artwork contains
+  it, and touching the edge counts as inside. The warning's largest frame is rounded down, so a
+  subject of that size fits, and one that's a pixel broader or higher doesn't.
 - **Adding a keyframe with the button or its key never takes a kept subject out of either version.**
   Every frame keeps the subject that it kept before, and the wide frame at that moment is unchanged.
 - **Each version's export has exactly one row for each frame,** in order, with that frame's

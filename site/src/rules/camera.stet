@@ -1,7 +1,7 @@
 // Where a frame may be. Every frame that's shown or exported comes out of `Camera.fit`.
-import ./geometry { Artwork, Point, Rect, per_pixel, whole_pixels }
+import ./geometry { Artwork, Point, Rect, per_pixel }
 
-// A frame of scale `s` is `across * s` wide and `down * s` high, so its shape is always exact.
+// A frame of scale `s` is `across * s` wide and `down * s` high, unless it's the largest.
 pub table Version | label: Str | across: Int | down: Int {
   wide            | "Wide"     | 16          | 9
   tall            | "Tall"     | 9           | 16
@@ -17,13 +17,19 @@ pub fn Version.scale_to_cover(self, rect: Rect) -> Int {
   max(rect.width.ceil_div(@across), rect.height.ceil_div(@down))
 }
 
-pub fn Camera.largest_scale(self) -> Int {
-  bounds = @artwork.bounds()
-  min(bounds.width / @version.across, bounds.height / @version.down)
+// The largest frame spans the artwork from edge to edge, so its other side may have to be rounded.
+pub fn Camera.largest_width(self) -> Int {
+  min(@artwork.bounds().width, @artwork.bounds().height * @version.across / @version.down)
+}
+
+fn Camera.largest_height(self) -> Int {
+  min(@artwork.bounds().height, @artwork.bounds().width * @version.down / @version.across)
 }
 
 pub fn Camera.can_hold(self, subject: Rect) -> Bool {
-  @version.scale_to_cover(subject) <= @largest_scale()
+  claim result == @truly_fits(subject)
+
+  subject.width <= @largest_width() and subject.height <= @largest_height()
 }
 
 // Some true 16:9 or 9:16 rectangle inside the artwork has room for the subject. So one that's as
@@ -45,17 +51,26 @@ pub fn Camera.room(self) -> (Int, Int) {
     }
   }
 
-  (whole_pixels(@overview().width), whole_pixels(@overview().height))
+  (@largest_width() / per_pixel, @largest_height() / per_pixel)
 }
 
-// A frame has its version's exact shape, and shows nothing beyond the artwork's edge.
+// A frame has its version's shape, and shows nothing beyond the artwork's edge.
 pub spec fn Camera.allows(self, frame: Rect) -> Bool {
   frame.width > 0
-    and frame.width * @version.down == frame.height * @version.across
+    and @has_shape(frame)
     and frame.x >= 0
     and frame.x + frame.width <= @artwork.width * 1000
     and frame.y >= 0
     and frame.y + frame.height <= @artwork.height * 1000
+}
+
+// The shape is exact, except that where one side spans the artwork, the other may be short by less
+// than a thousandth of a pixel.
+spec fn Camera.has_shape(self, frame: Rect) -> Bool {
+  excess = frame.width * @version.down - frame.height * @version.across
+  excess == 0
+    or (frame.width == @artwork.width * 1000 and 0 < excess < @version.across)
+    or (frame.height == @artwork.height * 1000 and 0 < -excess < @version.down)
 }
 
 // Returns the allowed frame that's nearest to the one asked for and has all of `subject` in it.
@@ -67,8 +82,9 @@ pub fn Camera.fit(self, center: Point, scale: Int, subject: Rect? = none) -> Rec
   }
 
   needed = if subject is some(held) { @version.scale_to_cover(held) } else { 0 }
-  fitted = max(scale, needed).clamp(least_scale, @largest_scale())
-  (width, height) = (fitted * @version.across, fitted * @version.down)
+  fitted = max(max(scale, needed), least_scale)
+  width = min(fitted * @version.across, @largest_width())
+  height = min(fitted * @version.down, @largest_height())
 
   var x = center.x - width / 2, y = center.y - height / 2
   if subject is some(held) {

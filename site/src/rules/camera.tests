@@ -1,4 +1,4 @@
-import ../helpers { rect }
+import ../helpers { panorama, rect, upright }
 
 const wide = Camera { artwork: Artwork { width: 8000, height: 4800 }, version: :wide }
 const tall = Camera { ..wide, version: :tall }
@@ -29,4 +29,11 @@ test "a subject is too large from the first pixel that can't fit" {
 test "a frame shows all that it can of a subject that's too large" {
   shown = tall.cover(rect(0, 0, 90, 160), subject: rect(1000, 2000, 4000, 300))
   expect shown == rect(1000, 0, 2700, 4800)
+}
+
+test "the largest frame reaches both edges, and its other side is rounded down" {
+  expect Camera { artwork: panorama, version: :wide }.overview()
+    == Rect { x: 5_555_556, y: 0, width: 8_888_888, height: 5_000_000 }
+  expect Camera { artwork: upright, version: :tall }.overview()
+    == Rect { x: 0, y: 2_444_445, width: 4_000_000, height: 7_111_111 }
 }

@@ -84,11 +84,12 @@ pub fn holding(plan: Plan, shot: Shot, subject: Int?) -> Shot {
 pub fn close_up(plan: Plan, area: Rect) -> Rect {
   wide = plan.camera(:wide)
   airy = wide.version.scale_to_cover(area) * 140 / 100
-  wide.fit(area.center(), max(airy, min(sharp_scale(plan, :wide), wide.largest_scale() / 3)))
+  loosest = wide.largest_width() / wide.version.across / 3
+  wide.fit(area.center(), max(airy, min(sharp_scale(plan, :wide), loosest)))
 }
 
 pub fn can_be_sharp(plan: Plan, version: Version) -> Bool {
-  sharp_scale(plan, version) <= plan.camera(version).largest_scale()
+  plan.quality.sharp_width(version) <= plan.camera(version).largest_width()
 }
 
 // Widens the keyframes in a soft stretch. A move is never tighter than its ends, so that's enough.

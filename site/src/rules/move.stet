@@ -35,7 +35,7 @@ data Pose { x: F64, y: F64, scale: F64 }
 // `felt` is how far it feels from the start of the move.
 data Waypoint { pose: Pose, felt: F64 }
 
-pub type Move { waypoints: List<Waypoint>, pace: Pace }
+pub type Move { camera: Camera, waypoints: List<Waypoint>, pace: Pace }
 
 pub fn Move.new(camera: Camera, from: Rect, to: Rect, pace: Pace, pull_back: PullBack) -> Move {
   controls = control_poses(camera, pose_of(camera, from), pose_of(camera, to), pull_back)
@@ -47,7 +47,7 @@ pub fn Move.new(camera: Camera, from: Rect, to: Rect, pace: Pace, pull_back: Pul
     waypoints.push(last)
   }
 
-  Move { waypoints, pace }
+  Move { camera, waypoints, pace }
 }
 
 // The frame's center and scale once this share of the move's time has passed.
@@ -62,7 +62,7 @@ pub fn Move.at(self, time: F64) -> (Point, Int) {
   (before, after) = (@waypoints[next - 1], @waypoints[next])
   length = after.felt - before.felt
   share = if length > 0.0 { (felt - before.felt) / length } else { 0.0 }
-  evenly_between(before.pose, after.pose, share).rounded()
+  evenly_between(before.pose, after.pose, share).rounded(@camera)
 }
 
 // A journey is long if neither end's frame would reach from the one center to the other. The inner
@@ -81,7 +81,7 @@ fn control_poses(camera: Camera, from: Pose, to: Pose, pull_back: PullBack) -> [
 }
 
 fn widened(camera: Camera, pose: Pose, lift: F64) -> Pose {
-  (center, scale) = Pose { ..pose, scale: pose.scale + lift }.rounded()
+  (center, scale) = Pose { ..pose, scale: pose.scale + lift }.rounded(camera)
   pose_of(camera, camera.fit(center, scale))
 }
 
@@ -118,10 +118,14 @@ fn blend(from: Pose, to: Pose, share: F64) -> Pose {
 
 fn pose_of(camera: Camera, frame: Rect) -> Pose {
   center = frame.center()
-  Pose { x: F64(center.x), y: F64(center.y), scale: F64(frame.width / camera.version.across) }
+  Pose { x: F64(center.x), y: F64(center.y), scale: F64(frame.width) / F64(camera.version.across) }
 }
 
-fn Pose.rounded(self) -> (Point, Int) {
+fn Pose.rounded(self, camera: Camera) -> (Point, Int) {
   center = Point { x: @x.round().to_int_clamped(), y: @y.round().to_int_clamped() }
-  (center, @scale.round().to_int_clamped())
+
+  // The largest frame's scale may have a fraction, without which it wouldn't reach the edges.
+  is_largest = (@scale * F64(camera.version.across)).round() >= F64(camera.largest_width())
+  scale = if is_largest { @scale.ceil() } else { @scale.round() }
+  (center, scale.to_int_clamped())
 }

@@ -1,4 +1,4 @@
-import ../helpers { point, rect }
+import ../helpers { panorama, point, rect }
 import ./camera { Version }
 import ./geometry { Artwork }
 
@@ -33,13 +33,23 @@ test "a move to the same place stays still" {
   expect Move(wide, west, west, :eased, :full).at(0.3) == (west.center(), 100_000)
 }
 
+test "a pan between two of the largest frames reaches both edges all the way" {
+  lens = Camera { artwork: Artwork { ..panorama, height: each(5000..5009) }, version: :wide }
+  from = lens.overview()
+  move = Move(lens, from, Rect { ..from, x: 0 }, :eased, :full)
+  for step in 0..=20 {
+    (center, scale) = move.at(F64(step) / 20.0)
+    expect lens.fit(center, scale).height == lens.artwork.height * 1000
+  }
+}
+
 // These are shares of the artwork, out of 255.
 data Aim { x: u8, y: u8, scale: u8 }
 
 fn Aim.frame(self, camera: Camera) -> Rect {
   bounds = camera.artwork.bounds()
   center = Point { x: bounds.width * @x / 255, y: bounds.height * @y / 255 }
-  camera.fit(center, camera.largest_scale() * @scale / 255)
+  camera.fit(center, camera.version.scale_to_cover(camera.overview()) * @scale / 255)
 }
 
 test "a move joins its ends, and never needs an edge to stop it" (
@@ -50,7 +60,16 @@ test "a move joins its ends, and never needs an edge to stop it" (
   pace: Pace,
   pull_back: PullBack,
 ) {
-  lens = Camera { artwork, version }
+  expect_smooth(Camera { artwork, version }, start, end, pace, pull_back)
+}
+
+test "no edge stops a move that pulls back to a largest frame whose scale has a fraction" {
+  lens = Camera { artwork: Artwork { width: 26_885, height: 119 }, version: :tall }
+  expect_smooth(lens, Aim { x: 0, y: 0, scale: 0 }, Aim { x: 1, y: 0, scale: 0 }, :steady, :half)
+}
+
+fn expect_smooth(lens: Camera, start: Aim, end: Aim, pace: Pace, pull_back: PullBack) {
+  version = lens.version
   (from, to) = (start.frame(lens), end.frame(lens))
   move = Move(lens, from, to, pace, pull_back)
   for step in 0..=20 {
@@ -61,7 +80,11 @@ test "a move joins its ends, and never needs an edge to stop it" (
 
     // Rounding the center and the scale can put an edge out by five thousandths of a pixel.
     expect (frame.center().x - center.x).abs() <= 5 and (frame.center().y - center.y).abs() <= 5
-    expect frame.width == scale * version.across
+    if scale == version.scale_to_cover(lens.overview()) {
+      expect frame.width == lens.overview().width
+    } else {
+      expect frame.width == scale * version.across
+    }
   }
 }
 

@@ -1,5 +1,5 @@
 import test_tabs { BrowserTab, becomes_true, css, open_blank_tab, open_tab }
-import ../helpers { enter }
+import ../helpers { enter, open_saved, shown }
 
 with test_tabs
 
@@ -22,6 +22,19 @@ test "a saved plan opens in another browser" {
   expect there.value("Width") == "5600"
   there.click("Undo")
   expect there.value("Width") == "6400"
+}
+
+// The page saved this when its largest wide frame fell just short of the artwork's edges.
+const earlier_plan: Str = embed "earlier_plan.json"
+
+test "an earlier plan opens with the same keyframes and settings, and its tower fits" {
+  tab = open_saved(earlier_plan)
+  expect shown(tab).0 == "0 0 8888.888 5000"
+  expect tab.texts(css(".message"))
+    == ["Tall: soft from 7.07 s to 13.73 s The artwork is enlarged to as much as 178%."]
+  tab.click("File")
+  tab.click("Save this plan")
+  expect tab.downloads()[0].text() == earlier_plan.trim()
 }
 
 test "a file that breaks a plan's rules is refused" {
