@@ -1,5 +1,7 @@
 import test_tabs { BrowserTab, css, open_tab, role }
-import ../helpers { drag, enter, outline, scrub_to, shown }
+import ../helpers {
+  captions, drag, enter, open_with_tower, outline, panorama, rect, scrub_to, shown,
+}
 
 with test_tabs
 
@@ -63,6 +65,13 @@ test "a tour visits every subject" {
   tab.click("Tour them all")
   expect tab.texts(css(".held-name"))[..6]
     == ["Lighthouse", "Balloon", "Train", "Cat", "Whale", "Subject 6"]
+}
+
+test "a close-up that the page chooses has just enough room to be sharp on a phone" {
+  tab = open_with_tower(panorama, rect(8000, 3000, 500, 600))
+  tab.click(each("Tour them all", "Hold it at 0.00 s"))
+  expect captions(tab) == ["Wide 1920 × 1080 at 7290, 2760", "Tall 1081 × 1922 at 7709, 2339"]
+  expect tab.value("Tall: more room") == "178" and tab.is_visible("No warnings")
 }
 
 test "on blank paper, the previews show the subjects themselves" {
