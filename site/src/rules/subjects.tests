@@ -1,4 +1,7 @@
-import ../helpers { gull, plan_of, rect, train }
+import ../helpers { Patch, gull, plan_of, rect, train }
+import ./geometry { Artwork }
+import ./shot { TallHeight }
+import ./softness { Quality }
 
 const on_gull = Shot { framing: rect(1000, 1500, 3200, 1800), subject: gull }
 
@@ -35,4 +38,41 @@ test "a visit just before a keyframe leaves time to move there" {
   visit(edit made, train, 70)
   expect made.timeline.keyframes.map(it => (it.arrives, it.leaves))
     == [(0, 30), (70, 80), (90, 120)]
+}
+
+// Sides are drawn in hundreds of pixels, up to 25,600, since that's where sharpness is in doubt.
+data Scene { sides: (u8, u8), subject: Patch, quality: Quality }
+
+fn Scene.planned(self) -> Plan {
+  artwork = Artwork { width: 100 + Int(@sides.0) * 100, height: 100 + Int(@sides.1) * 100 }
+  var made = Plan.blank(artwork)
+  made.quality = @quality
+  made.set_subject(gull, "Gull", @subject.on(artwork))
+  made
+}
+
+// The slider has risen from `start` past no sharp setting, and is back there if none is sharp.
+fn expect_just_sharp(made: Plan, chosen: Shot, start: Int) {
+  is_soft = made.quality.is_soft(:tall, made.frame_of(chosen, :tall))
+  expect if is_soft { chosen.tall_height == start } else { chosen.tall_height >= start }
+  for tall_height in start..(if is_soft { 301 } else { chosen.tall_height }) {
+    expect made.quality.is_soft(:tall, made.frame_of(Shot { ..chosen, tall_height }, :tall))
+  }
+}
+
+test "each stop of a tour is just sharp on a phone, if any setting is" (scene: Scene) {
+  made = scene.planned()
+  toured = tour(made) else panic("there's room")
+  for keyframe in toured.keyframes { expect_just_sharp(made, keyframe.shot, 100) }
+}
+
+test "a visit is just sharp on a phone, if any setting is, and takes no room away" (
+  scene: Scene,
+  tall_height: TallHeight,
+) {
+  var made = scene.planned()
+  made.timeline.change_shots(it => Shot { ..it, tall_height })
+  for frame in [0, 100] { visit(edit made, gull, frame) }
+  expect_just_sharp(made, made.timeline.keyframes[0].shot, tall_height)
+  expect_just_sharp(made, made.timeline.keyframes[1].shot, 100)
 }
