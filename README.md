@@ -54,8 +54,8 @@ The proofs say nothing of a call that panics. Generated runs of edits look for t
 
 The rest is only tested: that a zoom feels even, that a long journey pulls back, that a move curves
 away from an edge without bumping into it, where the tall frame is put, what a dragged or drawn
-keyframe holds, that Widen works, and all that the page draws and does. The After Effects text has
-never been pasted into After Effects.
+keyframe holds, that a tour, a hold and Widen come out sharp, and all that the page draws and does.
+The After Effects text has never been pasted into After Effects.
 
 ## Choices that the brief left open
 
@@ -70,6 +70,9 @@ never been pasted into After Effects.
   same frame, it gets the least.
 - **A keyframe that's made by dragging or drawing** holds the kept subject if its wide frame contains
   all of it, and otherwise nothing. Its sliders start at 0 and 100.
+- **Tour them all** and **Hold it at** raise "Tall: more room" to the least setting that's sharp, if
+  the tall frame would be soft and some setting isn't. That includes a tour's last stop, on the
+  whole artwork. They never lower a keyframe's own setting, and "Keep in view" leaves it alone.
 - **A subject that's too large** gets the largest frame there is.
 - **Soft** means that a pixel of the artwork fills more than one of the video. That tolerance is in
   the video's settings, above the timeline.

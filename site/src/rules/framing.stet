@@ -88,6 +88,16 @@ pub fn close_up(plan: Plan, area: Rect) -> Rect {
   wide.fit(area.center(), max(airy, min(sharp_scale(plan, :wide), loosest)))
 }
 
+// Gives a soft tall frame just enough more room to be sharp, if the slider goes that far.
+pub fn with_sharp_tall(plan: Plan, shot: Shot) -> Shot {
+  for tall_height in shot.tall_height..=most_tall_height {
+    raised = Shot { ..shot, tall_height }
+    if not plan.quality.is_soft(:tall, plan.frame_of(raised, :tall)) { return raised }
+  }
+
+  shot
+}
+
 pub fn can_be_sharp(plan: Plan, version: Version) -> Bool {
   plan.quality.sharp_width(version) <= plan.camera(version).largest_width()
 }

@@ -36,12 +36,14 @@ pub fn visit(edit plan: Plan, id: Int, frame: Int) {
   area = plan.subjects.get(id)?.area else return
   existing = plan.timeline.shot_at(frame)
   close = framing.close_up(plan, area)
-  plan.timeline.set_shot_at(frame, Shot {
+  shot = framing.with_sharp_tall(plan, Shot {
     ..(existing else Shot { framing: close }),
     framing: close,
     subject: id,
     tall_shift: 0,
   })
+
+  plan.timeline.set_shot_at(frame, shot)
 
   if existing is none and plan.timeline.index_at(frame) is some(index) {
     next = plan.timeline.keyframes.get(index + 1)?.arrives else plan.timeline.frame_count
@@ -63,7 +65,7 @@ pub fn tour(plan: Plan) -> Timeline? {
   keyframes = List.filled_by(shots.size, i => Keyframe {
     arrives: i * 3 * count / beats,
     leaves: (i * 3 + 1) * count / beats - 1,
-    shot: shots[i],
+    shot: framing.with_sharp_tall(plan, shots[i]),
   })
 
   Timeline.of(plan.timeline.rate, count, keyframes)
