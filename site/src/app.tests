@@ -13,6 +13,13 @@ test "each tool fits a phone and a small laptop" {
   }
 }
 
+test "the notice after a tour leaves the warnings clear" {
+  tab = open_tab("/")
+  tab.resize(1440, 900)
+  for button in ["Subjects", "Tour them all"] { tab.click(button) }
+  expect not tab.bounding_box(css(".toast")).overlaps(tab.bounding_box(css(".warning-area")))
+}
+
 test "no column of the export is cut off" {
   tab = open_tab("/")
   tab.click("Export")

@@ -11,6 +11,14 @@ test "the stage outlines the frames that the previews show, and names the subjec
   expect tab.attribute(css(".trail"), "d")?.starts_with("M3000 5175h0") == true
 }
 
+test "the route's dots and outlines each lie on an edge of another color" {
+  tab = open_tab("/")
+  expect tab.attribute(css(".trail-edge"), "d") == tab.attribute(css(".trail"), "d")
+  edges = tab.bounding_boxes(css(".framing-edge"))
+  expect edges.size == 6
+  for index, box in tab.bounding_boxes(css(".framing")) { expect edges[index] == box }
+}
+
 test "a dragged frame stops at the artwork's edge, and where it would lose its subject" {
   tab = open_tab("/")
   pull(tab, (4000.0, 5000.0), (500.0, 5100.0))
