@@ -1,4 +1,4 @@
-import test_tabs { css, open_tab }
+import test_tabs { css, open_tab, wait }
 
 with test_tabs
 
@@ -18,6 +18,25 @@ test "the notice after a tour leaves the warnings clear" {
   tab.resize(1440, 900)
   for button in ["Subjects", "Tour them all"] { tab.click(button) }
   expect not tab.bounding_box(css(".toast")).overlaps(tab.bounding_box(css(".warning-area")))
+}
+
+test "notices leave the warnings and Undo clear in any window, even when they pile up" {
+  set_time_limit(120s)
+  tab = open_tab("/")
+  (width, height) = each((390, 840), (860, 1200), (861, 680), (1920, 1080))
+  tab.resize(width, height)
+  for _ in 0..2 {
+    for button in ["Subjects", "Tour them all"] { tab.click(button) }
+  }
+
+  // In a narrow window, this scrolls down to the warnings.
+  tab.focus(css(".message"))
+  wait(1s)
+  expect tab.count(css(".toast")) > 0
+  for notice in tab.bounding_boxes(css(".toast")) {
+    expect not notice.overlaps(tab.bounding_box(css(".warning-area")))
+    expect not notice.overlaps(tab.bounding_box("Undo"))
+  }
 }
 
 test "no column of the export is cut off" {
