@@ -76,6 +76,9 @@ The After Effects text has never been pasted into After Effects.
 - **A subject that's too large** gets the largest frame there is.
 - **Soft** means that a pixel of the artwork fills more than one of the video. That tolerance is in
   the video's settings, above the timeline.
+- **The route** is dark with a light edge, to show on paper and on any picture. Its colors have only
+  been checked by eye.
+- **Notices** are at the bottom left, or near the top of a narrow window, away from the warnings.
 - Frames count from 0, and positions are exact to a thousandth of a pixel. The artwork's sides are
   from 100 to 1,000,000 pixels, and a video lasts up to five minutes.
 

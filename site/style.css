@@ -22,6 +22,12 @@
 
 h2 { margin: 0; font-size: 0.95rem }
 
+/* Notices stay off the warnings, which are at the bottom right, or last in a narrow window. */
+.toasts { --toasts-inset: auto auto 1rem 1rem }
+@media (max-width: 860px) {
+  .toasts { --toasts-inset: 6rem auto auto 1rem }
+}
+
 /* The side panels share these. */
 .panel-heading { display: flex; align-items: center; gap: 4px; min-height: 28px }
 .panel-heading h2 { margin-right: auto }

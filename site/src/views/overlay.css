@@ -2,8 +2,15 @@
 .shade { fill: var(--well); opacity: 0.3 }
 .subject { stroke: var(--subject-line); stroke-width: 1.5; stroke-dasharray: 5 4 }
 .subject.selected { fill: var(--subject-line); fill-opacity: 0.15; stroke-width: 2.5; stroke-dasharray: none }
-.framing { stroke: white; opacity: 0.55 }
-.trail { stroke: white; stroke-width: 2.5; opacity: 0.85 }
+
+/* The route is dark with a light edge, so one or the other shows on any picture. */
+.framing, .trail { stroke: var(--ink) }
+.framing-edge, .trail-edge { stroke: white }
+.framing { stroke-width: 1.25 }
+.framing-edge { stroke-width: 3.25; opacity: 0.8 }
+.trail { stroke-width: 3 }
+.trail-edge { stroke-width: 5.5 }
+
 .frame { stroke: var(--version); stroke-width: 2.5 }
 .handle-edge { stroke: var(--ink); stroke-width: 12 }
 .handle { stroke: white; stroke-width: 9 }
@@ -19,5 +26,6 @@
 
 @container (max-width: 560px) {
   .labels span { padding: 0 3px; font-size: 9px; line-height: 12px }
-  .trail { stroke-width: 1.5 }
+  .trail { stroke-width: 2 }
+  .trail-edge { stroke-width: 4 }
 }

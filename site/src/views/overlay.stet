@@ -30,6 +30,7 @@ pub view SubjectOutlines() {
 // Both frames at the playhead, with every keyframe's framing and the way between them.
 pub view CameraOutlines() {
   live bounds = editor.plan.artwork.bounds()
+  live route = trail(editor.wide_frames)
 
   <mask id="out-of-frame">
     <Outline area={@bounds} fill="white"/>
@@ -39,9 +40,12 @@ pub view CameraOutlines() {
   </mask>
   <Outline class="shade" area={@bounds} mask="url(#out-of-frame)"/>
   for index, keyframe in editor.plan.timeline.keyframes key index {
-    <Outline class="line framing" area={editor.plan.frame_of(keyframe.shot, :wide)}/>
+    area = editor.plan.frame_of(keyframe.shot, :wide)
+    <Outline class="line framing-edge" area={area}/>
+    <Outline class="line framing" area={area}/>
   }
-  <path class="line trail" d={trail(editor.wide_frames)}/>
+  <path class="line trail-edge" d={@route}/>
+  <path class="line trail" d={@route}/>
   <Outline class="line frame is-tall" area={editor.rect_at(:tall, playback.frame)}/>
   <Outline class="line frame is-wide" area={editor.rect_at(:wide, playback.frame)}/>
 }
