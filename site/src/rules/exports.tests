@@ -1,5 +1,8 @@
 import ../helpers { plan_of, rect }
+import ./rate { Rate }
 import ./shot { Shot }
+import ./softness { Resolution }
+import ./timeline { Keyframe, Timeline }
 
 fn two_shots() -> Plan {
   plan_of([
@@ -30,4 +33,93 @@ test "After Effects gets an anchor point and a scale for each frame" {
     "\t299\t10280.000\t770.000\t0\t",
     "\t299\t75\t75\t100\t",
   ]
+}
+
+// A hundred frames of one shot, whose frames are 3840 × 2160 and 1215 × 2160.
+fn still(chosen: Rate, resolution: Resolution) -> Plan {
+  only = Keyframe { arrives: 0, leaves: 0, shot: Shot { framing: rect(100, 200, 3840, 2160) } }
+  line = Timeline.of(chosen, 100, [only]) else panic("one keyframe is in order")
+  var made = Plan(Artwork { width: 16_000, height: 9600 }, line)
+  made.quality.resolution = resolution
+  made
+}
+
+test "every export goes by the frame rate" {
+  (chosen, written, last_moment) = each(
+    (Rate.fps_23_976, 23.976, 4.129),
+    (Rate.fps_24, 24.0, 4.125),
+    (Rate.fps_25, 25.0, 3.96),
+    (Rate.fps_29_97, 29.97, 3.303),
+    (Rate.fps_30, 30.0, 3.3),
+    (Rate.fps_50, 50.0, 1.98),
+    (Rate.fps_60, 60.0, 1.65),
+  )
+
+  made = still(chosen, :full_hd)
+  text = as_json(made)
+  file = json.parse(text)
+  expect file.at("frames_per_second").decode<F64>().round_to(3) == written
+  for version in Version.all {
+    expect file.at(version.name).at("frames").decode<List<Row>>()[99].seconds == last_moment
+    expect as_csv(made, version).lines()[100].starts_with("99,{last_moment},")
+    expect for_after_effects(made, version).lines()[2] == "\tUnits Per Second\t{written}"
+  }
+}
+
+test "every export goes by the resolution" {
+  (resolution, version, size, percent) = each(
+    (Resolution.hd, Version.wide, (1280, 720), 33.3333),
+    (Resolution.hd, Version.tall, (720, 1280), 59.2593),
+    (Resolution.full_hd, Version.wide, (1920, 1080), 50.0),
+    (Resolution.full_hd, Version.tall, (1080, 1920), 88.8889),
+    (Resolution.quad_hd, Version.wide, (2560, 1440), 66.6667),
+    (Resolution.quad_hd, Version.tall, (1440, 2560), 118.5185),
+    (Resolution.ultra_hd, Version.wide, (3840, 2160), 100.0),
+    (Resolution.ultra_hd, Version.tall, (2160, 3840), 177.7778),
+  )
+
+  made = still(:fps_30, resolution)
+  text = as_json(made)
+  written = json.parse(text).at(version.name).decode<Video>()
+  expect (written.width, written.height) == size and written.frames[99].scale_percent == percent
+  expect as_csv(made, version).lines()[100].ends_with(",{percent}")
+  expect for_after_effects(made, version).contains("\t99\t{percent}\t{percent}\t100\t")
+}
+
+test "the JSON and the After Effects text of a one-frame video, in full" {
+  var made = still(:fps_24, :hd)
+  made.timeline = made.timeline.with_length(1) else panic("the keyframe is at frame 0")
+  expect as_json(made)
+    == [
+      `{"artwork":{"width":16000,"height":9600},"frames_per_second":24,`,
+      `"wide":{"width":1280,"height":720,"frames":[{"frame":0,"seconds":0,`,
+      `"x":100.000,"y":200.000,"width":3840.000,"height":2160.000,`,
+      `"center_x":2020.000,"center_y":1280.000,"scale_percent":33.3333}]},`,
+      `"tall":{"width":720,"height":1280,"frames":[{"frame":0,"seconds":0,`,
+      `"x":1412.500,"y":200.000,"width":1215.000,"height":2160.000,`,
+      `"center_x":2020.000,"center_y":1280.000,"scale_percent":59.2593}]}}`,
+    ].join("")
+
+  expect for_after_effects(made, :tall)
+    == [
+      "Adobe After Effects 8.0 Keyframe Data",
+      "",
+      "\tUnits Per Second\t24",
+      "\tSource Width\t16000",
+      "\tSource Height\t9600",
+      "\tSource Pixel Aspect Ratio\t1",
+      "\tComp Pixel Aspect Ratio\t1",
+      "",
+      "Transform\tAnchor Point",
+      "\tFrame\tX pixels\tY pixels\tZ pixels\t",
+      "\t0\t2020.000\t1280.000\t0\t",
+      "",
+      "Transform\tScale",
+      "\tFrame\tX percent\tY percent\tZ percent\t",
+      "\t0\t59.2593\t59.2593\t100\t",
+      "",
+      "",
+      "End of Keyframe Data",
+      "",
+    ].join("\r\n")
 }

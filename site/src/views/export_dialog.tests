@@ -34,6 +34,25 @@ test "each version's file has what its preview shows in the middle of a move" {
   expect tab.copied()?.contains("\t0\t1920.000\t5175.000\t0\t") == true
 }
 
+test "the table, the files and the clipboard follow the video's settings" {
+  tab = open_tab("/")
+  tab.click(css("#video-settings"))
+  tab.type("Frames a second", "50")
+  tab.type("Resolution", "4K")
+  tab.press("escape")
+  for button in ["Export", "Wide, 3840 × 2160", "Wide as CSV", "Both as JSON"] { tab.click(button) }
+  expect tab.screen().contains("1,200 frames at 50 fps")
+  expect tab.texts(css("tbody tr")).has("1 0.020 200.000 3600.000 5600.000 3150.000 68.57")
+  expect tab.downloads()[0].text().lines()[2]
+    == "1,0.02,200.000,3600.000,5600.000,3150.000,3000.000,5175.000,68.5714"
+  expect tab.downloads()[1].text().contains(`"frames_per_second":50,"wide":{"width":3840,`)
+
+  tab.click("Copy wide for After Effects")
+  copied = tab.copied() else panic("the keyframes were copied")
+  expect copied.contains("\tUnits Per Second\t50\r\n")
+  expect copied.contains("\t1\t68.5714\t68.5714\t100\t")
+}
+
 test "the longest video exports all its frames" {
   set_time_limit(120s)
   tab = open_tab("/")
