@@ -3,8 +3,11 @@ import csv
 import fields
 import json { Json }
 import ./camera { Version }
-import ./geometry { Artwork, Rect, in_pixels }
+import ./geometry { Artwork, Point, Rect }
 import ./plan { Plan }
+import ./rate { Rate }
+import ./scaling
+import ./softness { Resolution }
 import ./track
 
 pub type Pixels = Decimal(3)
@@ -37,6 +40,14 @@ pub fn rows(plan: Plan, version: Version) -> List<Row> {
     result[at].frame == at and has_rectangle(result[at], track.frames(plan, version)[at])
   }
 
+  // Its time goes by the video's own rate.
+  claim every line in result { is_time_of(line.seconds, line.frame, plan.timeline.rate) }
+
+  // A row's center and scale, which are all that After Effects gets, show just its rectangle.
+  claim every at in 0..result.size {
+    shows_rectangle(result[at], track.frames(plan, version)[at], plan.quality.resolution, version)
+  }
+
   frames = track.frames(plan, version)
   List.filled_by(frames.size, at => row(plan, version, at, frames[at]))
 }
@@ -48,19 +59,44 @@ spec fn has_rectangle(row: Row, rect: Rect) -> Bool {
     and row.height.units == rect.height
 }
 
+// Times are given to the nearest millisecond.
+spec fn is_time_of(seconds: F64, frame: Int, rate: Rate) -> Bool {
+  (seconds - F64(frame) / rate.per_second).abs() <= 0.000_501
+}
+
+spec fn shows_rectangle(row: Row, rect: Rect, size: Resolution, version: Version) -> Bool {
+  center = Point { x: row.center_x.units, y: row.center_y.units }
+  center == rect.center()
+    and row.scale_percent == scaling.percent_for(rect, size, version)
+    and scaling.fills_video(rect, center, row.scale_percent, size, version)
+}
+
 fn row(plan: Plan, version: Version, frame: Int, rect: Rect) -> Row {
-  scale = F64(plan.quality.resolution.width(version)) / in_pixels(rect.width)
+  proved require 0 <= frame < plan.timeline.frame_count
+  proved require plan.camera(version).allows(rect) and rect.width >= 1000 * version.across
+  claim result.frame == frame and has_rectangle(result, rect)
+  claim is_time_of(result.seconds, frame, plan.timeline.rate)
+  claim shows_rectangle(result, rect, plan.quality.resolution, version)
+
+  proof scaling.every_frame_fills_the_video(plan.camera(version), rect, plan.quality.resolution)
   Row {
     frame,
-    seconds: plan.timeline.rate.seconds(frame).round_to(3),
+    seconds: time_of(frame, plan.timeline.rate),
     x: Pixels.units(rect.x),
     y: Pixels.units(rect.y),
     width: Pixels.units(rect.width),
     height: Pixels.units(rect.height),
     center_x: Pixels.units(rect.center().x),
     center_y: Pixels.units(rect.center().y),
-    scale_percent: (scale * 100.0).round_to(4),
+    scale_percent: scaling.percent_for(rect, plan.quality.resolution, version),
   }
+}
+
+fn time_of(frame: Int, rate: Rate) -> F64 {
+  proved require 0 <= frame < 18_000
+  claim is_time_of(result, frame, rate)
+
+  rate.seconds(frame).round_to(3)
 }
 
 pub fn as_csv(plan: Plan, version: Version) -> Text {

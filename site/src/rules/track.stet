@@ -13,6 +13,9 @@ pub fn frames(plan: Plan, version: Version) -> List<Rect> {
   // None shows anything beyond the artwork's edge, at a keyframe or between two.
   claim every frame in result { plan.camera(version).allows(frame) }
 
+  // None is less than 16 by 9 pixels, or 9 by 16.
+  claim every frame in result { frame.width >= 1000 * version.across }
+
   // The camera stays on each keyframe's own frame for all of its hold.
   claim every keyframe in keyframes {
     every at in keyframe.arrives..=keyframe.leaves {
