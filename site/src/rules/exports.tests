@@ -1,3 +1,4 @@
+import ../drawn { drawn_plan }
 import ../helpers { plan_of, rect }
 import ./rate { Rate }
 import ./shot { Shot }
@@ -122,4 +123,52 @@ test "the JSON and the After Effects text of a one-frame video, in full" {
       "End of Keyframe Data",
       "",
     ].join("\r\n")
+}
+
+// The numbers on each line of one of the pasted text's two tables.
+fn pasted_table(text: Str, title: Str) -> List<List<F64>> {
+  lines = text.lines()
+  heading = lines.find("Transform\t{title}") else panic("the table is there")
+  rest = lines[heading + 2..]
+  end = rest.find("") else panic("a blank line ends it")
+  rest[..end].map(line => line.words().list().map(word => word.to_float() else panic("a number")))
+}
+
+// Does what After Effects would with the text, and finds where each frame's corners land.
+fn expect_pasted_frames(made: Plan, version: Version) {
+  text = for_after_effects(made, version)
+  (anchors, scales) = (pasted_table(text, "Anchor Point"), pasted_table(text, "Scale"))
+  expect anchors.size == made.timeline.frame_count and scales.size == anchors.size
+
+  size = made.quality.resolution
+  screen = Rect { x: 0, y: 0, width: size.width(version), height: size.height(version) }
+  for at, frame in track.frames(made, version) {
+    (anchor, scale) = (anchors[at], scales[at])
+    expect anchor[0] == F64(at) and scale[0] == F64(at)
+    for index, corner in frame.corners() {
+      x = (F64(corner.x) / 1000.0 - anchor[1]) * scale[1] / 100.0 + F64(screen.width) / 2.0
+      y = (F64(corner.y) / 1000.0 - anchor[2]) * scale[2] / 100.0 + F64(screen.height) / 2.0
+      wanted = screen.corners()[index]
+      expect x.is_near(F64(wanted.x), 0.26) and y.is_near(F64(wanted.y), 0.26)
+    }
+  }
+}
+
+test "the pasted anchor points and scales show each frame's rectangle" (seed: u64) {
+  for version in Version.all { expect_pasted_frames(drawn_plan(seed, 2), version) }
+}
+
+// A center's rounding shows most in the smallest frame, and a scale's in the largest.
+test "they do so from the smallest frame to the largest" {
+  var made = Plan.blank(Artwork { width: 999_740, height: 1_000_000 })
+  made.quality.resolution = each(Resolution.hd, Resolution.ultra_hd)
+  made.timeline.set_shot_at(599, Shot { framing: rect(0, 0, 16, 9) })
+  for version in Version.all { expect_pasted_frames(made, version) }
+}
+
+test "any plan's CSV and JSON read back as its rows" (seed: u64, version: Version) {
+  made = drawn_plan(seed, 2)
+  text = as_json(made)
+  expect json.parse(text).at(version.name).at("frames").decode<List<Row>>() == rows(made, version)
+  expect csv.decode<Row>(as_csv(made, version), ',') == rows(made, version)
 }
