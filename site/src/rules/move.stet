@@ -25,8 +25,8 @@ pub PullBack is Json
 
 const legs = 200
 
-// Panning by one frame's width feels as far as zooming by e² times. That's the balance that people
-// preferred in van Wijk and Nuij's "Smooth and efficient zooming and panning" (2003).
+// Panning by a frame's longer side feels as far as zooming by e² times. That's the balance that
+// people preferred in van Wijk and Nuij's "Smooth and efficient zooming and panning" (2003).
 const pan_weight = 2.0 / 16.0
 
 // A frame's center and scale.
