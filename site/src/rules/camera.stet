@@ -77,6 +77,7 @@ spec fn Camera.has_shape(self, frame: Rect) -> Bool {
 // If the subject is too large for that, the frame shows as much of it as any can.
 pub fn Camera.fit(self, center: Point, scale: Int, subject: Rect? = none) -> Rect {
   claim @allows(result)
+  claim min(scale * @version.across, @largest_width()) <= result.width <= @largest_width()
   claim if subject is some(held) and @artwork.bounds().contains(held) and @can_hold(held) {
     result.contains(held)
   }

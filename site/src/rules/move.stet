@@ -35,9 +35,12 @@ data Pose { x: F64, y: F64, scale: F64 }
 // `felt` is how far it feels from the start of the move.
 data Waypoint { pose: Pose, felt: F64 }
 
-pub type Move { camera: Camera, waypoints: List<Waypoint>, pace: Pace }
+// `tightest` is the scale of its tighter end.
+pub type Move { camera: Camera, waypoints: List<Waypoint>, pace: Pace, pub readonly tightest: Int }
 
 pub fn Move.new(camera: Camera, from: Rect, to: Rect, pace: Pace, pull_back: PullBack) -> Move {
+  claim result.tightest * camera.version.across >= min(from.width, to.width)
+
   controls = control_poses(camera, pose_of(camera, from), pose_of(camera, to), pull_back)
   var last = Waypoint { pose: controls[0], felt: 0.0 }
   var waypoints: List<Waypoint> = [last]
@@ -47,11 +50,20 @@ pub fn Move.new(camera: Camera, from: Rect, to: Rect, pace: Pace, pull_back: Pul
     waypoints.push(last)
   }
 
-  Move { camera, waypoints, pace }
+  tightest = min(from.width, to.width).ceil_div(camera.version.across)
+  Move { camera, waypoints, pace, tightest }
 }
 
 // The frame's center and scale once this share of the move's time has passed.
 pub fn Move.at(self, time: F64) -> (Point, Int) {
+  claim result.1 >= @tightest
+
+  // Widen relies on this limit. The route keeps to it anyway, but only a test can show that.
+  (center, scale) = @on_route(time)
+  (center, max(scale, @tightest))
+}
+
+fn Move.on_route(self, time: F64) -> (Point, Int) {
   progress = match @pace {
     :eased => time * time * (3.0 - 2.0 * time)
     :steady => time

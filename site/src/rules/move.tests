@@ -1,3 +1,4 @@
+import ../drawn { drawn_plan }
 import ../helpers { panorama, point, rect }
 import ./camera { Version }
 import ./geometry { Artwork }
@@ -98,4 +99,21 @@ test "a steady journey that pulls back feels as fast all the way" {
   })
 
   expect speeds.all(speed => (speed / speeds[0]).is_near(1.0, 0.002))
+}
+
+test "a route is never tighter than both of its ends, so the limit never has to stop it" (
+  seed: u64,
+  version: Version,
+) {
+  made = drawn_plan(seed, 2)
+  (start, end) = (made.timeline.keyframes[0].shot, made.timeline.keyframes[1].shot)
+  (from, to) = (made.frame_of(start, version), made.frame_of(end, version))
+  move = Move(made.camera(version), from, to, end.pace, end.pull_back)
+
+  // The first and the last are one frame from the ends of the longest move.
+  for frame in [1, 100, 3000, 9000, 15_000, 17_900, 17_998] {
+    time = F64(frame) / 17_999.0
+    expect move.on_route(time).1 * version.across >= min(from.width, to.width)
+    expect move.at(time) == move.on_route(time)
+  }
 }

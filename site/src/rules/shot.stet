@@ -24,7 +24,7 @@ pub data Shot is Json {
 
 // `held` is the area of the subject that this shot holds.
 pub fn Shot.frame(self, camera: Camera, held: Rect?) -> Rect {
-  claim camera.allows(result)
+  claim camera.allows(result) and result.width <= camera.largest_width()
   claim if held is some(area) and camera.artwork.bounds().contains(area) and camera.can_hold(area) {
     result.contains(area)
   }

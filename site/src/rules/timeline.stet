@@ -50,6 +50,14 @@ pub fn Timeline.of(rate: Rate, frame_count: Int, take keyframes: List<Keyframe>)
 
 // The camera also rests before the first keyframe and after the last.
 pub fn Timeline.phase_at(self, frame: Int) -> Phase {
+  spec last = @keyframes.size - 1
+  claim match result {
+    :resting(on) => 0 <= on <= last
+      and (on == 0 or @keyframes[on].arrives <= frame)
+      and (on == last or frame <= @keyframes[on].leaves)
+    :moving(to) => 1 <= to <= last and @keyframes[to - 1].leaves < frame < @keyframes[to].arrives
+  }
+
   next = @keyframes.find_where(it => frame <= it.leaves) else return :resting(@keyframes.size - 1)
   if next == 0 or frame >= @keyframes[next].arrives { :resting(next) } else { :moving(next) }
 }

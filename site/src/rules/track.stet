@@ -44,6 +44,9 @@ pub fn frames(plan: Plan, version: Version) -> List<Rect> {
     shows_or_reports(plan, version, plan.timeline.kept_at(at), result[at])
   }
 
+  // A move is never tighter than both of its ends.
+  claim every at in 0..result.size { keeps_to_keyframes(plan, version, at, result[at]) }
+
   // Fitting a frame again wouldn't move it, so any of them can become a keyframe.
   claim every at in 0..result.size {
     plan.camera(version).cover(result[at], subject: plan.kept_area(at)) == result[at]
@@ -74,13 +77,39 @@ spec fn shows_or_reports(plan: Plan, version: Version, subject: Int?, frame: Rec
   (fits_across and fits_down) or too_large(plan, version).has(id)
 }
 
+// At rest, the frame is its keyframe's own. In a move, it's at least as wide as the tighter end.
+spec fn keeps_to_keyframes(plan: Plan, version: Version, at: Int, frame: Rect) -> Bool {
+  match plan.timeline.phase_at(at) {
+    :resting(on) => frame == plan.frame_of(plan.timeline.keyframes[on].shot, version)
+    :moving(to) => frame.width >= tighter_end(plan, version, to)
+  }
+}
+
+// The lesser width of the two ends of the move that arrives at this keyframe.
+spec fn tighter_end(plan: Plan, version: Version, to: Int) -> Int {
+  require 1 <= to < plan.timeline.keyframes.size
+
+  min(
+    plan.frame_of(plan.timeline.keyframes[to - 1].shot, version).width,
+    plan.frame_of(plan.timeline.keyframes[to].shot, version).width,
+  )
+}
+
 fn move_after(plan: Plan, version: Version, index: Int) -> Move {
+  claim result.tightest * version.across >= tighter_end(plan, version, index + 1)
+
   (from, to) = (plan.timeline.keyframes[index].shot, plan.timeline.keyframes[index + 1].shot)
   (start, end) = (plan.frame_of(from, version), plan.frame_of(to, version))
   Move(plan.camera(version), start, end, to.pace, to.pull_back)
 }
 
 fn frame_at(plan: Plan, version: Version, moves: [Move], at: Int) -> Rect {
+  proved require moves.size == plan.timeline.keyframes.size - 1
+  proved require every i in 0..moves.size {
+    moves[i].tightest * version.across >= tighter_end(plan, version, i + 1)
+  }
+
+  claim keeps_to_keyframes(plan, version, at, result)
   claim shows_or_reports(plan, version, plan.timeline.kept_at(at), result)
   claim plan.camera(version).cover(result, subject: plan.kept_area(at)) == result
 
