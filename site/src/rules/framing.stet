@@ -98,8 +98,10 @@ pub fn with_sharp_tall(plan: Plan, shot: Shot) -> Shot {
   shot
 }
 
+// The tall frame is derived from the wide one, so it can fall short of the largest that would fit.
 pub fn can_be_sharp(plan: Plan, version: Version) -> Bool {
-  plan.quality.sharp_width(version) <= plan.camera(version).largest_width()
+  loosest = Shot { framing: plan.camera(:wide).overview(), tall_height: most_tall_height }
+  not plan.quality.is_soft(version, plan.frame_of(loosest, version))
 }
 
 // Widens the keyframes in a soft stretch. A move is never tighter than its ends, so that's enough.

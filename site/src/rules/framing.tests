@@ -1,8 +1,9 @@
+import ../drawn { drawn_plan }
 import ../helpers { Patch, gull, plan_of, rect }
 import ./geometry { Artwork }
 import ./sample
 import ./shot { TallHeight, TallShift }
-import ./softness { Quality }
+import ./softness { Quality, Resolution }
 import ./timeline { Timeline }
 
 test "widening every soft stretch leaves none" (
@@ -21,6 +22,44 @@ test "widening every soft stretch leaves none" (
   }
 
   expect quality.soft_stretches(version, track.frames(made, version)).is_empty()
+}
+
+fn soft_in(made: Plan, version: Version) -> List<Stretch> {
+  made.quality.soft_stretches(version, track.frames(made, version))
+}
+
+// Presses Widen on one warning after another. There's at most one for each keyframe.
+fn widen_all(take made: Plan, version: Version) -> Plan {
+  for _ in 0..made.timeline.keyframes.size {
+    if soft_in(made, version).first() is some(stretch) { sharpen(edit made, version, stretch) }
+  }
+
+  made
+}
+
+test "wherever Widen is offered, it clears a drawn plan's warnings" (seed: u64, version: Version) {
+  made = drawn_plan(seed, 4)
+  if can_be_sharp(made, version) { expect soft_in(widen_all(made, version), version) == [] }
+}
+
+// One frame, as tight as it can be.
+fn pinpoint(artwork: Artwork, quality: Quality) -> Plan {
+  only = Keyframe { arrives: 0, leaves: 0, shot: Shot { framing: rect(0, 0, 16, 9) } }
+  var made = Plan(artwork, Timeline.of(:fps_30, 1, [only]) else panic("it's in order"))
+  made.quality = quality
+  made
+}
+
+test "Widen is offered on just the sizes of artwork where it works" {
+  version = each(Version.wide, Version.tall)
+  quality = Quality { resolution: Resolution.all[each(0..4)], tolerance: each(100, 133, 400) }
+  for side in 100..=4000 {
+    for artwork in [Artwork { width: side, height: 9000 }, Artwork { width: 9000, height: side }] {
+      made = pinpoint(artwork, quality)
+      works = soft_in(widen_all(made, version), version).is_empty()
+      expect (artwork, can_be_sharp(made, version)) == (artwork, works)
+    }
+  }
 }
 
 test "the lighthouse stays in both versions on either side of a new keyframe" {

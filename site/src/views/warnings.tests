@@ -1,5 +1,6 @@
 import test_tabs { css, open_tab }
 import ../helpers { enter, open_with_tower, panorama, rect, rounded, shown, upright }
+import ../rules/geometry { Artwork }
 
 with test_tabs
 
@@ -55,6 +56,17 @@ test "Widen goes just far enough, and leaves the other version alone if that's s
   tab.click("Keyframe 3")
   tab.type("Keep in view", "Nothing")
   expect tab.is_visible("No warnings")
+}
+
+test "Widen isn't offered on upright artwork where the most room still isn't sharp" {
+  (width, offers) = each((1137, 0), (1138, 1))
+  tab = open_with_tower(Artwork { width, height: 4000 }, rect(0, 0, 10, 10))
+  widen = css("li.is-tall button", text: "Widen")
+  expect tab.count(widen) == offers and tab.count(css("li.is-tall .hopeless")) == 1 - offers
+  if offers == 1 {
+    tab.click(widen)
+    expect tab.count(css("li.is-tall")) == 0
+  }
 }
 
 test "a wide frame is soft from one pixel under the video's width" {
