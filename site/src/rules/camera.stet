@@ -22,7 +22,7 @@ pub fn Camera.largest_width(self) -> Int {
   min(@artwork.bounds().width, @artwork.bounds().height * @version.across / @version.down)
 }
 
-fn Camera.largest_height(self) -> Int {
+pub fn Camera.largest_height(self) -> Int {
   min(@artwork.bounds().height, @artwork.bounds().width * @version.down / @version.across)
 }
 

@@ -42,6 +42,25 @@ test "wherever Widen is offered, it clears a drawn plan's warnings" (seed: u64, 
   if can_be_sharp(made, version) { expect soft_in(widen_all(made, version), version) == [] }
 }
 
+test "Widen goes no further than it has to, and loses nothing from the wide frame" (
+  seed: u64,
+  version: Version,
+) {
+  made = drawn_plan(seed, 4)
+  for index, keyframe in widen_all(made, version).timeline.keyframes {
+    (before, after) = (made.timeline.keyframes[index].shot, keyframe.shot)
+    expect made.frame_of(after, :wide).contains(made.frame_of(before, :wide))
+    if made.is_sharp(before, version) {
+      expect after == before
+    } else {
+      // A wide frame grows in steps of 16, and a tall one by its slider's steps of up to 1%.
+      needed = made.quality.sharp_width(version)
+      spare = if version == :wide { 16 } else { 16 + needed / 100 }
+      expect made.frame_of(after, version).width < needed + spare
+    }
+  }
+}
+
 // One frame, as tight as it can be.
 fn pinpoint(artwork: Artwork, quality: Quality) -> Plan {
   only = Keyframe { arrives: 0, leaves: 0, shot: Shot { framing: rect(0, 0, 16, 9) } }

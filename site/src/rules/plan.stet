@@ -47,6 +47,10 @@ pub fn Plan.frame_of(self, shot: Shot, version: Version) -> Rect {
   shot.frame(@camera(version), @held_area(shot))
 }
 
+pub fn Plan.is_sharp(self, shot: Shot, version: Version) -> Bool {
+  not @quality.is_soft(version, @frame_of(shot, version))
+}
+
 // Adds or replaces a subject. An area that's over an edge is slid back in.
 pub fn Plan.set_subject(edit self, id: Int, name: Str, area: Rect) {
   @subjects[id] = Subject { name, area: @artwork.place(area) }

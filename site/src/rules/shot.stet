@@ -31,6 +31,11 @@ pub fn Shot.frame(self, camera: Camera, held: Rect?) -> Rect {
 
   claim camera.cover(result, subject: held) == result
 
+  claim if camera.version == :tall {
+    wide_height = Camera { ..camera, version: :wide }.cover(@framing, subject: held).height
+    result.width == tall_width(camera, wide_height * @tall_height, held)
+  }
+
   wide = Camera { ..camera, version: :wide }.cover(@framing, subject: held)
   if camera.version == :wide { return wide }
 
@@ -40,4 +45,22 @@ pub fn Shot.frame(self, camera: Camera, held: Rect?) -> Rect {
   // A broad subject gets a tenth of its width to spare, so that it doesn't touch a phone's edges.
   airy = ((held?.width else 0) * 11).ceil_div(10 * camera.version.across)
   camera.fit(Point { x, y: wide.center().y }, max(scale, airy), subject: held)
+}
+
+// `room` is the wide frame's height times the setting of "Tall: more room".
+pub spec fn tall_width(camera: Camera, room: Int, held: Rect?) -> Int {
+  for_subject = if held is some(area) {
+    max((area.width * 11).ceil_div(90), area.height.ceil_div(16))
+  } else {
+    0
+  }
+
+  min(max(max(room.ceil_div(1600), for_subject), 1000) * 9, camera.largest_width())
+}
+
+pub proof fn tall_width_grows(camera: Camera, less: Int, more: Int, held: Rect?) {
+  require less <= more
+  claim tall_width(camera, less, none)
+    <= tall_width(camera, less, held)
+    <= tall_width(camera, more, held)
 }

@@ -47,6 +47,11 @@ pub fn frames(plan: Plan, version: Version) -> List<Rect> {
   // A move is never tighter than both of its ends.
   claim every at in 0..result.size { keeps_to_keyframes(plan, version, at, result[at]) }
 
+  // So a frame is only soft if the keyframe that it rests on is, or an end of its move is.
+  claim every at in 0..result.size {
+    if has_sharp_keyframes(plan, version, at) { not plan.quality.is_soft(version, result[at]) }
+  }
+
   // Fitting a frame again wouldn't move it, so any of them can become a keyframe.
   claim every at in 0..result.size {
     plan.camera(version).cover(result[at], subject: plan.kept_area(at)) == result[at]
@@ -93,6 +98,14 @@ spec fn tighter_end(plan: Plan, version: Version, to: Int) -> Int {
     plan.frame_of(plan.timeline.keyframes[to - 1].shot, version).width,
     plan.frame_of(plan.timeline.keyframes[to].shot, version).width,
   )
+}
+
+spec fn has_sharp_keyframes(plan: Plan, version: Version, at: Int) -> Bool {
+  match plan.timeline.phase_at(at) {
+    :resting(on) => plan.is_sharp(plan.timeline.keyframes[on].shot, version)
+    :moving(to) => plan.is_sharp(plan.timeline.keyframes[to - 1].shot, version)
+      and plan.is_sharp(plan.timeline.keyframes[to].shot, version)
+  }
 }
 
 fn move_after(plan: Plan, version: Version, index: Int) -> Move {
