@@ -7,6 +7,9 @@ pub table Version | label: Str | across: Int | down: Int {
   tall            | "Tall"     | 9           | 16
 }
 
+claim Version.wide.across == 16 and Version.wide.down == 9
+claim Version.tall.across == 9 and Version.tall.down == 16
+
 // The tightest wide frame is 16 by 9 pixels.
 const least_scale = per_pixel
 

@@ -39,6 +39,8 @@ pub fn add_keyframe(edit plan: Plan, frame: Int) {
     plan.timeline.kept_at(at) == (old plan).timeline.kept_at(at)
   }
 
+  claim has_same_setting(plan, old plan)
+
   // There's a keyframe here, with the wide frame that was showing.
   claim plan.timeline.shot_at(frame) is some(shot)
     and plan.frame_of(shot, :wide) == track.frames(old plan, :wide)[frame]

@@ -44,6 +44,12 @@ pub fn Plan.kept_area(self, frame: Int) -> Rect? {
 }
 
 pub fn Plan.frame_of(self, shot: Shot, version: Version) -> Rect {
+  // A wide framing that keeps the rules is left exactly as it was set.
+  spec has_subject = if @held_area(shot) is some(area) { shot.framing.contains(area) }
+  spec is_good =
+    @camera(:wide).allows(shot.framing) and shot.framing.width >= 16_000 and has_subject
+  claim if version == :wide and is_good { result == shot.framing }
+
   shot.frame(@camera(version), @held_area(shot))
 }
 
@@ -58,6 +64,10 @@ pub fn Plan.set_subject(edit self, id: Int, name: Str, area: Rect) {
 
 // The keyframes that held it keep the wide framing that they had.
 pub fn Plan.remove_subject(edit self, id: Int) {
+  // Or else the next subject to get its id would be held there.
+  claim not @subjects.has(id)
+  claim every keyframe in @timeline.keyframes { keyframe.shot.subject != id }
+
   before = copy self
   @timeline.change_shots(shot => {
     if shot.subject != id { return shot }

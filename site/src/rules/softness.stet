@@ -26,6 +26,9 @@ pub fn Resolution.height(self, version: Version) -> Int { @scale * version.down 
 
 // As a percentage. It's rounded up, so that a soft frame never reads as being within the tolerance.
 pub fn Resolution.enlargement(self, version: Version, frame: Rect) -> Int {
+  spec needed = @width(version) * 1000 * 100
+  claim if frame.width > 0 { (result - 1) * frame.width < needed <= result * frame.width }
+
   (@width(version) * per_pixel * 100).ceil_div(frame.width)
 }
 
@@ -44,6 +47,9 @@ pub fn Quality.soft_stretches(self, version: Version, frames: [Rect]) -> List<St
   // Every soft frame is warned of, and no sharp one is.
   claim every at in 0..frames.size { @is_soft(version, frames[at]) == covers(result, at) }
 
+  // Each stretch is one whole run, and leads to its softest frame.
+  claim are_whole_runs(result, frames)
+
   var found = List<Stretch>()
   for at, frame in frames {
     if @is_soft(version, frame) { add_frame(edit found, frames, at) }
@@ -56,9 +62,21 @@ spec fn covers(stretches: [Stretch], at: Int) -> Bool {
   any stretch in stretches { stretch.first <= at <= stretch.last }
 }
 
+spec fn are_whole_runs(stretches: [Stretch], frames: [Rect]) -> Bool {
+  every i, stretch in stretches {
+    0 <= stretch.first <= stretch.worst <= stretch.last < frames.size
+      and (i == 0 or stretches[i - 1].last + 1 < stretch.first)
+      and every at in stretch.first..=stretch.last {
+        frames[stretch.worst].width <= frames[at].width
+      }
+  }
+}
+
 // Lengthens the last stretch if the frame follows it, and otherwise begins another.
 fn add_frame(edit found: List<Stretch>, frames: [Rect], at: Int) {
   proved require every stretch in found { stretch.first <= stretch.last < at }
+  proved require 0 <= at < frames.size and are_whole_runs(found, frames)
+  claim are_whole_runs(found, frames)
   claim every stretch in found { stretch.first <= stretch.last <= at }
   claim every other: Int {
     covers(found, other) == (other == at or covers(old found, other))

@@ -67,6 +67,10 @@ pub fn too_large(plan: Plan, version: Version) -> List<Int> {
     plan.subjects.get(id) is some(subject) and not plan.camera(version).truly_fits(subject.area)
   }
 
+  claim every id in result {
+    any keyframe in plan.timeline.keyframes { keyframe.shot.subject == id }
+  }
+
   plan.subjects.keys().filter(id => {
     subject = plan.subjects.get(id) else return false
     is_held = plan.timeline.keyframes.any(it => it.shot.subject == id)

@@ -43,6 +43,10 @@ test "a file that breaks a plan's rules is refused" {
     (`"width":18000`, `"width":9000`),
     (`"x":200000`, `"x":9223372036854775807`),
     (`"x":1500000`, `"x":9223372036854775807`),
+    (`"frame_count":720`, `"frame_count":18001`),
+    (`"frame_count":720`, `"frame_count":719`),
+    (`"tolerance":100`, `"tolerance":0`),
+    (`"tall_height":100`, `"tall_height":301`),
     (`"timeline"`, `"time"`),
   )
 
