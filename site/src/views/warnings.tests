@@ -48,6 +48,20 @@ test "a warning rounds the largest frame's size down" {
     == ["Tall: Tower is too large to fit It's 2813 × 1000, and the largest frame is 2812 × 5000."]
 }
 
+test "a subject is reported for each version that it's too large for" {
+  tab = open_with_tower(upright, rect(1000, 2000, 500, 2251))
+  tab.click("Hold it at 0.00 s")
+  expect tab.texts(css(".message"))
+    == ["Wide: Tower is too large to fit It's 500 × 2251, and the largest frame is 4000 × 2250."]
+  tab.click("Subjects")
+  enter(tab, "Height", "7112")
+  expect tab.is_visible("2 warnings")
+  expect tab.texts(css(".message")) == [
+    "Wide: Tower is too large to fit It's 500 × 7112, and the largest frame is 4000 × 2250.",
+    "Tall: Tower is too large to fit It's 500 × 7112, and the largest frame is 4000 × 7111.",
+  ]
+}
+
 test "Widen goes just far enough, and leaves the other version alone if that's sharp" {
   tab = open_tab("/")
   tab.click("Keyframe 4")
@@ -74,6 +88,7 @@ test "a wide frame is soft from one pixel under the video's width" {
   tab.click("Keyframe 4")
   enter(tab, "Width", "1919")
   expect tab.texts(css("li.is-wide small")) == ["The artwork is enlarged to as much as 101%."]
+  expect tab.texts(css(".is-wide .soft-mark")) == ["Soft 101%"]
   tab.click(css("li.is-wide button", text: "Widen"))
   expect tab.value("Width") == "1920" and tab.count(css("li.is-wide")) == 0
 }
