@@ -1,3 +1,4 @@
+import ../helpers { gull, plan_of, rect }
 import ./framing
 import ./rate { Rate }
 import ./subjects
@@ -51,4 +52,23 @@ test "after any edits, a plan has its frames and can be read back" (
   }
 
   expect json.try_decode<Plan>(json.encode(made)) == made
+}
+
+// The gull is at 2000, 2000, so it pulls this framing away from the corner.
+const pulled = Shot { framing: rect(0, 0, 1600, 900), subject: gull }
+
+test "a frame that a subject has pulled stays there when the subject is let go, or deleted" {
+  var made = plan_of([pulled])
+  expect framing.holding(made, pulled, none) == Shot { framing: rect(800, 1400, 1600, 900) }
+  made.remove_subject(gull)
+  expect made.timeline.shot_at(0) == Shot { framing: rect(800, 1400, 1600, 900) }
+}
+
+test "subjects and framings keep their places on artwork of another shape" {
+  made = plan_of([Shot { framing: rect(4000, 1000, 3200, 1800) }])
+  changed = made.resized(Artwork { width: 32_000, height: 4800 })
+  expect changed.subjects.get(gull)?.area == rect(4000, 1000, 800, 150)
+
+  // The frame's center would be at 11,200, 950, but the top edge stops it.
+  expect changed.timeline.shot_at(0) == Shot { framing: rect(8000, 0, 6400, 3600) }
 }

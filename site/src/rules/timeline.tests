@@ -66,3 +66,11 @@ test "another frame rate keeps the moments, unless two would meet" {
   crowded = maybe_timeline([(2, 2), (3, 3)]) else panic("in order")
   expect crowded.with_rate(:fps_24) is none
 }
+
+test "a slower rate keeps a keyframe on the last frame, and a video of one frame" {
+  for (count, wanted) in [(600, 240), (1, 1)] {
+    last = Keyframe { arrives: count - 1, leaves: count - 1, shot: any_shot }
+    slower = Timeline.of(:fps_60, count, [last])?.with_rate(:fps_24) else panic("there's room")
+    expect slower.frame_count == wanted and slower.spans() == [(wanted - 1, wanted - 1)]
+  }
+}
