@@ -234,8 +234,6 @@ proof fn more_room_is_no_tighter(plan: Plan, before: Shot, after: Shot) {
 
   claim plan.frame_of(before, :tall).width <= plan.frame_of(after, :tall).width
 
-  mul_monotonic(low, high, before.tall_height)
-  mul_monotonic(before.tall_height, after.tall_height, high)
   tall_width_grows(
     plan.camera(:tall),
     low * before.tall_height,

@@ -56,9 +56,7 @@ pub proof fn every_frame_fills_the_video(camera: Camera, frame: Rect, size: Reso
   }
 
   half_reaches_edge(width, width / 2, percent, size.width(version))
-  half_reaches_edge(width, width - width / 2, percent, size.width(version))
   half_reaches_edge(height, height / 2, percent, size.height(version))
-  half_reaches_edge(height, height - height / 2, percent, size.height(version))
 }
 
 proof fn width_fills(width: Int, percent: F64, size: Resolution, version: Version) {
