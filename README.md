@@ -14,7 +14,11 @@ experimental, and this one has only been tried in Chromium.
 - Should "Keep in view" raise "Tall: more room" too, when it makes a close-up of a subject that was
   out of view? For now it doesn't, so that close-up can be soft on a phone until it's widened.
 - Should "Tall: more room" go past 300? On upright artwork that's barely broader than the tall video
-  (1080 to 1137 pixels at 1080p), no setting is sharp, so Widen is offered but leaves the warning.
+  (1080 to 1137 pixels at 1080p), no setting is sharp. For now the warning says "Needs larger
+  artwork" there, and doesn't offer Widen.
+- Should scales have more than four decimal places? For now they don't. So at the artwork's edge, a
+  program that goes by center and scale can show a sliver beyond it: up to a quarter of a video
+  pixel, on a frame that's a million pixels wide. The exported rectangles are exact.
 
 ## Using it
 
@@ -36,7 +40,8 @@ until the page is reloaded or another tab changes the plan.
 
 ## The rules
 
-These are proved for every plan, in `site/src/rules`. Most of the claims are in `track.stet`.
+These are proved for every plan, in `site/src/rules`. Most of the claims are in `track.stet`,
+`exports.stet` and `framing.stet`.
 
 - **No frame shows anything beyond the artwork's edge,** at a keyframe or between two, and each is
   exactly 16:9 or 9:16, apart from the largest. That one spans the artwork from edge to edge, and
@@ -44,24 +49,44 @@ These are proved for every plan, in `site/src/rules`. Most of the claims are in 
 - **A held subject is wholly inside both versions, or is on that version's list of subjects that
   are too large.** That covers every frame of its hold, and wherever it's *kept*: in a move between
   two keyframes that both hold it, and in the rest before the first keyframe or after the last, if
-  that one holds it. It's listed only if no true 16:9 or 9:16 rectangle inside the artwork contains
-  it, and touching the edge counts as inside. The warning's largest frame is rounded down, so a
-  subject of that size fits, and one that's a pixel broader or higher doesn't.
+  that one holds it. It's listed only if it's held and no true 16:9 or 9:16 rectangle inside the
+  artwork contains it, and touching the edge counts as inside. The warning's largest frame is
+  rounded down, so a subject of that size fits, and one that's a pixel broader or higher doesn't.
 - **Adding a keyframe with the button or its key never takes a kept subject out of either version.**
   Every frame keeps the subject that it kept before, and the wide frame at that moment is unchanged.
 - **Each version's export has exactly one row for each frame,** in order, with that frame's
-  rectangle. Writing the rows out as text is only tested, as are their times, centers and scales.
+  rectangle, and its time at the video's rate to the nearest millisecond.
+- **A row's center and scale show its rectangle** at the video's resolution: each of the four edges
+  lands less than half a video pixel from the video's own. The center is right to a thousandth of a
+  pixel, and the scale to four decimal places. Writing the rows and their headers as CSV, JSON or
+  After Effects text is only tested, as are the numbers that "29.97" or "4K" stand for.
+- **A move is never tighter than its tighter end,** so one between two sharp keyframes is sharp.
+  That's proved of a limit that every move is held to. That the curve never needs it is only tested.
+- **Wherever Widen is offered, it makes each keyframe in its stretch sharp.** It makes no soft
+  keyframe tighter in either version, changes only their framing and "Tall: more room", and touches
+  no other keyframe. It's offered just when the widest framing with the most room would be sharp.
+  A move to a keyframe in another soft stretch may be soft until that one is widened too. It's only
+  tested that widening each stretch in turn clears them all, and that Widen goes no further than it
+  has to.
 - The camera is still throughout a hold, and a wide framing that keeps the rules and is at least 16
   pixels across is left exactly as it was set.
-- The soft stretches cover every frame that's enlarged past the tolerance, and no other.
+- The soft stretches cover every frame that's enlarged past the tolerance, and no other. Each is one
+  whole run, and names its softest frame. An enlargement is rounded up to a whole percent.
+- No keyframe goes on holding a subject that's deleted.
 - Keyframes stay in order and within the video, and subjects stay on the artwork. A plan that's read
   from storage or a file is checked for this, and is refused if it fails.
 
 The proofs say nothing of a call that panics. Generated runs of edits look for those.
 
-The rest is only tested: that a zoom feels even, that a long journey pulls back, that a move curves
-away from an edge without bumping into it, where the tall frame is put, what a dragged or drawn
-keyframe holds, that a tour, a hold and Widen come out sharp, and all that the page draws and does.
+The rest is only tested:
+
+- **On generated plans:** that a zoom is even, that a steady move feels as fast all the way, and
+  when and how far a journey pulls back, all in both versions. Also that a move curves away from an
+  edge without bumping into it, what a dragged or drawn keyframe holds, that a tour and a hold come
+  out sharp, and that the exported text reads back as the right frames.
+- **On chosen examples:** the exports at each rate and each resolution, where the tall frame is put,
+  and all that the page draws and does. That includes showing the warnings that the rules find.
+
 The After Effects text has never been pasted into After Effects.
 
 ## Choices that the brief left open
@@ -69,7 +94,9 @@ The After Effects text has never been pasted into After Effects.
 - **Even zoom** means an equal ratio in equal time. A move eases in and out of that, unless it's set
   to Steady.
 - **A long journey** is one whose centers are further apart than the larger frame is wide, or high.
-  Each version decides for itself, so the tall one pulls back more for a sideways trip.
+  Each version decides for itself, so the tall one pulls back more for a sideways trip. Between
+  frames of one size, it widens until it spans their centers, but at most three quarters of the way
+  to the largest frame.
 - **The tall frame** is as high as the wide one and is centered across on the held subject. It grows
   if the subject is too broad, and two sliders adjust it.
 - **A keyframe from the button or its key** starts with the sliders that come nearest to the tall
@@ -87,7 +114,8 @@ The After Effects text has never been pasted into After Effects.
   been checked by eye.
 - **Notices** are at the bottom left, or near the top of a narrow window, away from the warnings.
 - Frames count from 0, and positions are exact to a thousandth of a pixel. The artwork's sides are
-  from 100 to 1,000,000 pixels, and a video lasts up to five minutes.
+  from 100 to 1,000,000 pixels, and a video lasts up to five minutes. A file that's edited by hand
+  is only held to 18,000 frames, which is longer at a rate under 60.
 
 ## The code
 
