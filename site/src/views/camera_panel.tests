@@ -111,3 +111,10 @@ test "where no subject is kept, a new keyframe holds nothing, and its sliders co
   expect tab.value("Tall: left or right") == "16" and tab.value("Tall: more room") == "236"
   expect tab.value("Keep in view") == ""
 }
+
+test "a width that's typed is kept when the next click is on another keyframe" {
+  tab = open_tab("/")
+  tab.type("Width", "7000")
+  for button in ["Keyframe 2", "Keyframe 1"] { tab.click(button) }
+  expect tab.value("Width") == "7000"
+}
