@@ -1,4 +1,5 @@
-import test_tabs { css, open_tab, wait }
+import test_tabs { BrowserTab, css, open_tab, role, wait }
+import ./helpers { drag }
 
 with test_tabs
 
@@ -43,6 +44,48 @@ test "no column of the export is cut off" {
   tab = open_tab("/")
   tab.click("Export")
   expect tab.bounding_box(css("table")).width < tab.bounding_box(css("dialog")).width
+}
+
+// Each of these acts on a press or a lift, which can come before a field has lost the focus.
+type Press = click_keyframe | drag_keyframe | tap_keyframe | drag_stage | tap_stage
+
+fn press_on(tab: BrowserTab, press: Press) {
+  match press {
+    :click_keyframe => tab.click("Keyframe 2")
+    :drag_keyframe => {
+      tab.point_at(css("#lanes"), 10.0, 40.0)
+      tab.pointer_down()
+      tab.point_at(css("#lanes"), 60.0, 40.0)
+      tab.pointer_up()
+    }
+    :tap_keyframe => tab.tap("Keyframe 2")
+    :drag_stage => drag(tab, (4000.0, 5000.0), (4500.0, 5500.0))
+    :tap_stage => {
+      tab.finger_down(css("#stage"), 8400.0, 1500.0)
+      tab.finger_up()
+    }
+  }
+}
+
+test "whatever is pressed after typing, the plan is the same as if Enter had come first" {
+  set_time_limit(240s)
+  (field, text) = each(("Width", "7000"), ("Hold (s)", "1.2"), ("Name", "Kitten"))
+  press = Press.all[each(0..Press.all.size)]
+  var plans = List<Text?>()
+  for has_enter in [true, false] {
+    tab = open_tab("/", browser: "with enter: {has_enter}")
+    if field == "Name" {
+      tab.click("Subjects")
+      tab.click(role(:button, "Cat"))
+    }
+
+    tab.type(field, text)
+    if has_enter { tab.press("enter") }
+    press_on(tab, press)
+    plans.push(tab.stored(:local, "plan"))
+  }
+
+  expect plans[0] is not none and plans[1] == plans[0]
 }
 
 test "nothing that's done at random breaks the page" {
