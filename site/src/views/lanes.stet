@@ -1,8 +1,10 @@
 // The timeline: a ruler to scrub along, and keyframes to drag.
+import browser
 import page
 import ../rules/timeline { Keyframe }
 import ../state/editor
 import ../state/playback
+import ./typing
 import ./zoom_graph { ZoomGraph }
 
 type Part = playhead | keyframe(Int) | hold_end(Int)
@@ -62,6 +64,7 @@ fn let_go(event: PointerEvent) {
 pub view Lanes() {
   <div
     id="lanes"
+    on.mount={typing.enter_before_press_on(element)}
     on.pointerdown={grab(event, :playhead, frame_under(event))}
     on.pointermove={pull(event)}
     on.pointerup={let_go(event)}

@@ -1,4 +1,5 @@
 // The artwork, with the subjects and the camera drawn over it.
+import browser
 import page
 import extra/gestures { Motion }
 import extra/zoomable/buttons { Buttons }
@@ -10,6 +11,7 @@ import ../state/editor
 import ../state/tools
 import ./overlay { CameraOutlines, Handles, Labels, SubjectOutlines }
 import ./stand_in { StandIn, Viewport }
+import ./typing
 
 var magnified = Zoom()
 var pointers = gestures.Pointers()
@@ -75,7 +77,7 @@ fn magnify(scale: F64) {
 }
 
 pub view Stage() {
-  <div class="stage">
+  <div class="stage" on.mount={typing.enter_before_press_on(element)}>
     <Viewport
       id="stage"
       area={@surface.window()}
