@@ -1,4 +1,4 @@
-import test_tabs { BrowserTab, becomes_true, css, open_tab }
+import test_tabs { BrowserTab, becomes_true, css, open_tab, wait }
 import ../helpers { shown }
 
 with test_tabs
@@ -52,4 +52,14 @@ test "a file that isn't a picture is refused" {
   tab = drop_on_stage("words".bytes)
   expect becomes_true(10s, () => tab.has_text(css(".toast"), "That isn't a picture"))
   expect tab.is_disabled("Undo")
+}
+
+test "Undo brings back a removed picture after another tab has been opened" {
+  tab = drop_on_stage(gray_picture())
+  answer(tab, "No, keep 18000 × 9600")
+  tab.click("Remove it")
+  _ = open_tab("/")
+  wait(1s)
+  tab.click("Undo")
+  expect shows_picture(tab)
 }
