@@ -1,5 +1,7 @@
+import json
 import test_tabs { BrowserTab, becomes_true, css, open_tab, wait }
 import ../helpers { shown }
+import ../rules/sample
 
 with test_tabs
 
@@ -62,4 +64,49 @@ test "Undo brings back a removed picture after another tab has been opened" {
   wait(1s)
   tab.click("Undo")
   expect shows_picture(tab)
+}
+
+test "a picture comes back with its plan, in every tab and for good, however it was set aside" {
+  set_time_limit(120s)
+  (away, back) = each(
+    ("Remove it", "Undo"),
+    ("New,Start", "Undo"),
+    ("File,Open the sample", "Undo"),
+    ("Undo", "Redo"),
+  )
+
+  here = drop_on_stage(gray_picture())
+  answer(here, "No, keep 18000 × 9600")
+
+  // After a reload, the picture is one that this tab has only read.
+  if back == "Undo" {
+    here.reload()
+    expect shows_picture(here)
+    here.click("Artwork")
+  }
+
+  for button in away.split(',') { here.click(button) }
+  there = open_tab("/")
+  wait(1s)
+  here.click(back)
+  expect shows_picture(here) and shows_picture(there)
+  here.reload()
+  expect shows_picture(here)
+}
+
+test "a visit clears a stored picture away only if the stored plan is known not to use it" {
+  var pictured = sample.harbor()
+  pictured.backdrop = :picture("picture/mine")
+  (stored, is_kept) = each(
+    (json.encode(sample.harbor()), false),
+    (json.encode(pictured), true),
+    (json.encode(pictured).replace("fps_30", "fps_120"), true),
+  )
+
+  tab = open_tab("/")
+  tab.store(:local, "plan", stored)
+  tab.store_file("picture/mine", gray_picture())
+  tab.reload()
+  wait(1s)
+  expect (tab.stored_file("picture/mine") is not none) == is_kept
 }
