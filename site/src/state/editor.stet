@@ -20,6 +20,7 @@ var gestures_begun = 0
 
 pub live plan = @draft?.plan else @saved.value
 pub live has_draft = @plan != @saved.value
+pub live is_unreadable = @saved.is_unreadable
 pub live can_undo = @history.can_undo()
 pub live can_redo = @history.can_redo()
 
@@ -29,7 +30,7 @@ live wide_soft = @plan.quality.soft_stretches(:wide, @wide_frames)
 live tall_soft = @plan.quality.soft_stretches(:tall, @tall_frames)
 
 task report_unreadable {
-  run while @saved.is_unreadable
+  run while @is_unreadable
 
   toasts.show("The plan that was saved here can't be read, so this is the sample.", kind: :warning)
 }

@@ -1,6 +1,7 @@
 // A picture of one's own as the stand-in. The plan has only its key, so Undo stays cheap.
 import browser
 import page
+import storage
 import widgets/dialog
 import widgets/toasts
 import ../rules/geometry { Artwork, Side }
@@ -13,26 +14,44 @@ const longest_side = 3072.0
 
 data Reduced { file: File, real_size: Artwork? }
 
-pub var shown: File? = none
+// Another tab can't see this one's Undo, and may remove a picture that it needs. So each picture
+// that has been shown here is remembered, and is stored again if it's wanted and has gone.
+var remembered = Map<Text, File>()
+var outside_changes = 0
 pub var is_missing = false
 
 live wanted: Text? = if editor.plan.backdrop is :picture(name) { name } else { none }
+live other_tabs = storage.watch(key_prefix, on.outside_change: @outside_changes += 1)
+pub live shown: File? = if @wanted is some(name) { @remembered.get(name) } else { none }
 
 task show_picture {
-  restart on @wanted
+  restart on @wanted, @outside_changes
 
-  (@shown, @is_missing) = (none, false)
-  match await Storage.get_file(@wanted else return) {
-    :found(file) => @shown = file
-    else => @is_missing = true
+  @is_missing = false
+  name = @wanted else return
+  match (await Storage.get_file(name), @shown) {
+    (:found(file), _) => @remembered[name] = file
+    (_, some(file)) => _ = await keep(name, file)
+    (_, none) => @is_missing = true
   }
 }
 
 // Replaced pictures are kept for Undo, which doesn't outlast a visit.
 task remove_unused {
+  // A plan that can't be read might use any of them.
+  if editor.is_unreadable { return }
   for (name, _) in (await Storage.files(key_prefix) else return) {
     if @wanted != name { _ = await Storage.set_file(name, none) }
   }
+}
+
+fn keep(name: Str, file: File) -> Bool {
+  is_kept = await Storage.set_file(name, file)
+  if not is_kept {
+    toasts.show("This browser has no room to keep the picture.", kind: :error)
+  }
+
+  is_kept
 }
 
 pub action choose(file: File) {
@@ -47,9 +66,7 @@ pub action choose(file: File) {
 
   size = await agreed_size(reduced.real_size)
   name = key_prefix + page.uuid()
-  if not await Storage.set_file(name, reduced.file) {
-    return toasts.show("This browser has no room to keep the picture.", kind: :error)
-  }
+  if not await keep(name, reduced.file) { return }
 
   editor.change(it => {
     if size is some(artwork) { it = it.resized(artwork) }
