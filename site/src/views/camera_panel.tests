@@ -118,3 +118,13 @@ test "a width that's typed is kept when the next click is on another keyframe" {
   for button in ["Keyframe 2", "Keyframe 1"] { tab.click(button) }
   expect tab.value("Width") == "7000"
 }
+
+test "a touch on a slider that's interrupted leaves nothing showing that isn't saved" {
+  tab = open_tab("/")
+  tab.finger_down("Tall: more room", 8.0, 8.0)
+  tab.finger_move("Tall: more room", 100.0, 8.0)
+  tab.cancel_touch()
+  before = shown(tab)
+  tab.reload()
+  expect shown(tab) == before
+}
