@@ -120,6 +120,7 @@ view TallSliders(keyframe: Keyframe) {
       value={keyframe.shot.tall_shift}
       on.input={slide(Shot { ..keyframe.shot, tall_shift: value })}
       on.change={editor.finish(@gesture)}
+      on.pointercancel={editor.cancel()}
     />
   </label>
   <label>
@@ -131,6 +132,7 @@ view TallSliders(keyframe: Keyframe) {
       value={keyframe.shot.tall_height}
       on.input={slide(Shot { ..keyframe.shot, tall_height: value })}
       on.change={editor.finish(@gesture)}
+      on.pointercancel={editor.cancel()}
     />
   </label>
 }
