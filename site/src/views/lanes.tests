@@ -84,3 +84,12 @@ test "the ruler, a keyframe and the playhead agree on where four seconds is" {
     expect tab.bounding_box(part).x.is_near(left, 1.5)
   }
 }
+
+test "a click on a keyframe that slips by two pixels doesn't retime it" {
+  tab = open_tab("/")
+  tab.point_at(css("#lanes"), x_of(tab, 130), 40.0)
+  tab.pointer_down()
+  tab.point_at(css("#lanes"), x_of(tab, 130) + 2.0, 40.0)
+  tab.pointer_up()
+  expect tab.value("At (s)") == "4"
+}
