@@ -1,5 +1,7 @@
+import json
 import test_tabs { BrowserTab, css, open_tab }
-import ../helpers { shown }
+import ../helpers { open_saved, shown }
+import ../rules/sample
 
 with test_tabs
 
@@ -32,4 +34,28 @@ test "any drag is saved if it's let go, and wholly taken back if it's interrupte
   tab.reload()
   tab.click("Keyframe 1")
   expect on_show(tab) == wanted
+}
+
+test "a click that slips changes nothing, on anything that can be dragged" {
+  set_time_limit(120s)
+
+  // In the longest video, one pixel of the timeline is several frames.
+  var long = sample.harbor()
+  long.timeline = long.timeline.with_length(9000) else panic("that's five minutes")
+  long.timeline.slide(5, 4000)
+  tab = open_saved(json.encode(long))
+  for tool in ["Artwork", "Subjects", "Camera"] {
+    tab.click(tool)
+    for part in [".marker:last-child button", ".marker:last-child .hold-end", "#stage"] {
+      box = tab.bounding_box(css(part))
+      (x, y) = (box.x + box.width / 2.0, box.y + box.height / 2.0)
+      for slip in [-2.0, 2.0] {
+        tab.point_at(css("main"), x, y)
+        tab.pointer_down()
+        tab.point_at(css("main"), x + slip, y + 1.0)
+        tab.pointer_up()
+        expect (part, tab.is_disabled("Undo")) == (part, true)
+      }
+    }
+  }
 }
