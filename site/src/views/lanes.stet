@@ -7,10 +7,14 @@ import ../state/playback
 import ./typing
 import ./zoom_graph { ZoomGraph }
 
+// How many of the screen's pixels a click may slip by before it's a drag.
+const most_slip = 3.0
+
 type Part = playhead | keyframe(Int) | hold_end(Int)
 
 // `origin` is the frame that the part was at, and `from` is the one under the pointer then.
-data Drag { part: Part, origin: Int, from: Int, pointer: Int, gesture: Int }
+// `click_x` is where it was pressed, for as long as that may be just a click.
+data Drag { part: Part, origin: Int, from: Int, click_x: F64?, pointer: Int, gesture: Int }
 
 var drag: Drag? = none
 
@@ -30,6 +34,7 @@ fn grab(event: PointerEvent, part: Part, origin: Int) {
     part,
     origin,
     from: frame_under(event),
+    click_x: if part == :playhead { none } else { event.client_x },
     pointer: event.id,
     gesture: editor.begin(),
   }
@@ -40,6 +45,8 @@ fn grab(event: PointerEvent, part: Part, origin: Int) {
 fn pull(event: PointerEvent) {
   held = @drag else return
   if event.id != held.pointer or not editor.is_under_way(held.gesture) { return }
+  if held.click_x is some(x) and (event.client_x - x).abs() <= most_slip { return }
+  @drag = Drag { ..held, click_x: none }
   frame = held.origin + frame_under(event) - held.from
   match held.part {
     :playhead => playback.seek(frame)

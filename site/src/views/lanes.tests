@@ -93,3 +93,11 @@ test "a click on a keyframe that slips by two pixels doesn't retime it" {
   tab.pointer_up()
   expect tab.value("At (s)") == "4"
 }
+
+test "a drag that goes out and comes back can move a keyframe by one frame" {
+  tab = open_tab("/")
+  pull_along(tab, 130, 160)
+  tab.point_at(css("#lanes"), x_of(tab, 131), 40.0)
+  tab.pointer_up()
+  expect second_arrival(tab) == "4.03 s"
+}
