@@ -25,3 +25,12 @@ test "playing keeps time, pauses, stops at the end and then starts over" {
   wait(500ms)
   expect shown(tab).0 == "200 3600 5600 3150"
 }
+
+test "playing goes on past the hold of a keyframe whose slider was just used" {
+  tab = open_tab("/")
+  tab.set_frame_rate(10)
+  tab.press_in("Tall: more room", "right")
+  tab.press("space")
+  wait(4500ms)
+  expect shown(tab).0 == "6300 420 4000 2250"
+}
