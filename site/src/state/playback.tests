@@ -34,3 +34,17 @@ test "playing goes on past the hold of a keyframe whose slider was just used" {
   wait(4500ms)
   expect shown(tab).0 == "6300 420 4000 2250"
 }
+
+test "wherever the focus is, Space plays until someone goes to a field" {
+  tab = open_tab("/")
+  tab.set_frame_rate(10)
+  control =
+    each("Delete", "Tall: left or right", "Add a keyframe here", "Keyframe 1", "Widen", "Zoom in")
+  if control == "Add a keyframe here" { tab.click("Delete") }
+  tab.press_in(control, "space")
+  wait(8s)
+  expect tab.is_visible("Pause") and shown(tab).0 == "4500 2800 6880 3870"
+  tab.focus("Width")
+  wait(2s)
+  expect tab.is_visible("Play") and tab.is_focused("Width")
+}
