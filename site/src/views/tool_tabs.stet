@@ -22,13 +22,16 @@ pub view ToolTabs() {
   </div>
 }
 
-// Playing would take a keyframe's fields away from someone who's typing in them.
+// Playing would take a keyframe's fields away from someone who's typing in them. The panel itself
+// gets the focus when a control goes, so that's heard only inside it.
 pub view ToolPanel() {
-  <tabs.Panel id="tools" class="tool-panel" on.focusin={playback.pause()}>
-    match tools.tool {
-      :artwork => <ArtworkPanel/>
-      :subjects => <SubjectsPanel/>
-      :camera => <CameraPanel/>
-    }
+  <tabs.Panel id="tools" class="tool-panel">
+    <div class="controls" on.focusin={playback.pause()}>
+      match tools.tool {
+        :artwork => <ArtworkPanel/>
+        :subjects => <SubjectsPanel/>
+        :camera => <CameraPanel/>
+      }
+    </div>
   </tabs.Panel>
 }
