@@ -81,3 +81,9 @@ test "on blank paper, the previews show the subjects themselves" {
   expect tab.texts(css(".preview text")) == ["Subject 1", "Subject 1"]
   expect outline(tab, ".is-wide .block") == "5200 3200 1600 1600"
 }
+
+test "a box that's begun above the artwork ends where it's let go" {
+  tab = open_with_tower(panorama, rect(0, 0, 10, 10))
+  drag(tab, (5000.0, -2000.0), (6000.0, 1000.0))
+  expect outline(tab, ".subject.selected") == "5000 0 1000 1000"
+}
