@@ -35,6 +35,14 @@ pub fn Artwork.bounds(self) -> Rect {
 pub fn Artwork.place(self, rect: Rect) -> Rect {
   claim @bounds().contains(result)
 
+  // One that's on it already is only rounded.
+  claim if @bounds().contains(rect) and rect.width >= 0 and rect.height >= 0 {
+    (result.x - rect.x).abs() <= 1000
+      and (result.y - rect.y).abs() <= 1000
+      and (result.width - rect.width).abs() <= 1000
+      and (result.height - rect.height).abs() <= 1000
+  }
+
   width = whole_pixels(rect.width).clamp(1, @width)
   height = whole_pixels(rect.height).clamp(1, @height)
   x = whole_pixels(rect.x).clamp(0, @width - width)

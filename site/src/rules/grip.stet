@@ -24,12 +24,29 @@ pub fn Grip.is_new(self) -> Bool { self is :stretch(anchor, corner) and anchor =
 
 // A corner stops at `bounds`. A whole rectangle is left for its owner to slide back in.
 pub fn Grip.pulled(self, dx: Int, dy: Int, bounds: Rect) -> Rect {
+  // What's drawn is just the part of the artwork that lies between the anchor and the pointer.
+  claim if self is :stretch(anchor, corner) {
+    every point: Point {
+      covers(result, point)
+        == (covers(bounds, point)
+          and is_between(point.x, anchor.x, corner.x + dx)
+          and is_between(point.y, anchor.y, corner.y + dy))
+    }
+  }
+
   match self {
     :whole(rect) => rect.shifted(dx, dy)
     :stretch(anchor, corner) =>
       Rect.between(anchor, bounds.nearest(Point { x: corner.x + dx, y: corner.y + dy }))
   }
 }
+
+spec fn covers(area: Rect?, point: Point) -> Bool {
+  rect = area else return false
+  rect.x <= point.x <= rect.x + rect.width and rect.y <= point.y <= rect.y + rect.height
+}
+
+spec fn is_between(value: Int, a: Int, b: Int) -> Bool { a <= value <= b or b <= value <= a }
 
 // The same, but the rectangle grows away from its anchor until it's 16:9.
 pub fn Grip.pulled_wide(self, dx: Int, dy: Int, bounds: Rect) -> Rect {

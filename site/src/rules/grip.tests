@@ -15,3 +15,15 @@ test "a corner can pass its anchor, and stops at the edge" {
   expect corner.pulled(-5_000_000, -280_000, bounds) == rect(0, 300, 400, 100)
   expect corner.pulled_wide(-5_000_000, -280_000, bounds) == rect(0, 175, 400, 225)
 }
+
+test "a frame that's begun anywhere is the one that's begun at the nearest point of the artwork" (
+  from: (i8, i8),
+  to: (u8, u8),
+) {
+  (start, end) = (point(Int(from.0) * 30, Int(from.1) * 15), point(Int(to.0) * 7, Int(to.1) * 3))
+  [drawn, from_edge] = [start, bounds.nearest(start)].map(it => {
+    Grip.at(it, none, 0).pulled_wide(end.x - it.x, end.y - it.y, bounds)
+  }) else panic("there are two")
+
+  expect drawn == from_edge
+}
