@@ -98,6 +98,13 @@ pub fn Rect.contains(self, inner: Rect) -> Bool {
   @x <= inner.x and inner.right() <= @right() and @y <= inner.y and inner.bottom() <= @bottom()
 }
 
+pub fn Rect.overlap(self, other: Rect) -> Rect? {
+  (x, y) = (max(@x, other.x), max(@y, other.y))
+  (right, bottom) = (min(@right(), other.right()), min(@bottom(), other.bottom()))
+  if right < x or bottom < y { return none }
+  Rect { x, y, width: right - x, height: bottom - y }
+}
+
 pub fn Rect.size_text(self) -> Text { "{whole_pixels(@width)} × {whole_pixels(@height)}" }
 
 // The larger of the distances across and down.

@@ -22,8 +22,9 @@ pub fn Grip.at(point: Point, target: Rect?, reach: Int) -> Grip {
 
 pub fn Grip.is_new(self) -> Bool { self is :stretch(anchor, corner) and anchor == corner }
 
-// A corner stops at `bounds`. A whole rectangle is left for its owner to slide back in.
-pub fn Grip.pulled(self, dx: Int, dy: Int, bounds: Rect) -> Rect {
+// A stretched rectangle is cut off at `bounds`, and is none if it's all outside them. A whole one
+// is left for its owner to slide back in.
+pub fn Grip.pulled(self, dx: Int, dy: Int, bounds: Rect) -> Rect? {
   // What's drawn is just the part of the artwork that lies between the anchor and the pointer.
   claim if self is :stretch(anchor, corner) {
     every point: Point {
@@ -37,7 +38,7 @@ pub fn Grip.pulled(self, dx: Int, dy: Int, bounds: Rect) -> Rect {
   match self {
     :whole(rect) => rect.shifted(dx, dy)
     :stretch(anchor, corner) =>
-      Rect.between(anchor, bounds.nearest(Point { x: corner.x + dx, y: corner.y + dy }))
+      bounds.overlap(Rect.between(anchor, Point { x: corner.x + dx, y: corner.y + dy }))
   }
 }
 
@@ -49,12 +50,12 @@ spec fn covers(area: Rect?, point: Point) -> Bool {
 spec fn is_between(value: Int, a: Int, b: Int) -> Bool { a <= value <= b or b <= value <= a }
 
 // The same, but the rectangle grows away from its anchor until it's 16:9.
-pub fn Grip.pulled_wide(self, dx: Int, dy: Int, bounds: Rect) -> Rect {
-  rect = @pulled(dx, dy, bounds)
+pub fn Grip.pulled_wide(self, dx: Int, dy: Int, bounds: Rect) -> Rect? {
+  rect = try @pulled(dx, dy, bounds)
   :stretch(anchor, _) = self else return rect
   scale = Version.wide.scale_to_cover(rect)
   (width, height) = (scale * Version.wide.across, scale * Version.wide.down)
-  x = if rect.x < anchor.x { anchor.x - width } else { anchor.x }
-  y = if rect.y < anchor.y { anchor.y - height } else { anchor.y }
+  x = if rect.x < anchor.x { rect.right() - width } else { rect.x }
+  y = if rect.y < anchor.y { rect.bottom() - height } else { rect.y }
   Rect { x, y, width, height }
 }

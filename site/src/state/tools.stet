@@ -68,11 +68,15 @@ pub fn pull(point: Point) {
     }
     :framing_at(frame) => {
       wanted = held.grip.pulled_wide(dx, dy, bounds)
-      editor.preview(held.gesture, it => framing.reframe(edit it, frame, wanted))
+      editor.preview(held.gesture, it => {
+        if wanted is some(area) { framing.reframe(edit it, frame, area) }
+      })
     }
     :subject(id) => {
       wanted = held.grip.pulled(dx, dy, bounds)
-      editor.preview(held.gesture, it => subjects.mark(edit it, id, wanted))
+      editor.preview(held.gesture, it => {
+        if wanted is some(area) { subjects.mark(edit it, id, area) }
+      })
       select(id)
     }
   }

@@ -87,3 +87,13 @@ test "a box that's begun above the artwork ends where it's let go" {
   drag(tab, (5000.0, -2000.0), (6000.0, 1000.0))
   expect outline(tab, ".subject.selected") == "5000 0 1000 1000"
 }
+
+test "a drag that misses the artwork draws no subject and no frame" {
+  tab = open_with_tower(panorama, rect(0, 0, 10, 10))
+  for tool in ["Subjects", "Camera"] {
+    tab.click(tool)
+    drag(tab, (1000.0, -2000.0), (3000.0, -500.0))
+  }
+
+  expect tab.is_disabled("Undo")
+}
