@@ -128,3 +128,9 @@ test "a touch on a slider that's interrupted leaves nothing showing that isn't s
   tab.reload()
   expect shown(tab) == before
 }
+
+test "the close-up of a subject that was out of view is sharp on a phone" {
+  tab = open_tab("/")
+  tab.type("Keep in view", "Cat")
+  expect tab.texts(css(".soft-mark")) == [] and tab.value("Tall: more room") == "178"
+}
