@@ -1,3 +1,4 @@
+import ../drawn { drawn_plan }
 import ../helpers { Patch, gull, plan_of, rect, train }
 import ./geometry { Artwork }
 import ./shot { TallHeight }
@@ -75,4 +76,19 @@ test "a visit is just sharp on a phone, if any setting is, and takes no room awa
   for frame in [0, 100] { visit(edit made, gull, frame) }
   expect_just_sharp(made, made.timeline.keyframes[0].shot, tall_height)
   expect_just_sharp(made, made.timeline.keyframes[1].shot, 100)
+}
+
+test "a close-up is the same whether it comes from a tour, a visit or Keep in view" (seed: u64) {
+  made = drawn_plan(seed, 2)
+  (start, area) = (made.timeline.keyframes[0].shot, made.subjects.values()[0].area)
+  var visited = copy made
+  for frame in [0, 10] { visit(edit visited, 1, frame) }
+  expect tour(made)?.shot_at(0) == visited.timeline.shot_at(10)
+
+  (kept, wide) = (framing.holding(made, start, 1), made.frame_of(start, :wide))
+  if wide.contains(area) {
+    expect kept == Shot { ..start, framing: wide, subject: 1, tall_shift: 0 }
+  } else {
+    expect kept == visited.timeline.shot_at(0)
+  }
 }
