@@ -11,8 +11,6 @@ experimental, and this one has only been tried in Chromium.
 
 ## Open questions
 
-- Should "Keep in view" raise "Tall: more room" too, when it makes a close-up of a subject that was
-  out of view? For now it doesn't, so that close-up can be soft on a phone until it's widened.
 - Should "Tall: more room" go past 300? On upright artwork that's barely broader than the tall video
   (1080 to 1137 pixels at 1080p), no setting is sharp. For now the warning says "Needs larger
   artwork" there, and doesn't offer Widen.
@@ -104,9 +102,10 @@ The After Effects text has never been pasted into After Effects.
   same frame, it gets the least.
 - **A keyframe that's made by dragging or drawing** holds the kept subject if its wide frame contains
   all of it, and otherwise nothing. Its sliders start at 0 and 100.
-- **Tour them all** and **Hold it at** raise "Tall: more room" to the least setting that's sharp, if
-  the tall frame would be soft and some setting isn't. That includes a tour's last stop, on the
-  whole artwork. They never lower a keyframe's own setting.
+- **Tour them all**, **Hold it at**, and **Keep in view** of a subject that's out of view all make a
+  close-up. They raise "Tall: more room" to the least setting that's sharp, if the tall frame would
+  be soft and some setting isn't. That includes a tour's last stop, on the whole artwork. They never
+  lower a keyframe's own setting.
 - **A subject that's too large** gets the largest frame there is.
 - **Soft** means that a pixel of the artwork fills more than one of the video. That tolerance is in
   the video's settings, above the timeline.

@@ -78,16 +78,17 @@ fn best_setting(settings: [Int], miss: fn(Int) -> Int) -> Int {
 pub fn holding(plan: Plan, shot: Shot, subject: Int?) -> Shot {
   kept = Shot { ..shot, subject, framing: plan.frame_of(shot, :wide), tall_shift: 0 }
   area = plan.held_area(kept) else return kept
-  if kept.framing.contains(area) { kept } else { Shot { ..kept, framing: close_up(plan, area) } }
+  if kept.framing.contains(area) { kept } else { close_up(plan, kept, area) }
 }
 
 // Leaves some air round a subject. It stays far enough back to be sharp, unless the artwork is so
 // small that this would hardly be a close-up.
-pub fn close_up(plan: Plan, area: Rect) -> Rect {
+pub fn close_up(plan: Plan, shot: Shot, area: Rect) -> Shot {
   wide = plan.camera(:wide)
   airy = wide.version.scale_to_cover(area) * 140 / 100
   loosest = wide.largest_width() / wide.version.across / 3
-  wide.fit(area.center(), max(airy, min(sharp_scale(plan, :wide), loosest)))
+  framing = wide.fit(area.center(), max(airy, min(sharp_scale(plan, :wide), loosest)))
+  with_sharp_tall(plan, Shot { ..shot, framing, tall_shift: 0 })
 }
 
 // Gives a soft tall frame just enough more room to be sharp, if the slider goes that far.

@@ -35,14 +35,8 @@ pub fn mark(edit plan: Plan, id: Int, wanted: Rect) {
 pub fn visit(edit plan: Plan, id: Int, frame: Int) {
   area = plan.subjects.get(id)?.area else return
   existing = plan.timeline.shot_at(frame)
-  close = framing.close_up(plan, area)
-  shot = framing.with_sharp_tall(plan, Shot {
-    ..(existing else Shot { framing: close }),
-    framing: close,
-    subject: id,
-    tall_shift: 0,
-  })
-
+  held = Shot { ..(existing else Shot { framing: area }), subject: id }
+  shot = framing.close_up(plan, held, area)
   plan.timeline.set_shot_at(frame, shot)
 
   if existing is none and plan.timeline.index_at(frame) is some(index) {
@@ -56,16 +50,18 @@ pub fn visit(edit plan: Plan, id: Int, frame: Int) {
 // takes one beat and a move takes two. The video is lengthened if a beat would be under a second,
 // and the result is none if that makes it too long.
 pub fn tour(plan: Plan) -> Timeline? {
-  var shots =
-    plan.subjects.map((id, it) => Shot { framing: framing.close_up(plan, it.area), subject: id })
-  shots.push(Shot { framing: plan.camera(:wide).overview() })
+  var shots = plan.subjects.map((id, it) => {
+    framing.close_up(plan, Shot { framing: it.area, subject: id }, it.area)
+  })
+
+  shots.push(framing.with_sharp_tall(plan, Shot { framing: plan.camera(:wide).overview() }))
 
   beats = shots.size * 3 - 2
   count = max(plan.timeline.frame_count, plan.timeline.rate.frames(F64(beats)))
   keyframes = List.filled_by(shots.size, i => Keyframe {
     arrives: i * 3 * count / beats,
     leaves: (i * 3 + 1) * count / beats - 1,
-    shot: framing.with_sharp_tall(plan, shots[i]),
+    shot: shots[i],
   })
 
   Timeline.of(plan.timeline.rate, count, keyframes)
