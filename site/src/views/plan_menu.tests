@@ -74,3 +74,10 @@ test "a stored plan that can't be read is replaced by the sample, with a notice"
   tab.visit("/")
   expect tab.is_visible("The plan that was saved here can't be read, so this is the sample.")
 }
+
+test "a keyframe that names a missing subject doesn't take hold of the next one that's added" {
+  tab = open_saved(json.encode(sample.harbor()).replace(`"subject":1`, `"subject":6`))
+  before = shown(tab)
+  for button in ["Subjects", "Add"] { tab.click(button) }
+  expect shown(tab) == before
+}
