@@ -6,6 +6,10 @@ import ./shot { Shot }
 import ./timeline { Keyframe, Timeline }
 
 pub fn unused_id(plan: Plan) -> Int {
+  // A new subject replaces no other, and starts out held by no keyframe.
+  claim not plan.subjects.has(result)
+  claim every keyframe in plan.timeline.keyframes { keyframe.shot.subject != result }
+
   var id = 1
   while plan.subjects.has(id) { id += 1 }
   id
