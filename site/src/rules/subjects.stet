@@ -11,7 +11,10 @@ pub fn unused_id(plan: Plan) -> Int {
   claim every keyframe in plan.timeline.keyframes { keyframe.shot.subject != result }
 
   var id = 1
-  while plan.subjects.has(id) { id += 1 }
+  while plan.subjects.has(id) or plan.timeline.keyframes.any(it => it.shot.subject == id) {
+    id += 1
+  }
+
   id
 }
 
