@@ -1,5 +1,7 @@
+import json
 import test_tabs { css, open_tab }
-import ../helpers { enter }
+import ../helpers { enter, open_saved }
+import ../rules/sample
 
 with test_tabs
 
@@ -34,4 +36,18 @@ test "the warnings follow the resolution and the tolerance" {
   expect tab.count(css("li.is-wide")) == 1
   enter(tab, "Soft above (%)", "160")
   expect tab.count(css("li.is-wide")) == 0
+}
+
+test "a video from a file that's over five minutes is never cut short, and is told why" {
+  text = json.encode(sample.harbor()).replace(`"frame_count":720`, `"frame_count":18000`)
+  tab = open_saved(text)
+  if each(true, false) {
+    tab.click(settings)
+    tab.type("Frames a second", "25")
+  } else {
+    for button in ["Subjects", "Tour them all"] { tab.click(button) }
+  }
+
+  expect tab.texts(settings) == ["600.00 s · 30 fps · 1080p"]
+  expect tab.is_visible("This video is longer than 300 seconds. Shorten it first.")
 }
