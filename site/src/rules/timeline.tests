@@ -74,3 +74,27 @@ test "a slower rate keeps a keyframe on the last frame, and a video of one frame
     expect slower.frame_count == wanted and slower.spans() == [(wanted - 1, wanted - 1)]
   }
 }
+
+test "another rate keeps any video's length and moments, or refuses one that's too long" (
+  from: Rate,
+  to: Rate,
+  frame_count: FrameCount,
+  shares: (u8, u8),
+) {
+  arrives = frame_count * min(shares.0, shares.1) / 256
+  leaves = frame_count * max(shares.0, shares.1) / 256
+  only = Keyframe { arrives, leaves, shot: any_shot }
+  found = Timeline { rate: from, frame_count, keyframes: [only] }.with_rate(to)
+  if frame_count <= from.frames(300.0) { expect found is not none }
+
+  changed = found else return
+  moved = changed.keyframes[0]
+  for (before, after) in [
+    (Int(frame_count), Int(changed.frame_count)),
+    (arrives, moved.arrives),
+    (leaves, moved.leaves),
+  ] {
+    // A moment on the last frame may be rounded once with the length, and again to stay inside it.
+    expect to.seconds(after).is_near(from.seconds(before), 1.5 / to.per_second)
+  }
+}
