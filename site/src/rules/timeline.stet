@@ -42,6 +42,9 @@ fn are_in_order(keyframes: [Keyframe], frame_count: Int) -> Bool {
 
 pub fn longest_video(rate: Rate) -> Int { rate.frames(F64(most_seconds)) }
 
+// Only a file that was edited by hand can be.
+pub fn Timeline.is_too_long(self) -> Bool { @frame_count > longest_video(@rate) }
+
 // Returns none unless the keyframes are in order and fit the video, which mustn't be too long.
 pub fn Timeline.of(rate: Rate, frame_count: Int, take keyframes: List<Keyframe>) -> Timeline? {
   if frame_count > longest_video(rate) or not are_in_order(keyframes, frame_count) { return none }
@@ -134,9 +137,10 @@ pub fn Timeline.with_length(self, frame_count: Int) -> Timeline? {
   Timeline.of(@rate, frame_count, cut)
 }
 
-// Each moment goes to the nearest new frame. Returns none if two keyframes would share one.
+// Each moment goes to the nearest new frame. Returns none if two keyframes would share one, or if
+// the video is too long.
 pub fn Timeline.with_rate(self, rate: Rate) -> Timeline? {
-  count = rate.frames(@rate.seconds(@frame_count)).clamp(1, longest_video(rate))
+  count = max(rate.frames(@rate.seconds(@frame_count)), 1)
   moved = @keyframes.map(it => Keyframe {
     ..it,
     arrives: min(rate.frames(@rate.seconds(it.arrives)), count - 1),

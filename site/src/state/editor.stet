@@ -7,6 +7,7 @@ import ../rules/geometry { Rect }
 import ../rules/plan { Plan }
 import ../rules/sample
 import ../rules/softness { Stretch }
+import ../rules/timeline { most_seconds }
 import ../rules/track
 
 // What a gesture that's under way would make of the plan. It's shown, but isn't saved yet.
@@ -55,6 +56,12 @@ pub fn change(make: fn(edit Plan)) {
   var changed = copy @saved.value
   @history.change(edit changed, make)
   if changed != @saved.value { @saved.set(changed) }
+}
+
+// Says why a new timeline couldn't be made from this one.
+pub fn report_refusal(usual_reason: Str) {
+  too_long = "This video is longer than {most_seconds} seconds. Shorten it first."
+  toasts.show(if @plan.timeline.is_too_long() { too_long } else { usual_reason }, kind: :warning)
 }
 
 // Returns a number for the gesture, which stops working once anything interrupts it.

@@ -16,7 +16,7 @@ fn add_subject() {
 
 fn tour_all() {
   toured = subjects.tour(editor.plan)
-    else return toasts.show("There are too many subjects for one video.", kind: :warning)
+    else return editor.report_refusal("There are too many subjects for one video.")
 
   editor.change(it => it.timeline = toured)
   toasts.show("The tour has replaced the keyframes. Undo brings them back.")

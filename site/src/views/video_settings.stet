@@ -25,10 +25,8 @@ fn set_length(frame_count: Int) {
 }
 
 fn set_rate(chosen: Rate) {
-  changed = @line.with_rate(chosen) else return toasts.show(
-    "Two keyframes would share a frame. Move them apart first.",
-    kind: :warning,
-  )
+  changed = @line.with_rate(chosen)
+    else return editor.report_refusal("Two keyframes would share a frame. Move them apart first.")
 
   moment = @line.rate.seconds(playback.frame)
   editor.change(it => it.timeline = changed)
