@@ -99,3 +99,11 @@ test "names and numbers stay by their outlines, however the stage is magnified" 
     expect numbers[index].x.is_near(box.x + 5.0, 2.0) and numbers[index].y.is_near(box.y + 5.0, 2.0)
   }
 }
+
+test "a magnified stage can be moved from the keyboard" {
+  tab = open_tab("/")
+  tab.press_in("Zoom in", "enter")
+  before = tab.attribute(css("#stage"), "viewBox")
+  tab.press("shift+down")
+  expect tab.attribute(css("#stage"), "viewBox") != before
+}
