@@ -107,3 +107,21 @@ test "a magnified stage can be moved from the keyboard" {
   tab.press("shift+down")
   expect tab.attribute(css("#stage"), "viewBox") != before
 }
+
+test "the keys take a magnified stage as far as the wheel does, each way, and change nothing else" {
+  set_time_limit(120s)
+  tab = open_tab("/")
+  for (key, x, y) in [
+    ("left", -1.0, 0.0), ("right", 1.0, 0.0), ("up", 0.0, -1.0), ("down", 0.0, 1.0),
+  ] {
+    tab.press_in("Zoom in", "enter")
+    middle = tab.attribute(css("#stage"), "viewBox")
+    tab.scroll_by(css("#stage"), x * 2000.0, y * 2000.0)
+    by_wheel = tab.attribute(css("#stage"), "viewBox")
+    for button in ["Show all", "Zoom in"] { tab.press_in(button, "enter") }
+    for _ in 0..6 { tab.press("shift+{key}") }
+    expect by_wheel != middle and tab.attribute(css("#stage"), "viewBox") == by_wheel
+    expect tab.texts(css(".clock")) == ["0.00 s frame 0"] and tab.is_disabled("Undo")
+    tab.press_in("Show all", "enter")
+  }
+}
