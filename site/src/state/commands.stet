@@ -1,6 +1,7 @@
 // The keyboard's shortcuts.
 import widgets/shortcuts
 import ./editor
+import ./magnifier
 import ./playback
 import ./tools
 
@@ -15,6 +16,10 @@ pub table Action | label: Str                       | keys: Str {
   cancel         | "Cancel a drag"                  | "escape"
   undo           | "Undo"                           | "mod+z"
   redo           | "Redo"                           | "mod+shift+z"
+  look_left      | "Look left on a magnified stage" | "shift+left"
+  look_right     | "Look right"                     | "shift+right"
+  look_up        | "Look up"                        | "shift+up"
+  look_down      | "Look down"                      | "shift+down"
 }
 
 pub live all = Action.all.map(id => shortcuts.Command { id, label: id.label, keys: id.keys })
@@ -50,5 +55,9 @@ fn run(id: Action) {
     :cancel => {}
     :undo => if not was_dragging { editor.step_back() }
     :redo => editor.step_forward()
+    :look_left => magnifier.step(right: -1.0)
+    :look_right => magnifier.step(right: 1.0)
+    :look_up => magnifier.step(down: -1.0)
+    :look_down => magnifier.step(down: 1.0)
   }
 }

@@ -1,30 +1,28 @@
 // The artwork, with the subjects and the camera drawn over it.
 import browser
-import page
-import extra/gestures { Motion }
+import extra/gestures
 import extra/zoomable/buttons { Buttons }
-import extra/zoomable/zoom { Zoom }
-import ../rules/desk { Desk, Screen, most_zoom }
+import ../rules/desk { Screen, most_zoom }
 import ../rules/geometry { Point }
 import ../rules/grip { Grip }
 import ../state/editor
+import ../state/magnifier
 import ../state/tools
 import ./overlay { CameraOutlines, Handles, Labels, SubjectOutlines }
 import ./stand_in { StandIn, Viewport }
 import ./typing
 
-var magnified = Zoom()
 var pointers = gestures.Pointers()
 var cursor: Literal = "crosshair"
 
-live surface = Desk { artwork: editor.plan.artwork, zoom: @magnified }
-
 fn screen_of(event: PointerEvent) -> Screen { Screen { width: event.width, height: event.height } }
 
-fn point_of(event: PointerEvent) -> Point { @surface.point_at(event.x, event.y, screen_of(event)) }
+fn point_of(event: PointerEvent) -> Point {
+  magnifier.surface.point_at(event.x, event.y, screen_of(event))
+}
 
 fn reach_of(event: PointerEvent) -> Int {
-  @surface.length_of(if event.touch { 22.0 } else { 10.0 }, screen_of(event))
+  magnifier.surface.length_of(if event.touch { 22.0 } else { 10.0 }, screen_of(event))
 }
 
 fn press(event: PointerEvent) {
@@ -48,7 +46,7 @@ fn follow(event: PointerEvent) {
   if motion.pointer_count == 1 {
     tools.pull(point_of(event))
   } else {
-    @magnified = @surface.zoom_after(motion, screen_of(event))
+    magnifier.follow(motion, screen_of(event))
   }
 }
 
@@ -65,22 +63,16 @@ fn cursor_for(held: Grip) -> Literal {
 
 fn turn_wheel(event: PointerEvent) {
   // A stage that has nowhere to pan leaves the wheel to scroll the page.
-  if @magnified.scale == 1.0 and not (event.ctrl or event.meta) { return }
+  if magnifier.magnified.scale == 1.0 and not (event.ctrl or event.meta) { return }
   event.prevent_default()
-  @magnified = @surface.zoom_after(gestures.wheel(event), screen_of(event))
-}
-
-fn magnify(scale: F64) {
-  box = page.rect("#stage") else return
-  motion = Motion { x: box.width / 2.0, y: box.height / 2.0, scale }
-  @magnified = @surface.zoom_after(motion, Screen { width: box.width, height: box.height })
+  magnifier.follow(gestures.wheel(event), screen_of(event))
 }
 
 pub view Stage() {
   <div class="stage" on.mount={typing.enter_before_press_on(element)}>
     <Viewport
       id="stage"
-      area={@surface.window()}
+      area={magnifier.surface.window()}
       role="img"
       aria-label="Stage"
       style.cursor={@cursor}
@@ -98,13 +90,13 @@ pub view Stage() {
       <SubjectOutlines/>
       if tools.target is some(area) { <Handles area={area}/> }
     </Viewport>
-    <Labels window={@surface.window()}/>
+    <Labels window={magnifier.surface.window()}/>
   </div>
   <div class="magnifier">
     <Buttons
-      can_zoom_in={@magnified.scale < most_zoom}
-      can_zoom_out={@magnified.scale > 1.0}
-      on.zoom={magnify(value)}
+      can_zoom_in={magnifier.magnified.scale < most_zoom}
+      can_zoom_out={magnifier.magnified.scale > 1.0}
+      on.zoom={magnifier.step(scale: value)}
     />
   </div>
 }
