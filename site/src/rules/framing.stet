@@ -41,6 +41,11 @@ pub fn add_keyframe(edit plan: Plan, frame: Int) {
 
   claim has_same_setting(plan, old plan)
 
+  // Every keyframe at another moment stays just as it was.
+  claim every keyframe in (old plan).timeline.keyframes {
+    keyframe.arrives <= frame <= keyframe.leaves or plan.timeline.keyframes.has(keyframe)
+  }
+
   // There's a keyframe here, with the wide frame that was showing.
   claim plan.timeline.shot_at(frame) is some(shot)
     and plan.frame_of(shot, :wide) == track.frames(old plan, :wide)[frame]

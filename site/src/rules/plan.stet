@@ -68,6 +68,12 @@ pub fn Plan.remove_subject(edit self, id: Int) {
   claim not @subjects.has(id)
   claim every keyframe in @timeline.keyframes { keyframe.shot.subject != id }
 
+  // Every other subject stays, and is still held wherever it was.
+  claim every other, subject in old @subjects { other == id or @subjects.get(other) == subject }
+  claim every i, keyframe in old @timeline.keyframes {
+    keyframe.shot.subject == id or @timeline.keyframes.get(i) == keyframe
+  }
+
   before = copy self
   @timeline.change_shots(shot => {
     if shot.subject != id { return shot }
@@ -79,6 +85,13 @@ pub fn Plan.remove_subject(edit self, id: Int) {
 
 // The same picture at another size. Subjects and framings keep their places in it.
 pub fn Plan.resized(self, artwork: Artwork) -> Plan {
+  // No subject is lost, and each keyframe keeps everything but its framing.
+  claim every id, subject in @subjects { result.subjects.get(id)?.name == subject.name }
+  claim every i, before in @timeline.keyframes {
+    result.timeline.keyframes.get(i) is some(after)
+      and after == Keyframe { ..before, shot: Shot { ..before.shot, framing: after.shot.framing } }
+  }
+
   var changed = Plan { ..copy self, artwork, subjects: Map() }
   for id, subject in @subjects {
     changed.set_subject(id, subject.name, subject.area.stretched(@artwork, artwork))

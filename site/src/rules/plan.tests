@@ -17,6 +17,11 @@ type Edit =
   | resize(Artwork)
   | set_rate(Rate)
   | tour
+  | keep_in_view(id: u8, index: u8)
+  | hold_until(index: u8, leaves: i16)
+  | remove_keyframe(index: u8)
+  | set_length(i8)
+  | widen(Version)
 
 fn Rough.on(self, made: Plan) -> Rect {
   (across, down) = (made.artwork.width * 10, made.artwork.height * 10)
@@ -36,6 +41,20 @@ fn apply(edit made: Plan, change: Edit) {
     :resize(artwork) => made = before.resized(artwork)
     :set_rate(chosen) => made.timeline = before.timeline.with_rate(chosen) else return
     :tour => made.timeline = subjects.tour(before) else panic("three subjects always fit")
+    :keep_in_view(id, index) => {
+      keyframe = before.timeline.keyframes[Int(index) % keyframes]
+      made.timeline.set_shot_at(
+        keyframe.arrives,
+        framing.holding(before, keyframe.shot, Int(id % 3)),
+      )
+    }
+    :hold_until(index, leaves) => made.timeline.hold_until(Int(index) % keyframes, leaves)
+    :remove_keyframe(index) => made.timeline.remove(Int(index) % keyframes)
+    :set_length(count) => made.timeline = before.timeline.with_length(count) else return
+    :widen(version) => {
+      soft = before.quality.soft_stretches(version, track.frames(before, version))
+      framing.sharpen(edit made, version, soft.first() else return)
+    }
   }
 }
 
