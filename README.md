@@ -11,12 +11,25 @@ experimental, and this one has only been tried in Chromium.
 
 ## Open questions
 
-- Should "Tall: more room" go past 300? On upright artwork that's barely broader than the tall video
-  (1080 to 1137 pixels at 1080p), no setting is sharp. For now the warning says "Needs larger
-  artwork" there, and doesn't offer Widen.
-- Should scales have more than four decimal places? For now they don't. So at the artwork's edge, a
-  program that goes by center and scale can show a sliver beyond it: up to a quarter of a video
-  pixel, on a frame that's a million pixels wide. The exported rectangles are exact.
+- **Is a sliver beyond the edge acceptable in After Effects?** The exported rectangles are exact,
+  but scales have four decimal places. So a program that goes by center and scale can show a little
+  past the artwork: under a thousandth of a video pixel in the sample, about a hundredth for a sharp
+  frame on 30,000-pixel artwork, and a quarter at a million pixels. Rounding up would crop a subject
+  at the frame's edge instead. More places would shrink it, and change every export's figures.
+- **Should the plan outlast a browser that's killed?** By Stet's guide, the last minute of edits can
+  then be lost. Its storage area `:unsent` prevents that, but doesn't see the plans that are stored
+  today. They'd have to be moved, and an older version of the page wouldn't see later edits.
+- **Should a keyframe that's added in a move take that move's settings?** For now it doesn't. So in
+  a move that's Steady and doesn't pull back, the part before the new keyframe eases and pulls back.
+- **Should resizing to another shape keep each framing's area?** For now a framing grows to cover
+  all that it showed, and never shrinks back. So in the sample, entering a height of 960 and then
+  9600 again leaves the first framing as large as it can be. Undo brings it back.
+- **Should a close-up always be sharp in the wide version?** For now it backs off for sharpness only
+  as far as a third of the largest frame. So on 4000 × 3000 artwork at 1080p, a small subject's is
+  enlarged to 145%, with a warning.
+- **Should "Tall: more room" go past 300?** On upright artwork that's barely broader than the tall
+  video (1080 to 1137 pixels at 1080p), no setting is sharp. For now the warning says "Needs larger
+  artwork" there, and doesn't offer Widen. The wide version needs larger artwork there in any case.
 
 ## Using it
 
@@ -34,7 +47,8 @@ drawing's real size in pixels.
 5. **Export** the values as CSV, as JSON, or as keyframes to paste into After Effects.
 
 The plan is kept in the browser, and **File** saves or opens a copy, without its picture. Undo lasts
-until the page is reloaded or another tab changes the plan.
+until the page is reloaded or another tab changes the plan. The keyboard button lists the shortcuts.
+Space plays even from a button, so press one with Enter. Sketching needs a pointer.
 
 ## The rules
 
@@ -51,7 +65,8 @@ These are proved for every plan, in `site/src/rules`. Most of the claims are in 
   artwork contains it, and touching the edge counts as inside. The warning's largest frame is
   rounded down, so a subject of that size fits, and one that's a pixel broader or higher doesn't.
 - **Adding a keyframe with the button or its key never takes a kept subject out of either version.**
-  Every frame keeps the subject that it kept before, and the wide frame at that moment is unchanged.
+  Every frame keeps the subject that it kept before, and the wide frame at that moment is unchanged,
+  as is every other keyframe. The moves on either side of it are worked out afresh.
 - **Each version's export has exactly one row for each frame,** in order, with that frame's
   rectangle, and its time at the video's rate to the nearest millisecond.
 - **A row's center and scale show its rectangle** at the video's resolution: each of the four edges
@@ -70,7 +85,12 @@ These are proved for every plan, in `site/src/rules`. Most of the claims are in 
   pixels across is left exactly as it was set.
 - The soft stretches cover every frame that's enlarged past the tolerance, and no other. Each is one
   whole run, and names its softest frame. An enlargement is rounded up to a whole percent.
-- No keyframe goes on holding a subject that's deleted.
+- No keyframe goes on holding a subject that's deleted, and a new subject's id is one that no
+  keyframe holds. Deleting a subject or resizing the artwork loses no other subject or hold. That
+  other edits keep them is only tested.
+- A box that's drawn is just the part of the artwork between the two ends of the drag, and placing
+  it changes its position and size by at most a pixel. Finding where the pointer is on the artwork
+  is only tested.
 - Keyframes stay in order and within the video, and subjects stay on the artwork. A plan that's read
   from storage or a file is checked for this, and is refused if it fails.
 
@@ -80,8 +100,9 @@ The rest is only tested:
 
 - **On generated plans:** that a zoom is even, that a steady move feels as fast all the way, and
   when and how far a journey pulls back, all in both versions. Also that a move curves away from an
-  edge without bumping into it, what a dragged or drawn keyframe holds, that a tour and a hold come
-  out sharp, and that the exported text reads back as the right frames.
+  edge without bumping into it, what a dragged or drawn keyframe holds, that a close-up's tall
+  frame is sharp if it can be, that another rate keeps the moments, and that the exported text reads
+  back as the right frames.
 - **On chosen examples:** the exports at each rate and each resolution, where the tall frame is put,
   and all that the page draws and does. That includes showing the warnings that the rules find.
 
@@ -114,7 +135,8 @@ The After Effects text has never been pasted into After Effects.
 - **Notices** are at the bottom left, or near the top of a narrow window, away from the warnings.
 - Frames count from 0, and positions are exact to a thousandth of a pixel. The artwork's sides are
   from 100 to 1,000,000 pixels, and a video lasts up to five minutes. A file that's edited by hand
-  is only held to 18,000 frames, which is longer at a rate under 60.
+  is only held to 18,000 frames, which is longer at a rate under 60. Such a video has to be
+  shortened before a tour or a change of rate. A keyframe that names a missing subject holds nothing.
 
 ## The code
 
