@@ -1,6 +1,6 @@
 import json
 import test_tabs { BrowserTab, becomes_true, css, open_tab, wait }
-import ../helpers { shown }
+import ../helpers { open_saved, shown }
 import ../rules/sample
 
 with test_tabs
@@ -109,4 +109,14 @@ test "a visit clears a stored picture away only if the stored plan is known not 
   tab.reload()
   wait(1s)
   expect (tab.stored_file("picture/mine") is not none) == is_kept
+}
+
+test "a missing picture shows as soon as another tab stores it" {
+  var pictured = sample.harbor()
+  pictured.backdrop = :picture("picture/mine")
+  tab = open_saved(json.encode(pictured))
+  wait(1s)
+  expect tab.count(css("svg img")) == 0
+  tab.store_file("picture/mine", gray_picture())
+  expect shows_picture(tab)
 }
