@@ -87,7 +87,7 @@ These are proved for every plan, in `site/src/rules`. Most of the claims are in 
   whole run, and names its softest frame. An enlargement is rounded up to a whole percent.
 - No keyframe goes on holding a subject that's deleted, and a new subject's id is one that no
   keyframe holds. Deleting a subject or resizing the artwork loses no other subject or hold. That
-  other edits keep them is only tested.
+  isn't proved of every edit: of retiming a keyframe or changing the rate, for example.
 - A box that's drawn is just the part of the artwork between the two ends of the drag, and placing
   it changes its position and size by at most a pixel. Finding where the pointer is on the artwork
   is only tested.

@@ -77,6 +77,7 @@ pub fn pull(point: Point) {
       editor.preview(held.gesture, it => {
         if wanted is some(area) { subjects.mark(edit it, id, area) }
       })
+
       select(id)
     }
   }
