@@ -1,5 +1,5 @@
-import test_tabs { css, open_tab }
-import ../helpers { captions, enter, scrub_to, shown }
+import test_tabs { BrowserTab, css, open_tab, role }
+import ../helpers { captions, drag, enter, scrub_to, shown }
 
 with test_tabs
 
@@ -133,4 +133,59 @@ test "the close-up of a subject that was out of view is sharp on a phone" {
   tab = open_tab("/")
   tab.type("Keep in view", "Cat")
   expect tab.texts(css(".soft-mark")) == [] and tab.value("Tall: more room") == "178"
+}
+
+fn make_steady_and_direct(tab: BrowserTab, keyframe: Str) {
+  tab.click(keyframe)
+  tab.type("Move to here", "Steady")
+  tab.type("Pull back if it's far", "Not at all")
+}
+
+fn move_settings(tab: BrowserTab) -> List<Text> {
+  [tab.value("Move to here"), tab.value("Pull back if it's far")]
+}
+
+test "a steady move that doesn't pull back stays so when a keyframe is added in it" {
+  tab = open_tab("/")
+  make_steady_and_direct(tab, "Keyframe 2")
+  scrub_to(tab, 105)
+  tab.click("Add a keyframe here")
+  scrub_to(tab, 45)
+  expect captions(tab)[0] == "Wide 5295 × 2978 at 1364, 2993"
+  scrub_to(tab, 68)
+  expect captions(tab)[0] == "Wide 4858 × 2733 at 3028, 2126"
+  expect captions(tab)[1].starts_with("Tall 1537 × 2733 at ")
+}
+
+test "both parts of a move have its settings, however the keyframe between them is made" {
+  set_time_limit(120s)
+  tab = open_tab("/")
+  make_steady_and_direct(tab, "Keyframe 2")
+  scrub_to(tab, 105)
+  match each("button", "key", "drag", "draw", "hold") {
+    "button" => tab.click("Add a keyframe here")
+    "key" => tab.press("a")
+    "drag" => drag(tab, (7500.0, 2000.0), (8000.0, 2500.0))
+    "draw" => drag(tab, (16_000.0, 9000.0), (12_800.0, 8000.0))
+    else => {
+      tab.click("Subjects")
+      tab.click(role(:button, "Cat"))
+      tab.click("Hold it at 3.50 s")
+    }
+  }
+
+  expect tab.value("At (s)") == "3.5" and move_settings(tab) == ["steady", "off"]
+  tab.click("Keyframe 3")
+  expect tab.texts(css(".current .held-name")) == ["Balloon"]
+  expect move_settings(tab) == ["steady", "off"]
+}
+
+test "a keyframe that's added after the last one eases and pulls back" {
+  tab = open_tab("/")
+  make_steady_and_direct(tab, "Keyframe 6")
+  enter(tab, "Hold (s)", "0")
+  scrub_to(tab, 700)
+  tab.click("Add a keyframe here")
+  expect tab.texts(css(".marker.current button")) == ["7"]
+  expect move_settings(tab) == ["eased", "full"]
 }
