@@ -4,7 +4,7 @@ import ./geometry { Point, Rect }
 import ./plan { Plan }
 import ./shot { Shot, most_tall_height, tall_heights, tall_shifts, tall_width, tall_width_grows }
 import ./softness { Stretch }
-import ./timeline { Keyframe }
+import ./timeline { Keyframe, splits_move }
 import ./track
 
 pub fn tightest_at(plan: Plan, point: Point) -> Keyframe? {
@@ -14,6 +14,8 @@ pub fn tightest_at(plan: Plan, point: Point) -> Keyframe? {
 
 // Frames `wanted` at this moment, as nearly as is allowed. Between keyframes, that adds one.
 pub fn reframe(edit plan: Plan, frame: Int, wanted: Rect) {
+  claim splits_move((old plan).timeline, plan.timeline, frame)
+
   wide = plan.camera(:wide)
   shot = match plan.timeline.shot_at(frame) {
     some(existing) => Shot {
@@ -40,6 +42,7 @@ pub fn add_keyframe(edit plan: Plan, frame: Int) {
   }
 
   claim has_same_setting(plan, old plan)
+  claim splits_move((old plan).timeline, plan.timeline, frame)
 
   // Every keyframe at another moment stays just as it was.
   claim every keyframe in (old plan).timeline.keyframes {

@@ -3,7 +3,7 @@ import ./framing
 import ./geometry { Point, Rect }
 import ./plan { Plan }
 import ./shot { Shot }
-import ./timeline { Keyframe, Timeline }
+import ./timeline { Keyframe, Timeline, splits_move }
 
 pub fn unused_id(plan: Plan) -> Int {
   // A new subject replaces no other, and starts out held by no keyframe.
@@ -40,6 +40,8 @@ pub fn mark(edit plan: Plan, id: Int, wanted: Rect) {
 // Holds a subject in close-up. A new keyframe stays for a second, but leaves at least half of the
 // time before the next one for the move.
 pub fn visit(edit plan: Plan, id: Int, frame: Int) {
+  claim if (old plan).subjects.has(id) { splits_move((old plan).timeline, plan.timeline, frame) }
+
   area = plan.subjects.get(id)?.area else return
   existing = plan.timeline.shot_at(frame)
   held = Shot { ..(existing else Shot { framing: area }), subject: id }

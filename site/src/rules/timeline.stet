@@ -94,6 +94,8 @@ pub fn Timeline.shot_at(self, frame: Int) -> Shot? { @keyframes[try @index_at(fr
 // Gives this shot to the keyframe at `frame`, which is added if there's none.
 pub fn Timeline.set_shot_at(edit self, frame: Int, shot: Shot) {
   require 0 <= frame < @frame_count
+  claim splits_move(old self, self, frame)
+  claim if (old self).phase_at(frame) is :resting(_) { @shot_at(frame) == shot }
 
   next = @keyframes.find_where(it => frame <= it.leaves) else @keyframes.size
   if next < @keyframes.size and @keyframes[next].arrives <= frame {
@@ -101,6 +103,17 @@ pub fn Timeline.set_shot_at(edit self, frame: Int, shot: Shot) {
   } else {
     @keyframes.insert(next, Keyframe { arrives: frame, leaves: frame, shot })
   }
+}
+
+// If `frame` was in a move, it now has a keyframe, and both parts have that move's settings.
+pub spec fn splits_move(before: Timeline, after: Timeline, frame: Int) -> Bool {
+  :moving(to) = before.phase_at(frame) else return true
+  end = before.keyframes[to]
+  after.keyframes.get(to) is some(added)
+    and added.arrives == frame
+    and added.shot.pace == end.shot.pace
+    and added.shot.pull_back == end.shot.pull_back
+    and after.keyframes.get(to + 1) == end
 }
 
 pub fn Timeline.change_shots(edit self, change: fn(Shot) -> Shot) {
