@@ -19,8 +19,6 @@ experimental, and this one has only been tried in Chromium.
 - **Should the plan outlast a browser that's killed?** By Stet's guide, the last minute of edits can
   then be lost. Its storage area `:unsent` prevents that, but doesn't see the plans that are stored
   today. They'd have to be moved, and an older version of the page wouldn't see later edits.
-- **Should a keyframe that's added in a move take that move's settings?** For now it doesn't. So in
-  a move that's Steady and doesn't pull back, the part before the new keyframe eases and pulls back.
 - **Should resizing to another shape keep each framing's area?** For now a framing grows to cover
   all that it showed, and never shrinks back. So in the sample, entering a height of 960 and then
   9600 again leaves the first framing as large as it can be. Undo brings it back.
@@ -67,6 +65,9 @@ These are proved for every plan, in `site/src/rules`. Most of the claims are in 
 - **Adding a keyframe with the button or its key never takes a kept subject out of either version.**
   Every frame keeps the subject that it kept before, and the wide frame at that moment is unchanged,
   as is every other keyframe. The moves on either side of it are worked out afresh.
+- **Both parts of a move that's split have the settings that it had.** A keyframe that's made in a
+  move starts with its "Move to here" and "Pull back if it's far", whether it comes from the button,
+  its key, dragging, drawing or "Hold it at". The keyframe that ends the move is unchanged.
 - **Each version's export has exactly one row for each frame,** in order, with that frame's
   rectangle, and its time at the video's rate to the nearest millisecond.
 - **A row's center and scale show its rectangle** at the video's resolution: each of the four edges
@@ -123,6 +124,8 @@ The After Effects text has never been pasted into After Effects.
   same frame, it gets the least.
 - **A keyframe that's made by dragging or drawing** holds the kept subject if its wide frame contains
   all of it, and otherwise nothing. Its sliders start at 0 and 100.
+- **A keyframe that's made before the first or after the last** starts with "Ease in and out" and
+  "Fully".
 - **Tour them all**, **Hold it at**, and **Keep in view** of a subject that's out of view all make a
   close-up. They raise "Tall: more room" to the least setting that's sharp, if the tall frame would
   be soft and some setting isn't. That includes a tour's last stop, on the whole artwork. They never

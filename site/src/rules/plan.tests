@@ -91,3 +91,13 @@ test "subjects and framings keep their places on artwork of another shape" {
   // The frame's center would be at 11,200, 950, but the top edge stops it.
   expect changed.timeline.shot_at(0) == Shot { framing: rect(8000, 0, 6400, 3600) }
 }
+
+test "a keyframe that's made before the first or after the last eases and pulls back" {
+  var made = plan_of([Shot { ..pulled, pace: :steady, pull_back: :half }])
+  made.timeline.slide(0, 100)
+  at: u8 = each(0, 255)
+  drawn = Rough { x: 0, y: 0, width: 50, height: 50 }
+  apply(edit made, each(Edit.add_keyframe(at), Edit.reframe(at, drawn), Edit.visit(gull, at)))
+  added = made.timeline.keyframes[if at == 0 { 0 } else { 1 }].shot
+  expect added.pace == :eased and added.pull_back == :full
+}

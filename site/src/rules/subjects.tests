@@ -83,7 +83,9 @@ test "a close-up is the same whether it comes from a tour, a visit or Keep in vi
   (start, area) = (made.timeline.keyframes[0].shot, made.subjects.values()[0].area)
   var visited = copy made
   for frame in [0, 10] { visit(edit visited, 1, frame) }
-  expect tour(made)?.shot_at(0) == visited.timeline.shot_at(10)
+  toured = tour(made)?.shot_at(0) else panic("a tour begins with a keyframe")
+  end = made.timeline.keyframes[1].shot
+  expect visited.timeline.shot_at(10) == Shot { ..toured, pace: end.pace, pull_back: end.pull_back }
 
   (kept, wide) = (framing.holding(made, start, 1), made.frame_of(start, :wide))
   if wide.contains(area) {

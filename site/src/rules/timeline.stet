@@ -91,7 +91,8 @@ pub fn Timeline.index_at(self, frame: Int) -> Int? {
 
 pub fn Timeline.shot_at(self, frame: Int) -> Shot? { @keyframes[try @index_at(frame)].shot }
 
-// Gives this shot to the keyframe at `frame`, which is added if there's none.
+// Gives this shot to the keyframe at `frame`, which is added if there's none. One that's added in a
+// move takes that move's pace and pull back, in place of the shot's own.
 pub fn Timeline.set_shot_at(edit self, frame: Int, shot: Shot) {
   require 0 <= frame < @frame_count
   claim splits_move(old self, self, frame)
@@ -101,7 +102,13 @@ pub fn Timeline.set_shot_at(edit self, frame: Int, shot: Shot) {
   if next < @keyframes.size and @keyframes[next].arrives <= frame {
     @keyframes[next].shot = shot
   } else {
-    @keyframes.insert(next, Keyframe { arrives: frame, leaves: frame, shot })
+    var added = shot
+    if @phase_at(frame) is :moving(to) {
+      added.pace = @keyframes[to].shot.pace
+      added.pull_back = @keyframes[to].shot.pull_back
+    }
+
+    @keyframes.insert(next, Keyframe { arrives: frame, leaves: frame, shot: added })
   }
 }
 
