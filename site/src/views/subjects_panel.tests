@@ -2,6 +2,7 @@ import test_tabs { BrowserTab, css, open_tab, role }
 import ../helpers {
   captions, drag, enter, open_with_tower, outline, panorama, rect, scrub_to, shown,
 }
+import ../rules/geometry { Artwork }
 
 with test_tabs
 
@@ -96,4 +97,21 @@ test "a drag that misses the artwork draws no subject and no frame" {
   }
 
   expect tab.is_disabled("Undo")
+}
+
+test "a small subject's close-up is sharp on ordinary artwork" {
+  tab = open_with_tower(Artwork { width: 4000, height: 3000 }, rect(1800, 1400, 300, 200))
+  tab.click("Tour them all")
+  expect captions(tab) == ["Wide 1920 × 1080 at 990, 960", "Tall 1081 × 1922 at 1409, 539"]
+  expect tab.value("Tall: more room") == "178" and tab.is_visible("No warnings")
+}
+
+test "a close-up that's still soft at two thirds of the largest frame stays there" {
+  tab = open_with_tower(Artwork { width: 2400, height: 1800 }, rect(1050, 800, 300, 200))
+  tab.click("Tour them all")
+  expect captions(tab)[0] == "Wide 1600 × 900 at 400, 450"
+  expect tab.texts(css("li.is-wide small")) == ["The artwork is enlarged to as much as 120%."]
+  expect tab.count(css("li.is-wide button", text: "Widen")) == 1
+  expect tab.value("Tall: more room") == "100"
+  expect tab.texts(css("li.is-tall .hopeless")) == ["Needs larger artwork"]
 }
