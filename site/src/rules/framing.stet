@@ -92,6 +92,15 @@ pub fn holding(plan: Plan, shot: Shot, subject: Int?) -> Shot {
 // Leaves some air round a subject. It stays far enough back to be sharp, unless the artwork is so
 // small that this would hardly be a close-up.
 pub fn close_up(plan: Plan, shot: Shot, area: Rect) -> Shot {
+  spec largest = plan.camera(:wide).largest_width()
+  claim plan.is_sharp(result, :wide) or plan.frame_of(result, :wide).width * 3 >= largest * 2
+
+  // Only air takes it further back than that. Widths go in steps of 16, from 16 pixels.
+  spec with_air = Version.wide.scale_to_cover(area) * 16 * 140 / 100
+  spec tighter = result.framing.width - 16
+  claim result.framing.width <= max(with_air, 16_000)
+    or (tighter < plan.quality.sharp_width(:wide) and tighter * 3 < largest * 2)
+
   wide = plan.camera(:wide)
   airy = wide.version.scale_to_cover(area) * 140 / 100
   loosest = wide.largest_width() / wide.version.across / 3
