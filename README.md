@@ -22,9 +22,6 @@ experimental, and this one has only been tried in Chromium.
 - **Should resizing to another shape keep each framing's area?** For now a framing grows to cover
   all that it showed, and never shrinks back. So in the sample, entering a height of 960 and then
   9600 again leaves the first framing as large as it can be. Undo brings it back.
-- **Should a close-up always be sharp in the wide version?** For now it backs off for sharpness only
-  as far as a third of the largest frame. So on 4000 × 3000 artwork at 1080p, a small subject's is
-  enlarged to 145%, with a warning.
 - **Should "Tall: more room" go past 300?** On upright artwork that's barely broader than the tall
   video (1080 to 1137 pixels at 1080p), no setting is sharp. For now the warning says "Needs larger
   artwork" there, and doesn't offer Widen. The wide version needs larger artwork there in any case.
@@ -82,6 +79,8 @@ These are proved for every plan, in `site/src/rules`. Most of the claims are in 
   A move to a keyframe in another soft stretch may be soft until that one is widened too. It's only
   tested that widening each stretch in turn clears them all, and that Widen goes no further than it
   has to.
+- **A close-up's wide frame is sharp, or is at least two thirds as wide as the largest.** Its
+  framing backs off no further than the lesser of those, except to leave air round its subject.
 - The camera is still throughout a hold, and a wide framing that keeps the rules and is at least 16
   pixels across is left exactly as it was set.
 - The soft stretches cover every frame that's enlarged past the tolerance, and no other. Each is one

@@ -103,7 +103,7 @@ pub fn close_up(plan: Plan, shot: Shot, area: Rect) -> Shot {
 
   wide = plan.camera(:wide)
   airy = wide.version.scale_to_cover(area) * 140 / 100
-  loosest = wide.largest_width() / wide.version.across / 3
+  loosest = (wide.largest_width() * 2).ceil_div(3 * wide.version.across)
   framing = wide.fit(area.center(), max(airy, min(sharp_scale(plan, :wide), loosest)))
   with_sharp_tall(plan, Shot { ..shot, framing, tall_shift: 0 })
 }
