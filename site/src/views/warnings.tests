@@ -1,5 +1,5 @@
 import test_tabs { css, open_tab }
-import ../helpers { enter, open_with_tower, panorama, rect, rounded, shown, upright }
+import ../helpers { captions, enter, open_with_tower, panorama, rect, rounded, shown, upright }
 import ../rules/geometry { Artwork }
 
 with test_tabs
@@ -81,6 +81,25 @@ test "Widen isn't offered on upright artwork where the most room still isn't sha
     tab.click(widen)
     expect tab.count(css("li.is-tall")) == 0
   }
+}
+
+test "a strip that's drawn for phones is sharp in tall, after a tour or after Widen" {
+  tab = open_with_tower(Artwork { width: 1080, height: 8000 }, rect(200, 1000, 600, 500))
+  tab.click("Tour them all")
+  expect tab.texts(css("li.is-tall small")) == []
+  expect tab.texts(css("li.is-wide small"))
+    == ["The artwork is enlarged to as much as 178%.", "Needs larger artwork"]
+  expect captions(tab)[1] == "Tall 1080 × 1920 at 0, 290"
+  for keyframe in ["Keyframe 2", "Keyframe 1"] {
+    tab.click(keyframe)
+    expect tab.value("Tall: more room") == "317"
+  }
+
+  enter(tab, "Tall: more room", "100")
+  tab.click(css("li.is-tall button", text: "Widen"))
+  expect tab.value("Tall: more room") == "317"
+  tab.reload()
+  expect tab.value("Tall: more room") == "317" and tab.count(css("li.is-tall")) == 0
 }
 
 test "a wide frame is soft from one pixel under the video's width" {
