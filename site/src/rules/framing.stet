@@ -127,6 +127,11 @@ pub fn can_be_sharp(plan: Plan, version: Version) -> Bool {
       :tall => tall_width(plan.camera(:tall), most_room, none)
     })
 
+  // "Needs larger artwork" is only said if no frame of this shape inside the artwork is sharp.
+  claim every frame: Rect {
+    if plan.camera(version).allows(frame) { result or plan.quality.is_soft(version, frame) }
+  }
+
   loosest = Shot { framing: plan.camera(:wide).overview(), tall_height: most_tall_height }
   plan.is_sharp(loosest, version)
 }
