@@ -22,9 +22,6 @@ experimental, and this one has only been tried in Chromium.
 - **Should resizing to another shape keep each framing's area?** For now a framing grows to cover
   all that it showed, and never shrinks back. So in the sample, entering a height of 960 and then
   9600 again leaves the first framing as large as it can be. Undo brings it back.
-- **Should "Tall: more room" go past 300?** On upright artwork that's barely broader than the tall
-  video (1080 to 1137 pixels at 1080p), no setting is sharp. For now the warning says "Needs larger
-  artwork" there, and doesn't offer Widen. The wide version needs larger artwork there in any case.
 
 ## Using it
 
@@ -75,10 +72,11 @@ These are proved for every plan, in `site/src/rules`. Most of the claims are in 
   That's proved of a limit that every move is held to. That the curve never needs it is only tested.
 - **Wherever Widen is offered, it makes each keyframe in its stretch sharp.** It makes no soft
   keyframe tighter in either version, changes only their framing and "Tall: more room", and touches
-  no other keyframe. It's offered just when the widest framing with the most room would be sharp.
-  A move to a keyframe in another soft stretch may be soft until that one is widened too. It's only
-  tested that widening each stretch in turn clears them all, and that Widen goes no further than it
-  has to.
+  no other keyframe. A move to a keyframe in another soft stretch may be soft until that one is
+  widened too. It's only tested that widening each stretch in turn clears them all, and that Widen
+  goes no further than it has to.
+- **"Needs larger artwork" is said of a version only when no frame of its shape inside the artwork
+  is sharp.** Otherwise Widen is offered.
 - **A close-up's wide frame is sharp, or is at least two thirds as wide as the largest.** Its
   framing backs off no further than the lesser of those, except to leave air round its subject.
 - The camera is still throughout a hold, and a wide framing that keeps the rules and is at least 16
@@ -117,7 +115,8 @@ The After Effects text has never been pasted into After Effects.
   frames of one size, it widens until it spans their centers, but at most three quarters of the way
   to the largest frame.
 - **The tall frame** is as high as the wide one and is centered across on the held subject. It grows
-  if the subject is too broad, and two sliders adjust it.
+  if the subject is too broad, and two sliders adjust it. "Tall: more room" is its height as a
+  percentage of the wide frame's, from 100 to 317, where it's as broad as the wide frame.
 - **A keyframe from the button or its key** starts with the sliders that come nearest to the tall
   frame that was showing: first in size, and then from left to right. If several settings give the
   same frame, it gets the least.

@@ -55,7 +55,7 @@ fn shot_in(edit dice: random.Rng, made: Plan) -> Shot {
     ),
     subject: if dice.below(2) == 0 { 1 + dice.below(2) } else { none },
     tall_shift: dice.below(201) - 100,
-    tall_height: 100 + dice.below(2) * dice.below(201),
+    tall_height: 100 + dice.below(2) * dice.below(218),
     pace: Pace.all[dice.below(Pace.all.size)],
     pull_back: PullBack.all[dice.below(PullBack.all.size)],
   }

@@ -118,22 +118,16 @@ pub fn with_sharp_tall(plan: Plan, shot: Shot) -> Shot {
   shot
 }
 
-// The tall frame is derived from the wide one, so it can fall short of the largest that would fit.
+// Whether a soft stretch's warning offers Widen.
 pub fn can_be_sharp(plan: Plan, version: Version) -> Bool {
-  spec most_room = plan.camera(:wide).largest_height() * most_tall_height
-  claim result
-    == (plan.quality.sharp_width(version) <= match version {
-      :wide => plan.camera(:wide).largest_width()
-      :tall => tall_width(plan.camera(:tall), most_room, none)
-    })
+  claim result == (plan.quality.sharp_width(version) <= plan.camera(version).largest_width())
 
   // "Needs larger artwork" is only said if no frame of this shape inside the artwork is sharp.
   claim every frame: Rect {
     if plan.camera(version).allows(frame) { result or plan.quality.is_soft(version, frame) }
   }
 
-  loosest = Shot { framing: plan.camera(:wide).overview(), tall_height: most_tall_height }
-  plan.is_sharp(loosest, version)
+  not plan.quality.is_soft(version, plan.camera(version).overview())
 }
 
 // Widens the keyframes in a soft stretch. `track.frames` claims that this is enough.
@@ -242,6 +236,8 @@ fn with_tall_scale(plan: Plan, shot: Shot, scale: Int) -> Shot {
   }
 
   wide_scale = room.ceil_div(most_tall_height * Version.wide.down)
+  prove room > height * most_tall_height
+  prove wide_scale * 9 > height
   widened = with_wide_scale(plan, Shot { ..shot, tall_height: most_tall_height }, wide_scale)
   proof more_room_is_no_tighter(plan, shot, Shot { ..shot, tall_height: most_tall_height })
   proof tall_frame_fills(plan, widened, min(room, most_room))

@@ -156,7 +156,7 @@ test "no setting of a slider comes nearer to the old tall frame than a new keyfr
   if frame < 2 or frame > 8 { expect after == before }
 
   added = made.timeline.shot_at(frame) else panic("a keyframe was added")
-  for tall_height in 100..=300 {
+  for tall_height in 100..=317 {
     other = made.frame_of(Shot { ..added, tall_height }, :tall)
     expect (after.height - before.height).abs() <= (other.height - before.height).abs()
   }

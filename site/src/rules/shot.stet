@@ -4,7 +4,8 @@ import ./camera { Camera }
 import ./geometry { Point, Rect, SavedRect }
 import ./move { Pace, PullBack }
 
-pub const most_tall_height = 300
+// This is (16/9)² rounded up, which lets the tall frame be as broad as the wide one.
+pub const most_tall_height = 317
 
 pub type TallShift = Int where -100 <= it <= 100
 pub type TallHeight = Int where 100 <= it <= most_tall_height

@@ -56,7 +56,7 @@ fn Scene.planned(self) -> Plan {
 fn expect_just_sharp(made: Plan, chosen: Shot, start: Int) {
   is_soft = made.quality.is_soft(:tall, made.frame_of(chosen, :tall))
   expect if is_soft { chosen.tall_height == start } else { chosen.tall_height >= start }
-  for tall_height in start..(if is_soft { 301 } else { chosen.tall_height }) {
+  for tall_height in start..(if is_soft { 318 } else { chosen.tall_height }) {
     expect made.quality.is_soft(:tall, made.frame_of(Shot { ..chosen, tall_height }, :tall))
   }
 }

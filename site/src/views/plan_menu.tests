@@ -46,7 +46,7 @@ test "a file that breaks a plan's rules is refused" {
     (`"frame_count":720`, `"frame_count":18001`),
     (`"frame_count":720`, `"frame_count":719`),
     (`"tolerance":100`, `"tolerance":0`),
-    (`"tall_height":100`, `"tall_height":301`),
+    (`"tall_height":100`, `"tall_height":318`),
     (`"timeline"`, `"time"`),
   )
 

@@ -72,8 +72,8 @@ test "Widen goes just far enough, and leaves the other version alone if that's s
   expect tab.is_visible("No warnings")
 }
 
-test "Widen isn't offered on upright artwork where the most room still isn't sharp" {
-  (width, offers) = each((1137, 0), (1138, 1))
+test "Widen is offered on upright artwork that's at least as broad as the tall video" {
+  (width, offers) = each((1079, 0), (1080, 1), (1137, 1), (1138, 1))
   tab = open_with_tower(Artwork { width, height: 4000 }, rect(0, 0, 10, 10))
   widen = css("li.is-tall button", text: "Widen")
   expect tab.count(widen) == offers and tab.count(css("li.is-tall .hopeless")) == 1 - offers
