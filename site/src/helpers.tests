@@ -76,6 +76,11 @@ pub fn outline(tab: BrowserTab, selector: Str) -> Text {
 // The figures under the wide and the tall preview.
 pub fn captions(tab: BrowserTab) -> List<Text> { tab.texts(css(".preview figcaption")) }
 
+// The name of the subject that each keyframe holds, which is empty if it holds none.
+pub fn held_names(tab: BrowserTab) -> List<Text> { tab.texts(css(".held-name")) }
+
+pub const sample_holds: List<Text> = ["Lighthouse", "Balloon", "Train", "Cat", "Whale", ""]
+
 // Drags between two of the artwork's pixels, and leaves the pointer down.
 pub fn pull(tab: BrowserTab, from: (F64, F64), to: (F64, F64)) {
   tab.point_at(css("#stage"), from.0, from.1)

@@ -132,8 +132,18 @@ pub fn Timeline.remove(edit self, index: Int) {
   if @keyframes.size > 1 { _ = @keyframes.remove(index) }
 }
 
+// No keyframe has come or gone, and each holds the subject that it held.
+pub spec fn has_same_holds(before: Timeline, after: Timeline) -> Bool {
+  after.keyframes.size == before.keyframes.size
+    and every i, keyframe in before.keyframes {
+      after.keyframes[i].shot.subject == keyframe.shot.subject
+    }
+}
+
 // Moves a keyframe and its hold as near to `arrives` as its neighbors allow.
 pub fn Timeline.slide(edit self, index: Int, arrives: Int) {
+  claim has_same_holds(old self, self)
+
   hold = @keyframes[index].leaves - @keyframes[index].arrives
   earliest = if index == 0 { 0 } else { @keyframes[index - 1].leaves + 1 }
   start = arrives.clamp(earliest, @latest_departure(index) - hold)
@@ -143,6 +153,8 @@ pub fn Timeline.slide(edit self, index: Int, arrives: Int) {
 
 // Ends a keyframe's hold as near to `leaves` as the next one allows.
 pub fn Timeline.hold_until(edit self, index: Int, leaves: Int) {
+  claim has_same_holds(old self, self)
+
   end = leaves.clamp(@keyframes[index].arrives, @latest_departure(index))
   @keyframes[index].leaves = end
 }
@@ -153,6 +165,8 @@ fn Timeline.latest_departure(self, index: Int) -> Int {
 
 // Keyframes keep their moments, and the last hold may be cut. Returns none if one would be lost.
 pub fn Timeline.with_length(self, frame_count: Int) -> Timeline? {
+  claim if result is some(changed) { has_same_holds(self, changed) }
+
   cut = @keyframes.map(it => Keyframe { ..it, leaves: min(it.leaves, frame_count - 1) })
   Timeline.of(@rate, frame_count, cut)
 }
@@ -160,6 +174,8 @@ pub fn Timeline.with_length(self, frame_count: Int) -> Timeline? {
 // Each moment goes to the nearest new frame. Returns none if two keyframes would share one, or if
 // the video is too long.
 pub fn Timeline.with_rate(self, rate: Rate) -> Timeline? {
+  claim if result is some(changed) { has_same_holds(self, changed) }
+
   count = max(rate.frames(@rate.seconds(@frame_count)), 1)
   moved = @keyframes.map(it => Keyframe {
     ..it,

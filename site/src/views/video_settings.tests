@@ -1,6 +1,6 @@
 import json
 import test_tabs { css, open_tab }
-import ../helpers { enter, open_saved }
+import ../helpers { captions, enter, held_names, open_saved, sample_holds }
 import ../rules/sample
 
 with test_tabs
@@ -50,4 +50,18 @@ test "a video from a file that's over five minutes is never cut short, and is to
 
   expect tab.texts(settings) == ["600.00 s · 30 fps · 1080p"]
   expect tab.is_visible("This video is longer than 300 seconds. Shorten it first.")
+}
+
+test "another rate or length leaves every keyframe holding its subject" {
+  (field, text, summary) = each(
+    ("Frames a second", "24", "24.00 s · 24 fps · 1080p"),
+    ("Length (s)", "30", "30.00 s · 30 fps · 1080p"),
+  )
+
+  tab = open_tab("/")
+  tab.click(settings)
+  enter(tab, field, text)
+  expect tab.texts(settings) == [summary] and held_names(tab) == sample_holds
+  expect captions(tab)[1] == "Tall 1772 × 3150 at 1034, 3600"
+  expect tab.count(css(".message"), showing: "Tall: Train is too large") == 1
 }
