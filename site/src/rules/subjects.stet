@@ -3,7 +3,7 @@ import ./framing
 import ./geometry { Point, Rect }
 import ./plan { Plan }
 import ./shot { Shot }
-import ./timeline { Keyframe, Timeline, splits_move }
+import ./timeline { Keyframe, Timeline, has_same_holds, splits_move }
 
 pub fn unused_id(plan: Plan) -> Int {
   // A new subject replaces no other, and starts out held by no keyframe.
@@ -26,6 +26,11 @@ pub fn smallest_at(plan: Plan, point: Point) -> Int? {
 // Gives a subject this area, and adds it if it's new. One that's moved takes along the framings
 // that hold it.
 pub fn mark(edit plan: Plan, id: Int, wanted: Rect) {
+  claim has_same_holds((old plan).timeline, plan.timeline)
+
+  // A keyframe that named a missing subject would hold nothing.
+  claim every other, _ in (old plan).subjects { plan.subjects.has(other) }
+
   before = plan.subjects.get(id) else return plan.set_subject(id, "Subject {id}", wanted)
   (area, wide) = (plan.artwork.place(wanted), plan.camera(:wide))
   (dx, dy) = (area.x - before.area.x, area.y - before.area.y)

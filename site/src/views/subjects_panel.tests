@@ -1,6 +1,7 @@
 import test_tabs { BrowserTab, css, open_tab, role }
 import ../helpers {
-  captions, drag, enter, open_with_tower, outline, panorama, rect, scrub_to, shown,
+  captions, drag, enter, held_names, open_with_tower, outline, panorama, rect, sample_holds,
+  scrub_to, shown,
 }
 import ../rules/geometry { Artwork }
 
@@ -114,4 +115,18 @@ test "a close-up that's still soft at two thirds of the largest frame stays ther
   expect tab.count(css("li.is-wide button", text: "Widen")) == 1
   expect tab.value("Tall: more room") == "100"
   expect tab.texts(css("li.is-tall .hopeless")) == ["Needs larger artwork"]
+}
+
+test "a subject that's moved is still held, and both frames go with it" {
+  tab = open_subjects()
+  tab.click(role(:button, "Cat"))
+  if each(false, true) {
+    drag(tab, (13_880.0, 5870.0), (12_880.0, 5870.0))
+  } else {
+    enter(tab, "Left", "12680")
+  }
+
+  tab.click("Keyframe 4")
+  expect held_names(tab) == sample_holds
+  expect captions(tab) == ["Wide 2400 × 1350 at 11700, 5200", "Tall 759 × 1350 at 12500, 5200"]
 }
