@@ -138,6 +138,8 @@ view TallSliders(keyframe: Keyframe) {
 }
 
 view MoveFields(keyframe: Keyframe) {
+  claim before set_shot(changed, shot) { shot.subject == changed.shot.subject }
+
   <label>
     "Move to here"
     <select

@@ -1,5 +1,5 @@
 import test_tabs { BrowserTab, css, open_tab, role }
-import ../helpers { captions, drag, enter, scrub_to, shown }
+import ../helpers { captions, drag, enter, held_names, sample_holds, scrub_to, shown }
 
 with test_tabs
 
@@ -188,4 +188,37 @@ test "a keyframe that's added after the last one eases and pulls back" {
   tab.click("Add a keyframe here")
   expect tab.texts(css(".marker.current button")) == ["7"]
   expect move_settings(tab) == ["eased", "full"]
+}
+
+test "no setting of a move changes what a keyframe holds" {
+  tab = open_tab("/")
+  tab.click("Keyframe 2")
+  for (field, choice) in [
+    ("Move to here", "Steady"),
+    ("Pull back if it's far", "Not at all"),
+    ("Pull back if it's far", "Halfway"),
+    ("Move to here", "Ease in and out"),
+    ("Pull back if it's far", "Fully"),
+  ] {
+    tab.type(field, choice)
+    expect held_names(tab) == sample_holds
+    expect captions(tab)[1] == "Tall 1266 × 2250 at 7767, 420"
+  }
+}
+
+test "no number or slider changes what a keyframe holds" {
+  tab = open_tab("/")
+  tab.click("Keyframe 2")
+  for (field, text) in [
+    ("At (s)", "3"),
+    ("Hold (s)", "2"),
+    ("Left", "6000"),
+    ("Top", "300"),
+    ("Width", "4800"),
+    ("Tall: left or right", "20"),
+    ("Tall: more room", "317"),
+  ] {
+    enter(tab, field, text)
+    expect tab.value(field) == text and held_names(tab) == sample_holds
+  }
 }
