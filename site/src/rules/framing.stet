@@ -4,7 +4,7 @@ import ./geometry { Point, Rect }
 import ./plan { Plan }
 import ./shot { Shot, most_tall_height, tall_heights, tall_shifts, tall_width, tall_width_grows }
 import ./softness { Stretch }
-import ./timeline { Keyframe, splits_move }
+import ./timeline { Keyframe, has_same_holds, keeps_others, splits_move }
 import ./track
 
 pub fn tightest_at(plan: Plan, point: Point) -> Keyframe? {
@@ -14,7 +14,10 @@ pub fn tightest_at(plan: Plan, point: Point) -> Keyframe? {
 
 // Frames `wanted` at this moment, as nearly as is allowed. Between keyframes, that adds one.
 pub fn reframe(edit plan: Plan, frame: Int, wanted: Rect) {
-  claim splits_move((old plan).timeline, plan.timeline, frame)
+  spec before = (old plan).timeline
+  claim splits_move(before, plan.timeline, frame)
+  claim keeps_others(before, plan.timeline, frame)
+  claim if before.shot_at(frame) is not none { has_same_holds(before, plan.timeline) }
 
   wide = plan.camera(:wide)
   shot = match plan.timeline.shot_at(frame) {
@@ -43,11 +46,7 @@ pub fn add_keyframe(edit plan: Plan, frame: Int) {
 
   claim has_same_setting(plan, old plan)
   claim splits_move((old plan).timeline, plan.timeline, frame)
-
-  // Every keyframe at another moment stays just as it was.
-  claim every keyframe in (old plan).timeline.keyframes {
-    keyframe.arrives <= frame <= keyframe.leaves or plan.timeline.keyframes.has(keyframe)
-  }
+  claim keeps_others((old plan).timeline, plan.timeline, frame)
 
   // There's a keyframe here, with the wide frame that was showing.
   claim plan.timeline.shot_at(frame) is some(shot)

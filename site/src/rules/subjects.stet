@@ -3,7 +3,7 @@ import ./framing
 import ./geometry { Point, Rect }
 import ./plan { Plan }
 import ./shot { Shot }
-import ./timeline { Keyframe, Timeline, has_same_holds, splits_move }
+import ./timeline { Keyframe, Timeline, has_same_holds, keeps_others, splits_move }
 
 pub fn unused_id(plan: Plan) -> Int {
   // A new subject replaces no other, and starts out held by no keyframe.
@@ -46,6 +46,7 @@ pub fn mark(edit plan: Plan, id: Int, wanted: Rect) {
 // time before the next one for the move.
 pub fn visit(edit plan: Plan, id: Int, frame: Int) {
   claim if (old plan).subjects.has(id) { splits_move((old plan).timeline, plan.timeline, frame) }
+  claim keeps_others((old plan).timeline, plan.timeline, frame)
 
   area = plan.subjects.get(id)?.area else return
   existing = plan.timeline.shot_at(frame)

@@ -96,6 +96,7 @@ pub fn Timeline.shot_at(self, frame: Int) -> Shot? { @keyframes[try @index_at(fr
 pub fn Timeline.set_shot_at(edit self, frame: Int, shot: Shot) {
   require 0 <= frame < @frame_count
   claim splits_move(old self, self, frame)
+  claim keeps_others(old self, self, frame)
   claim if (old self).phase_at(frame) is :resting(_) { @shot_at(frame) == shot }
 
   next = @keyframes.find_where(it => frame <= it.leaves) else @keyframes.size
@@ -123,21 +124,29 @@ pub spec fn splits_move(before: Timeline, after: Timeline, frame: Int) -> Bool {
     and after.keyframes.get(to + 1) == end
 }
 
+// Every keyframe at another moment stays just as it was.
+pub spec fn keeps_others(before: Timeline, after: Timeline, frame: Int) -> Bool {
+  every keyframe in before.keyframes {
+    keyframe.arrives <= frame <= keyframe.leaves or after.keyframes.has(keyframe)
+  }
+}
+
 pub fn Timeline.change_shots(edit self, change: fn(Shot) -> Shot) {
   for edit keyframe in @keyframes { keyframe.shot = change(keyframe.shot) }
 }
 
 // The only keyframe is kept.
 pub fn Timeline.remove(edit self, index: Int) {
+  claim every i, keyframe in old @keyframes { i == index or @keyframes.has(keyframe) }
+
   if @keyframes.size > 1 { _ = @keyframes.remove(index) }
 }
 
 // No keyframe has come or gone, and each holds the subject that it held.
 pub spec fn has_same_holds(before: Timeline, after: Timeline) -> Bool {
-  after.keyframes.size == before.keyframes.size
-    and every i, keyframe in before.keyframes {
-      after.keyframes[i].shot.subject == keyframe.shot.subject
-    }
+  after.keyframes.size == before.keyframes.size and every i, keyframe in before.keyframes {
+    after.keyframes[i].shot.subject == keyframe.shot.subject
+  }
 }
 
 // Moves a keyframe and its hold as near to `arrives` as its neighbors allow.
