@@ -9,20 +9,6 @@ experimental, and this one has only been tried in Chromium.
     stet prove
     stet release        # writes the site to site/dist
 
-## Open questions
-
-- **Is a sliver beyond the edge acceptable in After Effects?** The exported rectangles are exact,
-  but scales have four decimal places. So a program that goes by center and scale can show a little
-  past the artwork: under a thousandth of a video pixel in the sample, about a hundredth for a sharp
-  frame on 30,000-pixel artwork, and a quarter at a million pixels. Rounding up would crop a subject
-  at the frame's edge instead. More places would shrink it, and change every export's figures.
-- **Should the plan outlast a browser that's killed?** By Stet's guide, the last minute of edits can
-  then be lost. Its storage area `:unsent` prevents that, but doesn't see the plans that are stored
-  today. They'd have to be moved, and an older version of the page wouldn't see later edits.
-- **Should resizing to another shape keep each framing's area?** For now a framing grows to cover
-  all that it showed, and never shrinks back. So in the sample, entering a height of 960 and then
-  9600 again leaves the first framing as large as it can be. Undo brings it back.
-
 ## Using it
 
 It opens on a sample, so press **Watch** to see the idea. Then press **New**, and enter your
@@ -45,7 +31,7 @@ Space plays even from a button, so press one with Enter. Sketching needs a point
 ## The rules
 
 These are proved for every plan, in `site/src/rules`. Most of the claims are in `track.stet`,
-`exports.stet` and `framing.stet`.
+`exports.stet`, `framing.stet` and `timeline.stet`, and one is in `views/camera_panel.stet`.
 
 - **No frame shows anything beyond the artwork's edge,** at a keyframe or between two, and each is
   exactly 16:9 or 9:16, apart from the largest. That one spans the artwork from edge to edge, and
@@ -56,6 +42,12 @@ These are proved for every plan, in `site/src/rules`. Most of the claims are in 
   that one holds it. It's listed only if it's held and no true 16:9 or 9:16 rectangle inside the
   artwork contains it, and touching the edge counts as inside. The warning's largest frame is
   rounded down, so a subject of that size fits, and one that's a pixel broader or higher doesn't.
+- **A keyframe goes on holding its subject** until you choose otherwise, delete one of the two, or
+  replace the keyframes. Changing the rate, the length, a keyframe's timing or framing, a move's
+  settings, a subject's box or the artwork's size never changes which subject any keyframe holds.
+  Nor does making, changing or deleting another keyframe, or deleting another subject. Each of those
+  edits is proved by itself, so a new one needs its own claim. That the two sliders keep the hold is
+  only tested, as is that each control makes the right edit.
 - **Adding a keyframe with the button or its key never takes a kept subject out of either version.**
   Every frame keeps the subject that it kept before, and the wide frame at that moment is unchanged,
   as is every other keyframe. The moves on either side of it are worked out afresh.
@@ -76,7 +68,8 @@ These are proved for every plan, in `site/src/rules`. Most of the claims are in 
   widened too. It's only tested that widening each stretch in turn clears them all, and that Widen
   goes no further than it has to.
 - **"Needs larger artwork" is said of a version only when no frame of its shape inside the artwork
-  is sharp.** Otherwise Widen is offered.
+  is sharp.** Otherwise Widen is offered. That's of frames in whole thousandths of a pixel, which
+  matters in an exact tie (see Limits).
 - **A close-up's wide frame is sharp, or is at least two thirds as wide as the largest.** Its
   framing backs off no further than the lesser of those, except to leave air round its subject.
 - The camera is still throughout a hold, and a wide framing that keeps the rules and is at least 16
@@ -84,8 +77,7 @@ These are proved for every plan, in `site/src/rules`. Most of the claims are in 
 - The soft stretches cover every frame that's enlarged past the tolerance, and no other. Each is one
   whole run, and names its softest frame. An enlargement is rounded up to a whole percent.
 - No keyframe goes on holding a subject that's deleted, and a new subject's id is one that no
-  keyframe holds. Deleting a subject or resizing the artwork loses no other subject or hold. That
-  isn't proved of every edit: of retiming a keyframe or changing the rate, for example.
+  keyframe holds. Marking or deleting a subject, or resizing the artwork, loses no other subject.
 - A box that's drawn is just the part of the artwork between the two ends of the drag, and placing
   it changes its position and size by at most a pixel. Finding where the pointer is on the artwork
   is only tested.
@@ -127,7 +119,9 @@ The After Effects text has never been pasted into After Effects.
 - **Tour them all**, **Hold it at**, and **Keep in view** of a subject that's out of view all make a
   close-up. They raise "Tall: more room" to the least setting that's sharp, if the tall frame would
   be soft and some setting isn't. That includes a tour's last stop, on the whole artwork. They never
-  lower a keyframe's own setting.
+  lower a keyframe's own setting. A close-up that's still soft keeps its warning.
+- **After a resize to another shape,** a framing still covers all that it showed, as far as the
+  largest frame can. So it doesn't shrink when the old size is entered again, but Undo restores it.
 - **A subject that's too large** gets the largest frame there is.
 - **Soft** means that a pixel of the artwork fills more than one of the video. That tolerance is in
   the video's settings, above the timeline.
@@ -138,6 +132,16 @@ The After Effects text has never been pasted into After Effects.
   from 100 to 1,000,000 pixels, and a video lasts up to five minutes. A file that's edited by hand
   is only held to 18,000 frames, which is longer at a rate under 60. Such a video has to be
   shortened before a tour or a change of rate. A keyframe that names a missing subject holds nothing.
+
+## Limits
+
+- **Scales have four decimal places.** The exported rectangles are exact, but a program that goes by
+  center and scale, as After Effects does, can show a sliver past the artwork: under a thousandth of
+  a video pixel in the sample, and a quarter of one on artwork of a million pixels.
+- **A browser that's killed may lose the last minute of edits.**
+- **The largest wide frame's width is rounded down** to a thousandth of a pixel, which can make it
+  soft in an exact tie with the tolerance. So artwork of 4000 × 1000 at 1080p needs a tolerance of
+  109%, and not 108%. There's no such tie at 100%.
 
 ## The code
 
