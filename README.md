@@ -71,7 +71,8 @@ These are proved for every plan, in `site/src/rules`. Most of the claims are in 
   is sharp.** Otherwise Widen is offered. That's of frames in whole thousandths of a pixel, which
   matters in an exact tie (see Limits).
 - **A close-up's wide frame is sharp, or is at least two thirds as wide as the largest.** Its
-  framing backs off no further than the lesser of those, except to leave air round its subject.
+  framing backs off no further than the lesser of those, to the nearest pixel, except to leave air
+  round its subject. That it does leave air is only tested.
 - The camera is still throughout a hold, and a wide framing that keeps the rules and is at least 16
   pixels across is left exactly as it was set.
 - The soft stretches cover every frame that's enlarged past the tolerance, and no other. Each is one
