@@ -28,6 +28,33 @@ The plan is kept in the browser, and **File** saves or opens a copy, without its
 until the page is reloaded or another tab changes the plan. The keyboard button lists the shortcuts.
 Space plays even from a button, so press one with Enter. Sketching needs a pointer.
 
+## Pacing
+
+A **move** runs from the frame where one keyframe leaves to the frame where the next arrives. One
+that's a single frame long is a **cut**, and has no speed. Any other has a **speed** in each version:
+the furthest that an edge travels between two consecutive exported rectangles, as a percentage of
+their average longer side, times the frame rate, at its greatest and to the nearest whole number.
+
+- **A move is too fast** if either speed is over "Fast above (%)" in the video's settings, which is
+  from 10 to 1000, is saved with the plan, and starts at 120, in older plans too. It's marked on the
+  timeline and gets one warning, which names the faster version, or wide in a tie.
+- **Slow down** lengthens it until it isn't too fast, and shifts all that's later by as much.
+- **Push later keyframes** makes "At (s)", "Hold (s)" and both timeline drags shift every later
+  keyframe and the video's end too. They stop at the previous keyframe, frame 0, a hold of 0 or 300
+  seconds. A drag counts frames at the scale that it began with. It's off whenever the page opens.
+- **Fit** and **Even out** share time among the moves, and keep each hold's length, each cut and the
+  first keyframe's moment. Each move starts at a least length, and each remaining frame goes to the
+  one with the greatest weight for its length so far, or the earliest in a tie.
+
+  | | Least length | Weight | Afterward |
+  |-|-|-|-|
+  | Fit | 2 frames | Its present length | The video is as long as you asked, and ends with the last hold |
+  | Even out | A second, or its present length if that's less | Its greater speed if it lasted a second. At 0 it keeps its length | The video's length and the last keyframe's moment are unchanged |
+
+Slow down and Fit refuse to pass 300 seconds. Fit also refuses a time that's too short, and gives
+the shortest, and a plan with no moves but cuts. A refusal says why and changes nothing. Each
+retiming is one step of Undo, and leaves the playhead inside the video.
+
 ## The rules
 
 These are proved for every plan, in `site/src/rules`. Most of the claims are in `track.stet`,
