@@ -41,6 +41,17 @@ pub fn plan_of(shots: [Shot]) -> Plan {
   made
 }
 
+// Twenty seconds, with a steady pan of two frames' widths from frame 30 to frame 60.
+pub fn quick_pan() -> Plan {
+  far = Shot { framing: rect(8000, 0, 4000, 2250), pace: :steady, pull_back: :off }
+  line = Timeline.of(:fps_30, 600, [
+    Keyframe { arrives: 0, leaves: 30, shot: Shot { framing: rect(0, 0, 4000, 2250) } },
+    Keyframe { arrives: 60, leaves: 60, shot: far },
+  ])
+
+  Plan(Artwork { width: 20_000, height: 9000 }, line else panic("they're in order"))
+}
+
 pub const panorama = Artwork { width: 20_000, height: 5000 }
 pub const upright = Artwork { width: 4000, height: 12_000 }
 
@@ -80,6 +91,25 @@ pub fn captions(tab: BrowserTab) -> List<Text> { tab.texts(css(".preview figcapt
 pub fn held_names(tab: BrowserTab) -> List<Text> { tab.texts(css(".held-name")) }
 
 pub const sample_holds: List<Text> = ["Lighthouse", "Balloon", "Train", "Cat", "Whale", ""]
+
+// What the Camera panel says of each move, on the keyframe that ends it.
+pub fn move_texts(tab: BrowserTab) -> List<Text> {
+  var texts = List<Text>()
+  for number in 1..=tab.count(css(".marker")) {
+    tab.press_in("Keyframe {number}", "enter")
+    texts.append(tab.texts(css(".move-speed")))
+  }
+
+  texts
+}
+
+pub const sample_moves: List<Text> = [
+  "3.00 s move · Wide 59% · Tall 108%",
+  "2.50 s move · Wide 45% · Tall 82%",
+  "3.00 s move · Wide 96% · Tall 90%",
+  "4.00 s move · Wide 101% · Tall 102%",
+  "4.00 s move · Wide 51% · Tall 41%",
+]
 
 // Drags between two of the artwork's pixels, and leaves the pointer down.
 pub fn pull(tab: BrowserTab, from: (F64, F64), to: (F64, F64)) {

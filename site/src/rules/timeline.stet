@@ -85,6 +85,15 @@ pub fn Timeline.kept_at(self, frame: Int) -> Int? {
   }
 }
 
+// A move has the index of the keyframe that it leaves.
+pub fn Timeline.move_count(self) -> Int { @keyframes.size - 1 }
+
+pub fn Timeline.move_length(self, index: Int) -> Int {
+  @keyframes[index + 1].arrives - @keyframes[index].leaves
+}
+
+pub fn Timeline.is_cut(self, index: Int) -> Bool { @move_length(index) == 1 }
+
 pub fn Timeline.index_at(self, frame: Int) -> Int? {
   @keyframes.find_where(it => it.arrives <= frame <= it.leaves)
 }

@@ -7,6 +7,7 @@ import ../rules/geometry { Rect }
 import ../rules/plan { Plan }
 import ../rules/sample
 import ../rules/softness { Stretch }
+import ../rules/speed
 import ../rules/timeline { most_seconds }
 import ../rules/track
 
@@ -29,6 +30,7 @@ pub live wide_frames = track.frames(@plan, :wide)
 pub live tall_frames = track.frames(@plan, :tall)
 live wide_soft = @plan.quality.soft_stretches(:wide, @wide_frames)
 live tall_soft = @plan.quality.soft_stretches(:tall, @tall_frames)
+pub live speeds = speed.of_moves(@plan.timeline, @wide_frames, @tall_frames)
 
 task report_unreadable {
   run while @is_unreadable

@@ -24,6 +24,7 @@ pub view CameraPanel() {
           :resting(on) => "Resting on keyframe {on + 1}"
         }
       </h2>
+      if @line.phase_at(playback.frame) is :moving(to) { <MoveSpeed index={to - 1}/> }
       <p class="muted">
         "Drag the frame to set a new framing at this moment, or keep the one it has."
       </p>
@@ -79,7 +80,20 @@ view KeyframeForm(index: Int, keyframe: Keyframe) {
   </div>
   if index > 0 {
     <div class="fields"><MoveFields keyframe={keyframe}/></div>
+    <MoveSpeed index={index - 1}/>
   }
+}
+
+view MoveSpeed(index: Int) {
+  <p class="move-speed">
+    if editor.speeds[index] is some(speeds) {
+      "{@line.rate.time_text(@line.move_length(index))} move · "
+      <b class="is-wide">"Wide"</b>" {speeds.wide}% · "
+      <b class="is-tall">"Tall"</b>" {speeds.tall}%"
+    } else {
+      "Cut"
+    }
+  </p>
 }
 
 fn set_shot(keyframe: Keyframe, shot: Shot) {

@@ -1,5 +1,9 @@
+import json
 import test_tabs { BrowserTab, css, open_tab, role }
-import ../helpers { captions, drag, enter, held_names, sample_holds, scrub_to, shown }
+import ../helpers {
+  captions, drag, enter, held_names, move_texts, open_saved, quick_pan, sample_holds, sample_moves,
+  scrub_to, shown,
+}
 
 with test_tabs
 
@@ -221,4 +225,22 @@ test "no number or slider changes what a keyframe holds" {
     enter(tab, field, text)
     expect tab.value(field) == text and held_names(tab) == sample_holds
   }
+}
+
+test "a move's seconds and speeds show on the keyframe that ends it, and during it" {
+  tab = open_tab("/")
+  expect move_texts(tab) == sample_moves
+  tab.click("Keyframe 3")
+  tab.press("left")
+  expect tab.is_visible("Moving from keyframe 2 to 3")
+  expect tab.texts(css(".move-speed")) == [sample_moves[1]]
+}
+
+test "a move of one frame is a cut, and the rest after the last keyframe is no move" {
+  tab = open_saved(json.encode(quick_pan()))
+  expect move_texts(tab) == ["1.00 s move · Wide 200% · Tall 356%"]
+  enter(tab, "At (s)", "1.03")
+  expect move_texts(tab) == ["Cut"]
+  tab.press_in("Keyframe 2", "right")
+  expect tab.is_visible("Resting on keyframe 2") and tab.count(css(".move-speed")) == 0
 }

@@ -1,0 +1,60 @@
+// How fast the picture goes by, as a percentage of the frame's longer side in a second.
+import ./geometry { Rect }
+import ./rate { Rate }
+import ./timeline { Timeline }
+
+// A move's speed in each version.
+pub data Speeds { wide: Int, tall: Int }
+
+// The speed from one frame to the next.
+pub fn between(from: Rect, to: Rect, rate: Rate) -> Int {
+  spec edges = [
+    from.x - to.x,
+    from.y - to.y,
+    from.right() - to.right(),
+    from.bottom() - to.bottom(),
+  ]
+  spec both_sides = max(from.width, from.height) + max(to.width, to.height)
+
+  // It's that of the edge which travels furthest, to the nearest whole number. A half rounds up.
+  claim if both_sides > 0 {
+    (every edge in edges { rounds_below(edge.abs(), both_sides, rate, result + 1) })
+      and any edge in edges { not rounds_below(edge.abs(), both_sides, rate, result) }
+  }
+
+  across = max((to.x - from.x).abs(), (to.right() - from.right()).abs())
+  down = max((to.y - from.y).abs(), (to.bottom() - from.bottom()).abs())
+  divisor = (max(from.width, from.height) + max(to.width, to.height)) * rate.period
+  (max(across, down) * 200 * rate.count + divisor / 2) / divisor
+}
+
+// Whether travel / (both_sides / 2) * 100 * rate < speed - 1/2, with the fractions multiplied out.
+spec fn rounds_below(travel: Int, both_sides: Int, rate: Rate, speed: Int) -> Bool {
+  travel * 400 * rate.count < (2 * speed - 1) * both_sides * rate.period
+}
+
+// The greatest speed between any two consecutive frames from `first` through `last`.
+fn top_speed(frames: [Rect], first: Int, last: Int, rate: Rate) -> Int {
+  require 0 <= first < last < frames.size
+  claim every at in first..last { between(frames[at], frames[at + 1], rate) <= result }
+  claim any at in first..last { between(frames[at], frames[at + 1], rate) == result }
+
+  var top = between(frames[first], frames[first + 1], rate)
+  for at in first + 1..last { top = max(top, between(frames[at], frames[at + 1], rate)) }
+
+  top
+}
+
+// Each move's speeds, measured on both versions' frames. A cut has none.
+pub fn of_moves(line: Timeline, wide: [Rect], tall: [Rect]) -> List<Speeds?> {
+  List.filled_by(line.move_count(), index => of_move(line, wide, tall, index))
+}
+
+fn of_move(line: Timeline, wide: [Rect], tall: [Rect], index: Int) -> Speeds? {
+  if line.is_cut(index) { return none }
+  (first, last) = (line.keyframes[index].leaves, line.keyframes[index + 1].arrives)
+  Speeds {
+    wide: top_speed(wide, first, last, line.rate),
+    tall: top_speed(tall, first, last, line.rate),
+  }
+}
