@@ -31,7 +31,7 @@ test "notices leave the warnings and Undo clear in any window, even when they pi
   }
 
   // In a narrow window, this scrolls down to the warnings.
-  tab.focus(css(".message"))
+  tab.focus(css("li:last-child .message"))
   wait(1s)
   expect tab.count(css(".toast")) > 0
   for notice in tab.bounding_boxes(css(".toast")) {

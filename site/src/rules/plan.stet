@@ -5,6 +5,7 @@ import ./geometry { Artwork, Rect, SavedRect }
 import ./shot { Shot }
 import ./sketch { Stroke }
 import ./softness { Quality }
+import ./speed { SpeedLimit }
 import ./timeline { Keyframe, Timeline }
 
 pub data Subject is Json { name: Text, area: SavedRect }
@@ -20,6 +21,7 @@ pub type Plan {
   pub sketch: List<Stroke> = [],
   pub timeline: Timeline,
   pub quality: Quality = Quality {},
+  pub speed_limit: SpeedLimit = 120,
 }
   claim every _, subject in @subjects { @artwork.bounds().contains(subject.area) }
 

@@ -1,10 +1,17 @@
 // How fast the picture goes by, as a percentage of the frame's longer side in a second.
+import ./camera { Version }
 import ./geometry { Rect }
 import ./rate { Rate }
 import ./timeline { Timeline }
 
+// The greatest speed that's accepted without a warning.
+pub type SpeedLimit = Int where 10 <= it <= 1000, "must be from 10 to 1000"
+
 // A move's speed in each version.
 pub data Speeds { wide: Int, tall: Int }
+
+// A move that's too fast, with its faster version and that one's speed.
+pub data FastMove { key index: Int, version: Version, speed: Int }
 
 // The speed from one frame to the next.
 pub fn between(from: Rect, to: Rect, rate: Rate) -> Int {
@@ -52,9 +59,40 @@ pub fn of_moves(line: Timeline, wide: [Rect], tall: [Rect]) -> List<Speeds?> {
 
 fn of_move(line: Timeline, wide: [Rect], tall: [Rect], index: Int) -> Speeds? {
   if line.is_cut(index) { return none }
-  (first, last) = (line.keyframes[index].leaves, line.keyframes[index + 1].arrives)
+  (first, last) = line.move_ends(index)
   Speeds {
     wide: top_speed(wide, first, last, line.rate),
     tall: top_speed(tall, first, last, line.rate),
   }
+}
+
+pub fn too_fast(moves: [Speeds?], limit: SpeedLimit) -> List<FastMove> {
+  // Every move with either speed over the limit is listed.
+  claim every index, measured in moves {
+    if measured is some(speeds) and (speeds.wide > limit or speeds.tall > limit) {
+      any fast in result { fast.index == index }
+    }
+  }
+
+  // No other is, and each gives its faster version, which is wide in a tie.
+  claim every fast in result {
+    0 <= fast.index < moves.size
+      and moves[fast.index] is some(speeds)
+      and fast.speed == max(speeds.wide, speeds.tall)
+      and fast.speed > limit
+      and (fast.version == :wide) == (speeds.wide >= speeds.tall)
+  }
+
+  // Each is listed once, in time order.
+  claim every i in 1..result.size { result[i - 1].index < result[i].index }
+
+  var found = List<FastMove>()
+  for index, measured in moves {
+    speeds = measured else continue
+    speed = max(speeds.wide, speeds.tall)
+    version = if speeds.tall > speeds.wide { Version.tall } else { Version.wide }
+    if speed > limit { found.push(FastMove { index, version, speed }) }
+  }
+
+  found
 }

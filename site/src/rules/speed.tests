@@ -50,3 +50,20 @@ test "any move's speeds are those of its exported rows" (seed: u64) {
     }
   }
 }
+
+test "a move is too fast only over the limit, and is named by its faster version" {
+  moves: List<Speeds?> = [
+    Speeds { wide: 120, tall: 120 },
+    Speeds { wide: 121, tall: 121 },
+    none,
+    Speeds { wide: 0, tall: 130 },
+    Speeds { wide: 152, tall: 122 },
+  ]
+
+  expect too_fast(moves, 120) == [
+    FastMove { index: 1, version: :wide, speed: 121 },
+    FastMove { index: 3, version: :tall, speed: 130 },
+    FastMove { index: 4, version: :wide, speed: 152 },
+  ]
+  expect too_fast([], 10) == []
+}

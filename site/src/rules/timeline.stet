@@ -88,6 +88,11 @@ pub fn Timeline.kept_at(self, frame: Int) -> Int? {
 // A move has the index of the keyframe that it leaves.
 pub fn Timeline.move_count(self) -> Int { @keyframes.size - 1 }
 
+// The frames that it runs from and to, which belong to the holds on either side.
+pub fn Timeline.move_ends(self, index: Int) -> (Int, Int) {
+  (@keyframes[index].leaves, @keyframes[index + 1].arrives)
+}
+
 pub fn Timeline.move_length(self, index: Int) -> Int {
   @keyframes[index + 1].arrives - @keyframes[index].leaves
 }

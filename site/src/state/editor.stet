@@ -31,6 +31,7 @@ pub live tall_frames = track.frames(@plan, :tall)
 live wide_soft = @plan.quality.soft_stretches(:wide, @wide_frames)
 live tall_soft = @plan.quality.soft_stretches(:tall, @tall_frames)
 pub live speeds = speed.of_moves(@plan.timeline, @wide_frames, @tall_frames)
+pub live fast_moves = speed.too_fast(@speeds, @plan.speed_limit)
 
 task report_unreadable {
   run while @is_unreadable

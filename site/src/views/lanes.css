@@ -20,6 +20,12 @@
   text-overflow: ellipsis; white-space: nowrap; color: var(--subject); background: var(--panel); pointer-events: none;
 }
 
+/* Its top edge is above the markers, which can cover all of a short move. */
+.fast-mark {
+  position: absolute; top: 0; min-width: 4px; height: 31px; border-top: 3px solid var(--soft);
+  background: repeating-linear-gradient(120deg, rgb(255 133 119 / 0.35) 0 3px, transparent 3px 8px);
+}
+
 .playhead { position: absolute; inset-block: 0; z-index: 2; width: 2px; margin-left: -1px; background: white; pointer-events: none }
 .playhead::before { content: ""; position: absolute; left: -5px; border: 6px solid transparent; border-top: 7px solid white }
 

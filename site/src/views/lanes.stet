@@ -83,6 +83,7 @@ pub view Lanes() {
       }
     </div>
     <div class="keyframes">
+      for fast in editor.fast_moves { <FastMark index={fast.index}/> }
       for index, keyframe in @line.keyframes key index {
         <Marker index={index} keyframe={keyframe}/>
       }
@@ -90,6 +91,17 @@ pub view Lanes() {
     <ZoomGraph/>
     <div class="playhead" style.left="{percent(playback.frame)}%"></div>
   </div>
+}
+
+view FastMark(index: Int) {
+  <div
+    class="fast-mark"
+    role="img"
+    aria-label="The move from keyframe {index + 1} to {index + 2} is too fast"
+    data-tip="This move is too fast"
+    style.left="{percent(@line.keyframes[index].leaves)}%"
+    style.width="{percent(@line.move_length(index))}%"
+  ></div>
 }
 
 // An empty on.pointermove makes a part keep the pointer, whose moves then bubble to the lanes.

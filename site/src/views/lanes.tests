@@ -1,5 +1,5 @@
 import test_tabs { BrowserTab, css, open_tab }
-import ../helpers { shown }
+import ../helpers { enter, shown }
 
 with test_tabs
 
@@ -100,4 +100,13 @@ test "a drag that goes out and comes back can move a keyframe by one frame" {
   tab.point_at(css("#lanes"), x_of(tab, 131), 40.0)
   tab.pointer_up()
   expect second_arrival(tab) == "4.03 s"
+}
+
+test "a move that's too fast is marked from end to end" {
+  tab = open_tab("/")
+  tab.click(css("#video-settings"))
+  enter(tab, "Fast above (%)", "107")
+  mark = tab.bounding_box(css(".fast-mark"))
+  expect mark.x.is_near(tab.bounding_box(css("#lanes")).x + x_of(tab, 30), 1.0)
+  expect mark.width.is_near(x_of(tab, 90), 1.0)
 }

@@ -34,7 +34,17 @@ test "an earlier plan opens with the same keyframes and settings, and its tower 
     == ["Tall: soft from 7.07 s to 13.73 s The artwork is enlarged to as much as 178%."]
   tab.click("File")
   tab.click("Save this plan")
-  expect tab.downloads()[0].text() == earlier_plan.trim()
+  expect tab.downloads()[0].text()
+    == earlier_plan.trim().replace(`"tolerance":100}`, `"tolerance":100},"speed_limit":120`)
+}
+
+test "a file from before there was a speed limit opens with 120, whatever the limit was" {
+  tab = open_saved(json.encode(sample.harbor()).replace(`"speed_limit":120`, `"speed_limit":50`))
+  expect tab.is_visible("7 warnings")
+  open_file(tab, earlier_plan)
+  expect becomes_true(5s, () => shown(tab).0 == "0 0 8888.888 5000")
+  tab.click(css("#video-settings"))
+  expect tab.value("Fast above (%)") == "120"
 }
 
 test "a file that breaks a plan's rules is refused" {
@@ -46,6 +56,7 @@ test "a file that breaks a plan's rules is refused" {
     (`"frame_count":720`, `"frame_count":18001`),
     (`"frame_count":720`, `"frame_count":719`),
     (`"tolerance":100`, `"tolerance":0`),
+    (`"speed_limit":120`, `"speed_limit":9`),
     (`"tall_height":100`, `"tall_height":318`),
     (`"timeline"`, `"time"`),
   )

@@ -74,6 +74,17 @@ pub view VideoSettings() {
         </label>
       </div>
       <small class="muted">"At 100%, one pixel of the artwork fills one pixel of the video."</small>
+      <div class="fields">
+        <label>
+          "Fast above (%)"
+          <input
+            inputmode="numeric"
+            value={editor.plan.speed_limit}
+            on.change={editor.change(it => it.speed_limit = value)}
+          />
+        </label>
+        <small class="muted">"100% is the frame's longer side in a second."</small>
+      </div>
     </div>
   </menus.Popover>
 }

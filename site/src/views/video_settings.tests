@@ -65,3 +65,14 @@ test "another rate or length leaves every keyframe holding its subject" {
   expect captions(tab)[1] == "Tall 1772 × 3150 at 1034, 3600"
   expect tab.count(css(".message"), showing: "Tall: Train is too large") == 1
 }
+
+test "the speed limit is a whole number from 10 to 1000" {
+  (text, kept) =
+    each(("9", "120"), ("10", "10"), ("99.5", "120"), ("1000", "1000"), ("1001", "120"))
+  tab = open_tab("/")
+  tab.click(settings)
+  enter(tab, "Fast above (%)", text)
+  tab.reload()
+  tab.click(settings)
+  expect tab.value("Fast above (%)") == kept
+}

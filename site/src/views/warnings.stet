@@ -2,6 +2,7 @@ import icons { Icon }
 import ../rules/camera { Version }
 import ../rules/framing
 import ../rules/softness { Stretch }
+import ../rules/speed { FastMove }
 import ../rules/track
 import ../state/editor
 import ../state/playback
@@ -10,7 +11,7 @@ live oversized =
   Version.all.flat_map(version => track.too_large(editor.plan, version).map(id => (version, id)))
 
 live soft = Version.all.flat_map(version => editor.soft_stretches(version).map(it => (version, it)))
-pub live count = @oversized.size + @soft.size
+pub live count = @oversized.size + @soft.size + editor.fast_moves.size
 
 pub view Warnings() {
   <header class="panel-heading">
@@ -27,6 +28,7 @@ pub view Warnings() {
   <ul tabindex="-1">
     for index, (version, id) in @oversized key index { <TooLarge version={version} id={id}/> }
     for index, (version, stretch) in @soft key index { <Soft version={version} stretch={stretch}/> }
+    for fast in editor.fast_moves { <TooFast fast={fast}/> }
   </ul>
 }
 
@@ -65,5 +67,18 @@ view Soft(version: Version, stretch: Stretch) {
     } else {
       <small class="hopeless">"Needs larger artwork"</small>
     }
+  </li>
+}
+
+view TooFast(fast: FastMove) {
+  rate = editor.plan.timeline.rate
+  (first, last) = editor.plan.timeline.move_ends(fast.index)
+
+  <li class="is-{fast.version.name}">
+    <button class="plain message" on.click={playback.seek((first + last) / 2)}>
+      <b>"{fast.version.label}: "</b>
+      "too fast from {rate.time_text(first)} to {rate.time_text(last)} "
+      <small>"Its speed reaches {fast.speed}% of the frame a second."</small>
+    </button>
   </li>
 }

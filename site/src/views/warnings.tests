@@ -1,5 +1,8 @@
+import json
 import test_tabs { css, open_tab }
-import ../helpers { captions, enter, open_with_tower, panorama, rect, rounded, shown, upright }
+import ../helpers {
+  captions, enter, open_saved, open_with_tower, panorama, quick_pan, rect, rounded, shown, upright,
+}
 import ../rules/geometry { Artwork }
 
 with test_tabs
@@ -126,4 +129,35 @@ test "on the graph, only the tall curve crosses the line, and just where it's sh
       expect (height < limit) == (version == :tall and first <= frame < first + length)
     }
   }
+}
+
+test "moves over the limit are warned of last, in time order, and the limit is saved" {
+  tab = open_tab("/")
+  others = tab.texts(css(".message"))
+  tab.click(css("#video-settings"))
+  enter(tab, "Fast above (%)", "100")
+  tab.reload()
+  expect tab.is_visible("4 warnings") and tab.count(css(".fast-mark")) == 2
+  expect tab.texts(css(".message"))
+    == others + [
+      "Tall: too fast from 1.00 s to 4.00 s Its speed reaches 108% of the frame a second.",
+      "Tall: too fast from 13.00 s to 17.00 s Its speed reaches 102% of the frame a second.",
+    ]
+
+  tab.click(css(".message", showing: "102%"))
+  expect tab.is_visible("Moving from keyframe 4 to 5")
+  tab.click(css("#video-settings"))
+  enter(tab, "Fast above (%)", "108")
+  expect tab.texts(css(".message")) == others and tab.count(css(".fast-mark")) == 0
+}
+
+test "the warning of the shortest move leads into it, and a cut has none" {
+  tab = open_saved(json.encode(quick_pan()))
+  tab.click("Keyframe 2")
+  enter(tab, "At (s)", "1.07")
+  tab.click(css(".message", showing: "too fast from 1.00 s to 1.07 s"))
+  expect tab.is_visible("Moving from keyframe 1 to 2")
+  tab.click("Keyframe 2")
+  enter(tab, "At (s)", "1.03")
+  expect tab.is_visible("Cut") and tab.is_visible("No warnings")
 }

@@ -1,0 +1,1 @@
+.fields > small { align-self: end }
