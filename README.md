@@ -26,7 +26,8 @@ drawing's real size in pixels.
 
 The plan is kept in the browser, and **File** saves or opens a copy, without its picture. Undo lasts
 until the page is reloaded or another tab changes the plan. The keyboard button lists the shortcuts.
-Space plays even from a button, so press one with Enter. Sketching needs a pointer.
+Space plays even from a button, so press one with Enter, but it works the switch by the timeline
+while that has the focus. Sketching needs a pointer.
 
 ## Pacing
 

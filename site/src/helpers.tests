@@ -62,6 +62,17 @@ pub fn open_saved(text: Str) -> BrowserTab {
   tab
 }
 
+pub fn saved_timeline(tab: BrowserTab) -> Timeline {
+  text = tab.stored(:local, "plan") else panic("a plan has been saved")
+  json.try_decode<Plan>(text)?.timeline else panic("it can be read")
+}
+
+// The frames at which the saved plan's keyframes arrive, and how many frames it has.
+pub fn timing(tab: BrowserTab) -> (List<Int>, Int) {
+  line = saved_timeline(tab)
+  (line.keyframes.map(it => it.arrives), line.frame_count)
+}
+
 // A blank plan with one subject, which is selected.
 pub fn open_with_tower(artwork: Artwork, area: Rect) -> BrowserTab {
   var made = Plan.blank(artwork)

@@ -22,6 +22,8 @@ type Edit =
   | remove_keyframe(index: u8)
   | set_length(i8)
   | widen(Version)
+  | push_arrival(index: u8, to: i16)
+  | push_departure(index: u8, to: i16)
 
 fn Rough.on(self, made: Plan) -> Rect {
   (across, down) = (made.artwork.width * 10, made.artwork.height * 10)
@@ -51,6 +53,8 @@ fn apply(edit made: Plan, change: Edit) {
     :hold_until(index, leaves) => made.timeline.hold_until(Int(index) % keyframes, leaves)
     :remove_keyframe(index) => made.timeline.remove(Int(index) % keyframes)
     :set_length(count) => made.timeline = before.timeline.with_length(count) else return
+    :push_arrival(index, to) => made.timeline.push_arrival(Int(index) % keyframes, to)
+    :push_departure(index, to) => made.timeline.push_departure(Int(index) % keyframes, to)
     :widen(version) => {
       soft = before.quality.soft_stretches(version, track.frames(before, version))
       framing.sharpen(edit made, version, soft.first() else return)

@@ -168,8 +168,7 @@ pub fn Timeline.slide(edit self, index: Int, arrives: Int) {
   claim has_same_holds(old self, self)
 
   hold = @keyframes[index].leaves - @keyframes[index].arrives
-  earliest = if index == 0 { 0 } else { @keyframes[index - 1].leaves + 1 }
-  start = arrives.clamp(earliest, @latest_departure(index) - hold)
+  start = arrives.clamp(@earliest_arrival(index), @latest_departure(index) - hold)
   @keyframes[index].arrives = start
   @keyframes[index].leaves = start + hold
 }
@@ -182,8 +181,77 @@ pub fn Timeline.hold_until(edit self, index: Int, leaves: Int) {
   @keyframes[index].leaves = end
 }
 
+fn Timeline.earliest_arrival(self, index: Int) -> Int {
+  if index == 0 { 0 } else { @keyframes[index - 1].leaves + 1 }
+}
+
 fn Timeline.latest_departure(self, index: Int) -> Int {
   (@keyframes.get(index + 1)?.arrives else @frame_count) - 1
+}
+
+// Only times differ. The same keyframes are in the same order, each with its framing, subject and
+// settings.
+pub spec fn is_retimed(before: Timeline, after: Timeline) -> Bool {
+  after.rate == before.rate
+    and after.keyframes.size == before.keyframes.size
+    and every i, keyframe in before.keyframes { after.keyframes[i].shot == keyframe.shot }
+}
+
+// Every keyframe after this one has shifted, as has the video's end, and none before it has.
+spec fn is_pushed(before: Timeline, after: Timeline, index: Int, shift: Int) -> Bool {
+  after.frame_count == before.frame_count + shift
+    and (every i in 0..index { after.keyframes[i] == before.keyframes[i] })
+    and every i in index + 1..before.keyframes.size {
+      after.keyframes[i].arrives == before.keyframes[i].arrives + shift
+        and after.keyframes[i].leaves == before.keyframes[i].leaves + shift
+    }
+}
+
+// Like `slide`, but every later keyframe and the video's end shift by as much.
+pub fn Timeline.push_arrival(edit self, index: Int, arrives: Int) {
+  require 0 <= index < @keyframes.size
+  spec before = old @keyframes[index]
+  spec earliest = if index == 0 { 0 } else { old @keyframes[index - 1].leaves + 1 }
+  spec moved = min(max(arrives, earliest) - before.arrives, (old self).spare_frames())
+  claim is_retimed(old self, self) and is_pushed(old self, self, index, moved)
+  claim @keyframes[index].arrives == before.arrives + moved
+  claim @keyframes[index].leaves == before.leaves + moved
+
+  now = @keyframes[index].arrives
+  shift = arrives.clamp(@earliest_arrival(index), now + @spare_frames()) - now
+  @keyframes = shifted_from(@keyframes, index, shift)
+  @frame_count += shift
+}
+
+// Like `hold_until`, but every later keyframe and the video's end shift by as much.
+pub fn Timeline.push_departure(edit self, index: Int, leaves: Int) {
+  require 0 <= index < @keyframes.size
+  spec before = old @keyframes[index]
+  spec moved = min(max(leaves, before.arrives) - before.leaves, (old self).spare_frames())
+  claim is_retimed(old self, self) and is_pushed(old self, self, index, moved)
+  claim @keyframes[index].arrives == before.arrives
+  claim @keyframes[index].leaves == before.leaves + moved
+
+  now = @keyframes[index].leaves
+  shift = leaves.clamp(@keyframes[index].arrives, now + @spare_frames()) - now
+  @keyframes = shifted_from(@keyframes, index + 1, shift)
+  @keyframes[index].leaves += shift
+  @frame_count += shift
+}
+
+// How many frames the video can gain. One that's too long already can still be shortened.
+pub fn Timeline.spare_frames(self) -> Int {
+  claim if @is_too_long() { result == 0 } else { @frame_count + result == longest_video(@rate) }
+
+  max(longest_video(@rate) - @frame_count, 0)
+}
+
+fn shifted_from(keyframes: [Keyframe], first: Int, shift: Int) -> List<Keyframe> {
+  List.filled_by(keyframes.size, i => {
+    keyframe = keyframes[i]
+    if i < first { return keyframe }
+    Keyframe { ..keyframe, arrives: keyframe.arrives + shift, leaves: keyframe.leaves + shift }
+  })
 }
 
 // Keyframes keep their moments, and the last hold may be cut. Returns none if one would be lost.

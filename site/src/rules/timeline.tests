@@ -49,6 +49,34 @@ test "a keyframe and its hold stop at the neighbors" {
   expect line.spans()[1] == (61, 268)
 }
 
+test "pushing shifts all that's later, and stops at frame 0, the previous keyframe or no hold" {
+  var line = three()
+  line.push_arrival(0, -9)
+  expect line.spans() == [(0, 30), (90, 120), (210, 240)] and line.frame_count == 270
+  line.push_arrival(1, 0)
+  expect line.spans() == [(0, 30), (31, 61), (151, 181)] and line.frame_count == 211
+  line.push_departure(1, 0)
+  expect line.spans() == [(0, 30), (31, 31), (121, 151)] and line.frame_count == 181
+  line.push_departure(2, 400)
+  expect line.spans() == [(0, 30), (31, 31), (121, 400)] and line.frame_count == 430
+}
+
+test "pushing stops at five minutes" {
+  var line = three()
+  if each(true, false) { line.push_arrival(1, 99_999) } else { line.push_departure(1, 99_999) }
+  expect line.spans()[2] == (8940, 8970) and line.frame_count == 9000
+}
+
+test "pushing can shorten a video that's over five minutes, but can't lengthen it" {
+  long = Timeline { ..three(), frame_count: 18_000 }
+  var line = copy long
+  line.push_arrival(1, 121)
+  line.push_departure(1, 151)
+  expect line == long
+  line.push_arrival(1, 110)
+  expect line.spans() == [(30, 60), (110, 140), (230, 260)] and line.frame_count == 17_990
+}
+
 test "the only keyframe can't be removed" {
   var line = three()
   for _ in 0..3 { line.remove(0) }

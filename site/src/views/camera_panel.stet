@@ -8,6 +8,7 @@ import ../rules/timeline { Keyframe }
 import ../state/commands
 import ../state/editor
 import ../state/playback
+import ../state/pushing
 import ../state/tools
 import ./number_fields { LengthField, TimeField }
 
@@ -48,7 +49,7 @@ view KeyframeForm(index: Int, keyframe: Keyframe) {
       frames={keyframe.arrives}
       rate={@line.rate}
       on.enter={
-        editor.change(it => it.timeline.slide(index, value))
+        editor.change(it => pushing.slide(edit it.timeline, index, value))
         playback.seek(@line.keyframes[index].arrives)
       }
     />
@@ -57,7 +58,7 @@ view KeyframeForm(index: Int, keyframe: Keyframe) {
       frames={keyframe.leaves - keyframe.arrives}
       rate={@line.rate}
       on.enter={
-        editor.change(it => it.timeline.hold_until(index, keyframe.arrives + value))
+        editor.change(it => pushing.hold_until(edit it.timeline, index, keyframe.arrives + value))
         playback.seek(keyframe.arrives)
       }
     />

@@ -4,6 +4,7 @@ import page
 import ../rules/timeline { Keyframe }
 import ../state/editor
 import ../state/playback
+import ../state/pushing
 import ./typing
 import ./zoom_graph { ZoomGraph }
 
@@ -14,7 +15,16 @@ type Part = playhead | keyframe(Int) | hold_end(Int)
 
 // `origin` is the frame that the part was at, and `from` is the one under the pointer then.
 // `click_x` is where it was pressed, for as long as that may be just a click.
-data Drag { part: Part, origin: Int, from: Int, click_x: F64?, pointer: Int, gesture: Int }
+// `frame_count` is the video's length then, which sets the scale even while pushing changes it.
+data Drag {
+  part: Part,
+  origin: Int,
+  from: Int,
+  frame_count: Int,
+  click_x: F64?,
+  pointer: Int,
+  gesture: Int,
+}
 
 var drag: Drag? = none
 
@@ -22,9 +32,9 @@ live line = editor.plan.timeline
 
 fn percent(frame: Int) -> F64 { F64(frame) * 100.0 / F64(@line.frame_count) }
 
-fn frame_under(event: PointerEvent) -> Int {
+fn frame_under(event: PointerEvent, frame_count: Int) -> Int {
   box = page.rect("#lanes") else panic("the pointer is on the lanes")
-  ((event.client_x - box.x) / box.width * F64(@line.frame_count)).round().to_int_clamped()
+  ((event.client_x - box.x) / box.width * F64(frame_count)).round().to_int_clamped()
 }
 
 fn grab(event: PointerEvent, part: Part, origin: Int) {
@@ -33,7 +43,8 @@ fn grab(event: PointerEvent, part: Part, origin: Int) {
   @drag = Drag {
     part,
     origin,
-    from: frame_under(event),
+    from: frame_under(event, @line.frame_count),
+    frame_count: @line.frame_count,
     click_x: if part == :playhead { none } else { event.client_x },
     pointer: event.id,
     gesture: editor.begin(),
@@ -47,15 +58,15 @@ fn pull(event: PointerEvent) {
   if event.id != held.pointer or not editor.is_under_way(held.gesture) { return }
   if held.click_x is some(x) and (event.client_x - x).abs() <= most_slip { return }
   @drag = Drag { ..held, click_x: none }
-  frame = held.origin + frame_under(event) - held.from
+  frame = held.origin + frame_under(event, held.frame_count) - held.from
   match held.part {
     :playhead => playback.seek(frame)
     :keyframe(index) => {
-      editor.preview(held.gesture, it => it.timeline.slide(index, frame))
+      editor.preview(held.gesture, it => pushing.slide(edit it.timeline, index, frame))
       playback.seek(@line.keyframes[index].arrives)
     }
     :hold_end(index) => {
-      editor.preview(held.gesture, it => it.timeline.hold_until(index, frame))
+      editor.preview(held.gesture, it => pushing.hold_until(edit it.timeline, index, frame))
       playback.seek(@line.keyframes[index].leaves)
     }
   }
@@ -72,7 +83,7 @@ pub view Lanes() {
   <div
     id="lanes"
     on.mount={typing.enter_before_press_on(element)}
-    on.pointerdown={grab(event, :playhead, frame_under(event))}
+    on.pointerdown={grab(event, :playhead, frame_under(event, @line.frame_count))}
     on.pointermove={pull(event)}
     on.pointerup={let_go(event)}
     on.pointercancel={editor.cancel()}

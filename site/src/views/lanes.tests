@@ -1,5 +1,5 @@
 import test_tabs { BrowserTab, css, open_tab }
-import ../helpers { enter, shown }
+import ../helpers { enter, shown, timing }
 
 with test_tabs
 
@@ -109,4 +109,32 @@ test "a move that's too fast is marked from end to end" {
   mark = tab.bounding_box(css(".fast-mark"))
   expect mark.x.is_near(tab.bounding_box(css("#lanes")).x + x_of(tab, 30), 1.0)
   expect mark.width.is_near(x_of(tab, 90), 1.0)
+}
+
+test "both drags push, each as one step of Undo, and at the scale that they began with" {
+  tab = open_tab("/")
+  tab.click("Push later keyframes")
+  pull_along(tab, 27, 147)
+  tab.pointer_up()
+  expect timing(tab) == ([0, 240, 345, 465, 630, 780], 840)
+
+  per_frame = tab.bounding_box(css("#lanes")).width / 840.0
+  tab.point_at(css("#lanes"), 352.0 * per_frame, 40.0)
+  tab.pointer_down()
+  for frame in [800.0, 322.0] { tab.point_at(css("#lanes"), frame * per_frame, 40.0) }
+  tab.pointer_up()
+  expect timing(tab) == ([0, 240, 315, 435, 600, 750], 810)
+  expect tab.texts(css(".clock")) == ["10.50 s frame 315"]
+
+  for _ in 0..2 { tab.click("Undo") }
+  expect timing(tab) == ([0, 120, 225, 345, 510, 660], 720) and tab.is_disabled("Undo")
+}
+
+test "canceling a push past the old end leaves the playhead inside the video" {
+  tab = open_tab("/")
+  tab.click("Push later keyframes")
+  pull_along(tab, 670, 790)
+  expect tab.texts(css(".clock")) == ["26.00 s frame 780"]
+  tab.press("escape")
+  expect tab.texts(css(".clock")) == ["23.97 s frame 719"] and tab.is_disabled("Undo")
 }

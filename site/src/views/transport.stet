@@ -1,12 +1,20 @@
 import icons { Icon }
 import ../state/editor
 import ../state/playback
+import ../state/pushing
 import ./video_settings { VideoSettings }
 
 pub view Transport() {
   <div class="row transport">
     <PlayControls/>
-    <div class="end"><VideoSettings/></div>
+    <div class="row end">
+      // Space is a switch's only key, so here it doesn't play.
+      <label class="pushing" on.keydown={if event.key == " " { event.stop_propagation() }}>
+        <input type="checkbox" role="switch" checked={pushing.is_on} on.change={pushing.set(checked)}/>
+        "Push later keyframes"
+      </label>
+      <VideoSettings/>
+    </div>
   </div>
 }
 
