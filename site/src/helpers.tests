@@ -73,6 +73,15 @@ pub fn timing(tab: BrowserTab) -> (List<Int>, Int) {
   (line.keyframes.map(it => it.arrives), line.frame_count)
 }
 
+// How many rows the wide and the tall export have, under their headers.
+pub fn exported_rows(tab: BrowserTab) -> List<Int> {
+  for button in ["Export", "Wide as CSV", "Tall, 1080 × 1920", "Tall as CSV", "Close"] {
+    tab.click(button)
+  }
+
+  tab.downloads().last_items(2).map(file => file.text().lines().size - 1)
+}
+
 // A blank plan with one subject, which is selected.
 pub fn open_with_tower(artwork: Artwork, area: Rect) -> BrowserTab {
   var made = Plan.blank(artwork)

@@ -1,5 +1,6 @@
 import ../helpers { gull, plan_of, rect }
 import ./framing
+import ./pacing
 import ./rate { Rate }
 import ./subjects
 import ./track
@@ -24,6 +25,7 @@ type Edit =
   | widen(Version)
   | push_arrival(index: u8, to: i16)
   | push_departure(index: u8, to: i16)
+  | slow_down(index: u8)
 
 fn Rough.on(self, made: Plan) -> Rect {
   (across, down) = (made.artwork.width * 10, made.artwork.height * 10)
@@ -55,6 +57,9 @@ fn apply(edit made: Plan, change: Edit) {
     :set_length(count) => made.timeline = before.timeline.with_length(count) else return
     :push_arrival(index, to) => made.timeline.push_arrival(Int(index) % keyframes, to)
     :push_departure(index, to) => made.timeline.push_departure(Int(index) % keyframes, to)
+    :slow_down(index) => if keyframes > 1 {
+      _ = pacing.slow_down(edit made, Int(index) % (keyframes - 1))
+    }
     :widen(version) => {
       soft = before.quality.soft_stretches(version, track.frames(before, version))
       framing.sharpen(edit made, version, soft.first() else return)

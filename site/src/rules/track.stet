@@ -1,8 +1,11 @@
 // A plan's rectangle for every frame. The previews, the warnings and the exports all read this.
-import ./camera { Version }
+import ./camera { Camera, Version }
 import ./geometry { Rect }
 import ./move { Move }
 import ./plan { Plan }
+
+// One version of one move, apart from its timing. `kept` is the subject that it keeps in view.
+pub type Journey { camera: Camera, start: Rect, end: Rect, kept: Rect?, move: Move }
 
 pub fn frames(plan: Plan, version: Version) -> List<Rect> {
   spec keyframes = plan.timeline.keyframes
@@ -57,8 +60,8 @@ pub fn frames(plan: Plan, version: Version) -> List<Rect> {
     plan.camera(version).cover(result[at], subject: plan.kept_area(at)) == result[at]
   }
 
-  moves = List.filled_by(plan.timeline.keyframes.size - 1, i => move_after(plan, version, i))
-  List.filled_by(plan.timeline.frame_count, at => frame_at(plan, version, moves, at))
+  journeys = List.filled_by(plan.timeline.move_count(), i => journey(plan, version, i))
+  List.filled_by(plan.timeline.frame_count, at => frame_at(plan, version, journeys, at))
 }
 
 // The ids of the subjects that are held, but that no frame of this version has room for.
@@ -112,33 +115,43 @@ spec fn has_sharp_keyframes(plan: Plan, version: Version, at: Int) -> Bool {
   }
 }
 
-fn move_after(plan: Plan, version: Version, index: Int) -> Move {
-  claim result.tightest * version.across >= tighter_end(plan, version, index + 1)
+pub fn journey(plan: Plan, version: Version, index: Int) -> Journey {
+  claim result.move.tightest * version.across >= tighter_end(plan, version, index + 1)
 
   (from, to) = (plan.timeline.keyframes[index].shot, plan.timeline.keyframes[index + 1].shot)
   (start, end) = (plan.frame_of(from, version), plan.frame_of(to, version))
-  Move(plan.camera(version), start, end, to.pace, to.pull_back)
+  Journey {
+    camera: plan.camera(version),
+    start,
+    end,
+    kept: if from.subject == to.subject { plan.held_area(to) } else { none },
+    move: Move(plan.camera(version), start, end, to.pace, to.pull_back),
+  }
 }
 
-fn frame_at(plan: Plan, version: Version, moves: [Move], at: Int) -> Rect {
-  proved require moves.size == plan.timeline.keyframes.size - 1
-  proved require every i in 0..moves.size {
-    moves[i].tightest * version.across >= tighter_end(plan, version, i + 1)
-  }
+// Its rectangle after `step` frames, if it lasts for `length`.
+pub fn Journey.frame(self, step: Int, length: Int) -> Rect {
+  if step == 0 { return @start }
+  if step == length { return @end }
+  (center, scale) = @move.at(F64(step) / F64(length))
+
+  // The move only proposes a frame, so its floating-point sums need no proof.
+  @camera.fit(center, scale, subject: @kept)
+}
+
+fn frame_at(plan: Plan, version: Version, journeys: [Journey], at: Int) -> Rect {
+  proved require journeys.size == plan.timeline.move_count()
+  proved require every i in 0..journeys.size { identical(journeys[i], journey(plan, version, i)) }
 
   claim keeps_to_keyframes(plan, version, at, result)
   claim shows_or_reports(plan, version, plan.timeline.kept_at(at), result)
   claim plan.camera(version).cover(result, subject: plan.kept_area(at)) == result
 
-  keyframes = plan.timeline.keyframes
   match plan.timeline.phase_at(at) {
-    :resting(on) => plan.frame_of(keyframes[on].shot, version)
+    :resting(on) => plan.frame_of(plan.timeline.keyframes[on].shot, version)
     :moving(next) => {
-      (from, to) = (keyframes[next - 1], keyframes[next])
-      (center, scale) = moves[next - 1].at(F64(at - from.leaves) / F64(to.arrives - from.leaves))
-
-      // The move only proposes a frame, so its floating-point sums need no proof.
-      plan.camera(version).fit(center, scale, subject: plan.kept_area(at))
+      (first, last) = plan.timeline.move_ends(next - 1)
+      journeys[next - 1].frame(at - first, last - first)
     }
   }
 }

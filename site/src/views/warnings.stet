@@ -1,8 +1,10 @@
 import icons { Icon }
 import ../rules/camera { Version }
 import ../rules/framing
+import ../rules/pacing
 import ../rules/softness { Stretch }
 import ../rules/speed { FastMove }
+import ../rules/timeline { most_seconds }
 import ../rules/track
 import ../state/editor
 import ../state/playback
@@ -80,5 +82,23 @@ view TooFast(fast: FastMove) {
       "too fast from {rate.time_text(first)} to {rate.time_text(last)} "
       <small>"Its speed reaches {fast.speed}% of the frame a second."</small>
     </button>
+    <button
+      class="small"
+      data-tip="Lengthen this move just enough, and shift all that's later"
+      on.click={slow_down(fast.index)}
+    >
+      "Slow down"
+    </button>
   </li>
+}
+
+fn slow_down(index: Int) {
+  var slowed = copy editor.plan
+  if pacing.slow_down(edit slowed, index) {
+    editor.change(it => it = copy slowed)
+  } else {
+    editor.report_refusal(
+      "Slowing this move enough would take the video past {most_seconds} seconds."
+    )
+  }
 }

@@ -1,7 +1,8 @@
 import json
 import test_tabs { css, open_tab }
 import ../helpers {
-  captions, enter, open_saved, open_with_tower, panorama, quick_pan, rect, rounded, shown, upright,
+  captions, enter, exported_rows, move_texts, open_saved, open_with_tower, panorama, quick_pan,
+  rect, rounded, shown, timing, upright,
 }
 import ../rules/geometry { Artwork }
 
@@ -160,4 +161,41 @@ test "the warning of the shortest move leads into it, and a cut has none" {
   tab.click("Keyframe 2")
   enter(tab, "At (s)", "1.03")
   expect tab.is_visible("Cut") and tab.is_visible("No warnings")
+}
+
+test "Slow down clears the tour's one fast move, and one Undo brings it back" {
+  tab = open_tab("/")
+  for button in ["Subjects", "Tour them all", "Camera"] { tab.click(button) }
+  fast = css(".message", showing: "too fast")
+  warning = "Wide: too fast from 14.97 s to 18.00 s Its speed reaches 152% of the frame a second."
+  expect tab.texts(fast) == [warning]
+    and move_texts(tab)[3] == "3.03 s move · Wide 152% · Tall 122%"
+
+  tab.click("Slow down")
+  expect tab.count(fast) == 0 and move_texts(tab)[3] == "3.83 s move · Wide 120% · Tall 97%"
+  expect timing(tab) == ([0, 135, 270, 405, 564, 699], 744) and exported_rows(tab) == [744, 744]
+
+  tab.click("Undo")
+  expect tab.texts(fast) == [warning] and exported_rows(tab) == [720, 720]
+}
+
+test "Slow down goes by the tall version if that's the faster" {
+  tab = open_saved(json.encode(quick_pan()))
+  tab.click("Slow down")
+  expect timing(tab) == ([0, 119], 659) and tab.is_visible("No warnings")
+  expect move_texts(tab) == ["2.97 s move · Wide 67% · Tall 120%"]
+}
+
+test "Slow down refuses to pass five minutes, and says why" {
+  (frames, reason) = each(
+    (8970, "Slowing this move enough would take the video past 300 seconds."),
+    (18_000, "This video is longer than 300 seconds. Shorten it first."),
+  )
+
+  tab = open_saved(
+    json.encode(quick_pan()).replace(`"frame_count":600`, "\"frame_count\":{frames}")
+  )
+  tab.click("Slow down")
+  expect tab.is_visible(reason) and tab.is_visible("1 warning")
+  expect timing(tab) == ([0, 60], frames) and tab.is_disabled("Undo")
 }

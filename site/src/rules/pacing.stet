@@ -1,0 +1,62 @@
+// The edits that choose how long the moves last.
+import ./plan { Plan }
+import ./rate { Rate }
+import ./speed
+import ./timeline { is_retimed }
+import ./track { Journey }
+
+// Both versions of a move, to be tried at other lengths than it has.
+data Trial { wide: Journey, tall: Journey, rate: Rate }
+
+fn Trial.new(plan: Plan, index: Int) -> Trial {
+  Trial {
+    wide: track.journey(plan, :wide, index),
+    tall: track.journey(plan, :tall, index),
+    rate: plan.timeline.rate,
+  }
+}
+
+// The faster version's speed from one frame to the next, if the move lasted for `length`.
+fn Trial.speed_at(self, step: Int, length: Int) -> Int {
+  max(
+    speed.between(@wide.frame(step, length), @wide.frame(step + 1, length), @rate),
+    speed.between(@tall.frame(step, length), @tall.frame(step + 1, length), @rate),
+  )
+}
+
+// Lengthens a move until it isn't too fast. Returns false if the video would be too long by then.
+pub fn slow_down(edit plan: Plan, index: Int) -> Bool {
+  claim if result {
+    is_retimed((old plan).timeline, plan.timeline)
+  } else {
+    identical(plan, old plan)
+  }
+
+  now = plan.timeline.move_length(index)
+  most = now + plan.timeline.spare_frames()
+  length = Trial(plan, index).first_slow_length(now, most, plan.speed_limit) else return false
+  plan.timeline.push_arrival(index + 1, plan.timeline.keyframes[index].leaves + length)
+  true
+}
+
+// A longer move can be faster, since its frames fall elsewhere on the route, so each length is
+// tried in turn. That's quick, because most are too fast at about the same step as the one before.
+fn Trial.first_slow_length(self, least: Int, most: Int, limit: Int) -> Int? {
+  var step = 0
+  for length in least..=most { step = @fast_step(length, limit, step) else return length }
+
+  none
+}
+
+// Finds a step that's over the limit. It looks from `start` to the end, and then goes round.
+fn Trial.fast_step(self, length: Int, limit: Int, start: Int) -> Int? {
+  for step in start..length {
+    if @speed_at(step, length) > limit { return step }
+  }
+
+  for step in 0..start {
+    if @speed_at(step, length) > limit { return step }
+  }
+
+  none
+}
