@@ -17,10 +17,16 @@ fn measured(plan: Plan, index: Int) -> Int {
 test "Slow down goes just far enough on any plan, or else five minutes wouldn't do" (
   seed: u64,
   limit: speed.SpeedLimit,
+  room: u8?,
 ) {
   set_time_limit(120s)
   var before = drawn_plan(seed, 3)
   before.speed_limit = limit
+  if room is some(frames) {
+    count = before.timeline.rate.frames(300.0) - frames
+    before.timeline = before.timeline.with_length(count) else panic("it isn't too long")
+  }
+
   var after = copy before
   if slow_down(edit after, 0) {
     length = after.timeline.move_length(0)
