@@ -1,9 +1,13 @@
 // The edits that choose how long the moves last.
 import ./plan { Plan }
 import ./rate { Rate }
+import ./sharing { share_out }
 import ./speed
-import ./timeline { is_retimed }
+import ./timeline { Timeline, has_same_stops, is_retimed, longest_video }
 import ./track { Journey }
+
+// Why Fit refused. `shortest` is the fewest frames that it would accept.
+pub type Misfit = only_cuts | too_long | too_short(shortest: Int)
 
 // Both versions of a move, to be tried at other lengths than it has.
 data Trial { wide: Journey, tall: Journey, rate: Rate }
@@ -59,4 +63,31 @@ fn Trial.fast_step(self, length: Int, limit: Int, start: Int) -> Int? {
   }
 
   none
+}
+
+// Stretches or squeezes the moves in proportion, so that the last hold ends a video this long.
+pub fn fit(line: Timeline, frame_count: Int) -> Timeline {
+  claim if succeeds {
+    result.frame_count == frame_count
+      and result.last_departure() == frame_count - 1
+      and not result.is_too_long()
+      and has_same_stops(line, result)
+      and has_same_cuts(line, result)
+  }
+
+  lengths = line.move_lengths()
+  if lengths.all(it => it == 1) { fail Misfit.only_cuts }
+  if frame_count > longest_video(line.rate) { fail Misfit.too_long }
+
+  // A cut starts at its one frame, and has no weight to gain another.
+  least = lengths.map(it => min(it, 2))
+  weights = lengths.map(it => if it == 1 { 0 } else { it })
+  fixed = line.last_departure() + 1 - lengths.sum()
+  if frame_count < fixed + least.sum() { fail Misfit.too_short(fixed + least.sum()) }
+  line.with_move_lengths(share_out(frame_count - fixed, least, weights), frame_count)
+}
+
+spec fn has_same_cuts(before: Timeline, after: Timeline) -> Bool {
+  after.move_count() == before.move_count()
+    and every i in 0..before.move_count() { after.is_cut(i) == before.is_cut(i) }
 }

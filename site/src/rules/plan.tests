@@ -26,6 +26,7 @@ type Edit =
   | push_arrival(index: u8, to: i16)
   | push_departure(index: u8, to: i16)
   | slow_down(index: u8)
+  | fit(i16)
 
 fn Rough.on(self, made: Plan) -> Rect {
   (across, down) = (made.artwork.width * 10, made.artwork.height * 10)
@@ -60,6 +61,7 @@ fn apply(edit made: Plan, change: Edit) {
     :slow_down(index) => if keyframes > 1 {
       _ = pacing.slow_down(edit made, Int(index) % (keyframes - 1))
     }
+    :fit(count) => made.timeline = pacing.fit(before.timeline, count) catch _ { return }
     :widen(version) => {
       soft = before.quality.soft_stretches(version, track.frames(before, version))
       framing.sharpen(edit made, version, soft.first() else return)

@@ -97,6 +97,12 @@ pub fn Timeline.move_length(self, index: Int) -> Int {
   @keyframes[index + 1].arrives - @keyframes[index].leaves
 }
 
+pub fn Timeline.move_lengths(self) -> List<Int> {
+  List.filled_by(@move_count(), index => @move_length(index))
+}
+
+pub fn Timeline.last_departure(self) -> Int { @keyframes[@keyframes.size - 1].leaves }
+
 pub fn Timeline.is_cut(self, index: Int) -> Bool { @move_length(index) == 1 }
 
 pub fn Timeline.index_at(self, frame: Int) -> Int? {
@@ -252,6 +258,33 @@ fn shifted_from(keyframes: [Keyframe], first: Int, shift: Int) -> List<Keyframe>
     if i < first { return keyframe }
     Keyframe { ..keyframe, arrives: keyframe.arrives + shift, leaves: keyframe.leaves + shift }
   })
+}
+
+// The first keyframe has the same moment, and every hold has the same length.
+pub spec fn has_same_stops(before: Timeline, after: Timeline) -> Bool {
+  is_retimed(before, after)
+    and after.keyframes[0].arrives == before.keyframes[0].arrives
+    and every i, keyframe in before.keyframes {
+      after.keyframes[i].leaves - after.keyframes[i].arrives == keyframe.leaves - keyframe.arrives
+    }
+}
+
+// Gives the moves these lengths, in a video that has to have room for them.
+pub fn Timeline.with_move_lengths(self, lengths: [Int], frame_count: FrameCount) -> Timeline {
+  require lengths.size == @move_count() and lengths.all(it => it >= 1)
+  require @last_departure() - @move_lengths().sum() + lengths.sum() < frame_count
+  claim has_same_stops(self, result) and result.frame_count == frame_count
+  claim every i, length in lengths { result.move_length(i) == length }
+  claim result.last_departure() == @last_departure() - @move_lengths().sum() + lengths.sum()
+
+  var keyframes: List<Keyframe> = [@keyframes[0]]
+  for index, length in lengths {
+    next = @keyframes[index + 1]
+    arrives = keyframes[index].leaves + length
+    keyframes.push(Keyframe { ..next, arrives, leaves: arrives + (next.leaves - next.arrives) })
+  }
+
+  Timeline { rate: @rate, frame_count, keyframes }
 }
 
 // Keyframes keep their moments, and the last hold may be cut. Returns none if one would be lost.

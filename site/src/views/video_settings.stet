@@ -1,6 +1,7 @@
 import icons { Icon }
 import widgets/menus
 import widgets/toasts
+import ../rules/pacing
 import ../rules/rate { Rate }
 import ../rules/softness { Resolution }
 import ../rules/timeline { longest_video, most_seconds }
@@ -31,6 +32,20 @@ fn set_rate(chosen: Rate) {
   moment = @line.rate.seconds(playback.frame)
   editor.change(it => it.timeline = changed)
   playback.seek(chosen.frames(moment))
+}
+
+fn fit(seconds: F64) {
+  fitted = pacing.fit(@line, @line.rate.frames(seconds)) catch misfit {
+    reason: Text = match misfit {
+      :only_cuts => "Fit needs a move that isn't a cut, and this plan has none."
+      :too_long => "A video can last up to {most_seconds} seconds."
+      :too_short(shortest) => "That's too short for the holds and moves. The shortest is {@line.rate.time_text(shortest)}."
+    }
+
+    return toasts.show(reason, kind: :warning)
+  }
+
+  editor.change(it => it.timeline = fitted)
 }
 
 pub view VideoSettings() {
@@ -85,6 +100,16 @@ pub view VideoSettings() {
         </label>
         <small class="muted">"100% is the frame's longer side in a second."</small>
       </div>
+      <FitForm/>
     </div>
   </menus.Popover>
+}
+
+view FitForm() {
+  var seconds: F64? = @line.rate.seconds(@line.frame_count).round_to(2)
+
+  <form class="fields" on.submit={fit(@seconds else return)}>
+    <label>"Fit to (s)"<input inputmode="decimal" required value={edit @seconds}/></label>
+    <button data-tip="Stretch or squeeze the moves to fill this time">"Fit"</button>
+  </form>
 }

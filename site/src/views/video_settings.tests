@@ -1,6 +1,9 @@
 import json
-import test_tabs { css, open_tab }
-import ../helpers { captions, enter, held_names, open_saved, sample_holds }
+import test_tabs { BrowserTab, css, open_tab }
+import ../helpers {
+  captions, enter, exported_rows, held_names, move_texts, open_saved, sample_holds, saved_timeline,
+  timing,
+}
 import ../rules/sample
 
 with test_tabs
@@ -75,4 +78,65 @@ test "the speed limit is a whole number from 10 to 1000" {
   tab.reload()
   tab.click(settings)
   expect tab.value("Fast above (%)") == kept
+}
+
+fn fit_to(tab: BrowserTab, seconds: Str) {
+  tab.type("Fit to (s)", seconds)
+  tab.click("Fit")
+}
+
+// The moves that are marked as too fast, counted from 1.
+fn fast_moves(tab: BrowserTab) -> List<Int> {
+  [1, 2, 3, 4, 5].filter(it => tab.count(css(".fast-mark[aria-label*='keyframe {it} to']")) == 1)
+}
+
+test "Fit squeezes the sample's moves into 15 seconds, as one step of Undo" {
+  tab = open_tab("/")
+  tab.click("Keyframe 6")
+  tab.click(settings)
+  fit_to(tab, "15")
+  tab.press("escape")
+  expect tab.texts(css(".clock")) == ["14.97 s frame 449"]
+  expect saved_timeline(tab).keyframes.map(it => (it.arrives, it.leaves))
+    == [(0, 30), (71, 101), (135, 165), (206, 251), (306, 336), (390, 449)]
+  expect fast_moves(tab) == [1, 2, 3, 4]
+    and move_texts(tab)[4] == "1.80 s move · Wide 114% · Tall 91%"
+  for warning in ["Tall: soft from 6.57 s to 8.67 s", "Tall: Train is too large"] {
+    expect tab.count(css(".message", showing: warning)) == 1
+  }
+
+  expect exported_rows(tab) == [450, 450]
+  tab.click("Undo")
+  expect timing(tab) == ([0, 120, 225, 345, 510, 660], 720) and tab.is_disabled("Undo")
+}
+
+test "Fit refuses a time that's too short or too long, and takes the shortest that it gave" {
+  tab = open_tab("/")
+  tab.click(settings)
+  fit_to(tab, "7")
+  expect tab.is_visible("That's too short for the holds and moves. The shortest is 7.83 s.")
+  fit_to(tab, "301")
+  expect tab.is_visible("A video can last up to 300 seconds.")
+  for mistake in ["", "soon", "-15", "99999999999999999999"] { fit_to(tab, mistake) }
+  expect tab.is_disabled("Undo")
+  fit_to(tab, "7.83")
+  expect timing(tab).1 == 235 and saved_timeline(tab).move_lengths() == [2, 2, 2, 2, 2]
+}
+
+test "Fit refuses a new plan, which has no move" {
+  tab = open_tab("/")
+  for button in ["New", "Start"] { tab.click(button) }
+  tab.click(settings)
+  fit_to(tab, "15")
+  expect tab.is_visible("Fit needs a move that isn't a cut, and this plan has none.")
+  expect timing(tab) == ([0], 600)
+}
+
+test "Fit takes up the rest after the last keyframe" {
+  tab = open_tab("/")
+  tab.click(settings)
+  enter(tab, "Length (s)", "30")
+  enter(tab, "Fit to (s)", "30")
+  expect timing(tab) == ([0, 153, 285, 438, 647, 840], 900)
+  expect saved_timeline(tab).keyframes[5].leaves == 899
 }
