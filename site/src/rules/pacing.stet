@@ -28,6 +28,13 @@ fn Trial.speed_at(self, step: Int, length: Int) -> Int {
   )
 }
 
+fn Trial.top_speed(self, length: Int) -> Int {
+  var top = 0
+  for step in 0..length { top = max(top, @speed_at(step, length)) }
+
+  top
+}
+
 // Lengthens a move until it isn't too fast. Returns false if the video would be too long by then.
 pub fn slow_down(edit plan: Plan, index: Int) -> Bool {
   claim if result {
@@ -85,6 +92,34 @@ pub fn fit(line: Timeline, frame_count: Int) -> Timeline {
   fixed = line.last_departure() + 1 - lengths.sum()
   if frame_count < fixed + least.sum() { fail Misfit.too_short(fixed + least.sum()) }
   line.with_move_lengths(share_out(frame_count - fixed, least, weights), frame_count)
+}
+
+// Shares the moves' time by how fast each is, so that their speeds come out about the same.
+pub fn even_out(plan: Plan) -> Timeline {
+  claim has_same_stops(plan.timeline, result) and has_same_cuts(plan.timeline, result)
+  claim result.frame_count == plan.timeline.frame_count
+  claim result.keyframes.last() == plan.timeline.keyframes.last()
+
+  // No move is squeezed to under a second, or any further if it's under one already.
+  claim every i in 0..result.move_count() {
+    result.move_length(i) >= min(plan.timeline.move_length(i), plan.timeline.rate.frames(1.0))
+  }
+
+  line = plan.timeline
+  (lengths, second) = (line.move_lengths(), line.rate.frames(1.0))
+  weights = List.filled_by(lengths.size, i => if line.is_cut(i) {
+    0
+  } else {
+    Trial(plan, i).top_speed(second)
+  })
+
+  least = List.filled_by(lengths.size, i => if weights[i] == 0 {
+    lengths[i]
+  } else {
+    min(lengths[i], second)
+  })
+
+  line.with_move_lengths(share_out(lengths.sum(), least, weights), line.frame_count)
 }
 
 spec fn has_same_cuts(before: Timeline, after: Timeline) -> Bool {

@@ -125,3 +125,22 @@ test "Fit goes up to five minutes, and can shorten a video that's longer" {
   expect long.is_too_long() and fit(long, 9000).move_lengths() == [8969]
   expect fit(long, 9001) fails Misfit.too_long
 }
+
+test "Even out agrees with a plain model, and a second press changes nothing" (
+  seed: u64,
+  stops: Stops,
+) {
+  var made = timed_plan(seed, stops)
+  line = copy made.timeline
+  second = line.rate.per_second.round().to_int_clamped()
+  var least = List<Int>(), weights = List<Int>()
+  for i, length in line.move_lengths() {
+    weight = if length == 1 { 0 } else { measured(with_move_length(made, i, second), i) }
+    weights.push(weight)
+    least.push(if weight > 0 and length > second { second } else { length })
+  }
+
+  made.timeline = even_out(made)
+  expect made.timeline.keyframes == plainly_shared(line, least, weights, line.last_departure())
+  expect made.timeline.frame_count == line.frame_count and even_out(made) == made.timeline
+}

@@ -27,6 +27,7 @@ type Edit =
   | push_departure(index: u8, to: i16)
   | slow_down(index: u8)
   | fit(i16)
+  | even_out
 
 fn Rough.on(self, made: Plan) -> Rect {
   (across, down) = (made.artwork.width * 10, made.artwork.height * 10)
@@ -62,6 +63,7 @@ fn apply(edit made: Plan, change: Edit) {
       _ = pacing.slow_down(edit made, Int(index) % (keyframes - 1))
     }
     :fit(count) => made.timeline = pacing.fit(before.timeline, count) catch _ { return }
+    :even_out => made.timeline = pacing.even_out(before)
     :widen(version) => {
       soft = before.quality.soft_stretches(version, track.frames(before, version))
       framing.sharpen(edit made, version, soft.first() else return)

@@ -48,6 +48,8 @@ fn fit(seconds: F64) {
   editor.change(it => it.timeline = fitted)
 }
 
+fn even_out() { editor.change(it => it.timeline = pacing.even_out(it)) }
+
 pub view VideoSettings() {
   <menus.Popover id="video-settings" class="ghost small" popup_label="Video settings">
     view label() {
@@ -100,16 +102,19 @@ pub view VideoSettings() {
         </label>
         <small class="muted">"100% is the frame's longer side in a second."</small>
       </div>
-      <FitForm/>
+      <SharingForm/>
     </div>
   </menus.Popover>
 }
 
-view FitForm() {
+view SharingForm() {
   var seconds: F64? = @line.rate.seconds(@line.frame_count).round_to(2)
 
   <form class="fields" on.submit={fit(@seconds else return)}>
     <label>"Fit to (s)"<input inputmode="decimal" required value={edit @seconds}/></label>
     <button data-tip="Stretch or squeeze the moves to fill this time">"Fit"</button>
+    <button type="button" data-tip="Give the faster moves more of the time" on.click={even_out()}>
+      "Even out"
+    </button>
   </form>
 }

@@ -140,3 +140,46 @@ test "Fit takes up the rest after the last keyframe" {
   expect timing(tab) == ([0, 153, 285, 438, 647, 840], 900)
   expect saved_timeline(tab).keyframes[5].leaves == 899
 }
+
+test "Even out paces the sample's tour, and a second press changes nothing" {
+  tab = open_tab("/")
+  for button in ["Subjects", "Tour them all", "Camera"] { tab.click(button) }
+  toured = saved_timeline(tab)
+  tab.click(settings)
+  for _ in 0..2 {
+    tab.click("Even out")
+    expect saved_timeline(tab).move_lengths() == [94, 61, 94, 136, 70] and timing(tab).1 == 720
+  }
+
+  tab.press("escape")
+  expect fast_moves(tab) == []
+  expect move_texts(tab) == [
+    "3.13 s move · Wide 60% · Tall 101%",
+    "2.03 s move · Wide 52% · Tall 100%",
+    "3.13 s move · Wide 101% · Tall 75%",
+    "4.53 s move · Wide 101% · Tall 82%",
+    "2.33 s move · Wide 101% · Tall 70%",
+  ]
+  tab.click("Undo")
+  expect saved_timeline(tab) == toured
+}
+
+test "Even out changes nothing in a new plan" {
+  tab = open_tab("/")
+  for button in ["New", "Start"] { tab.click(button) }
+  blank = tab.stored(:local, "plan")
+  tab.click(settings)
+  tab.click("Even out")
+  expect tab.stored(:local, "plan") == blank and tab.count(css(".toast")) == 0
+}
+
+test "Fit and Even out both keep a cut" {
+  tab = open_tab("/")
+  enter(tab, "Hold (s)", "5")
+  expect tab.value("Hold (s)") == "3.97" and move_texts(tab)[0] == "Cut"
+  tab.click(settings)
+  fit_to(tab, "20")
+  expect saved_timeline(tab).move_lengths() == [1, 53, 64, 84, 84] and fast_moves(tab) == [3, 4]
+  tab.click("Even out")
+  expect saved_timeline(tab).move_lengths() == [1, 53, 74, 105, 53] and fast_moves(tab) == []
+}
