@@ -15,7 +15,9 @@
 .stage-area.dropping { z-index: 1; outline: 2px dashed var(--wide) }
 .preview-area { grid-area: previews }
 .panel-area { grid-area: panel; overflow: auto }
-.time-area { grid-area: time }
+
+/* A subject's name can run past the timeline's end, and mustn't widen the page. */
+.time-area { grid-area: time; overflow-x: clip }
 
 /* The list scrolls, so that a new warning can't resize the stage in the middle of a drag. */
 .warning-area { grid-area: warnings; contain: size; padding: 8px 14px; overflow: auto }

@@ -1,5 +1,5 @@
 import test_tabs { BrowserTab, css, open_tab, role, wait }
-import ./helpers { drag }
+import ./helpers { drag, enter }
 
 with test_tabs
 
@@ -12,6 +12,27 @@ test "each tool fits a phone and a small laptop" {
       expect not tab.overflows_horizontally(css("html, .panel-area"))
     }
   }
+}
+
+test "the pacing controls fit a phone, and pushing doesn't move the timeline" {
+  tab = open_tab("/")
+  tab.resize(360, 740)
+  height = tab.bounding_box(css(".time-area")).height
+  tab.click(css("#video-settings"))
+  enter(tab, "Fit to (s)", "7.83")
+  for control in ["Push later keyframes", "Fast above (%)", "Fit to (s)", "Fit", "Even out"] {
+    box = tab.bounding_box(control)
+    expect box.x >= 0.0
+      and box.x + box.width <= 360.0
+      and box.y >= 0.0
+      and box.y + box.height <= 740.0
+  }
+
+  tab.press("escape")
+  for control in ["Push later keyframes", "Keyframe 2"] { tab.click(control) }
+  enter(tab, "Hold (s)", "999")
+  expect tab.count("Slow down") == 5 and not tab.overflows_horizontally(css("html, .panel-area"))
+  expect tab.bounding_box(css(".time-area")).height == height
 }
 
 test "the notice after a tour leaves the warnings clear" {

@@ -43,6 +43,7 @@ view KeyframeForm(index: Int, keyframe: Keyframe) {
       <Icon name={icons.trash_2}/>"Delete"
     </button>
   </header>
+  if index > 0 { <MoveSpeed index={index - 1}/> }
   <div class="fields">
     <TimeField
       label="At (s)"
@@ -81,7 +82,6 @@ view KeyframeForm(index: Int, keyframe: Keyframe) {
   </div>
   if index > 0 {
     <div class="fields"><MoveFields keyframe={keyframe}/></div>
-    <MoveSpeed index={index - 1}/>
   }
 }
 

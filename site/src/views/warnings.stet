@@ -80,7 +80,7 @@ view TooFast(fast: FastMove) {
     <button class="plain message" on.click={playback.seek((first + last) / 2)}>
       <b>"{fast.version.label}: "</b>
       "too fast from {rate.time_text(first)} to {rate.time_text(last)} "
-      <small>"Its speed reaches {fast.speed}% of the frame a second."</small>
+      <small>"Its speed reaches {fast.speed}%."</small>
     </button>
     <button
       class="small"

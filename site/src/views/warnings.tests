@@ -141,8 +141,8 @@ test "moves over the limit are warned of last, in time order, and the limit is s
   expect tab.is_visible("4 warnings") and tab.count(css(".fast-mark")) == 2
   expect tab.texts(css(".message"))
     == others + [
-      "Tall: too fast from 1.00 s to 4.00 s Its speed reaches 108% of the frame a second.",
-      "Tall: too fast from 13.00 s to 17.00 s Its speed reaches 102% of the frame a second.",
+      "Tall: too fast from 1.00 s to 4.00 s Its speed reaches 108%.",
+      "Tall: too fast from 13.00 s to 17.00 s Its speed reaches 102%.",
     ]
 
   tab.click(css(".message", showing: "102%"))
@@ -167,7 +167,7 @@ test "Slow down clears the tour's one fast move, and one Undo brings it back" {
   tab = open_tab("/")
   for button in ["Subjects", "Tour them all", "Camera"] { tab.click(button) }
   fast = css(".message", showing: "too fast")
-  warning = "Wide: too fast from 14.97 s to 18.00 s Its speed reaches 152% of the frame a second."
+  warning = "Wide: too fast from 14.97 s to 18.00 s Its speed reaches 152%."
   expect tab.texts(fast) == [warning]
     and move_texts(tab)[3] == "3.03 s move · Wide 152% · Tall 122%"
 
