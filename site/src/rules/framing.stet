@@ -19,6 +19,16 @@ pub fn reframe(edit plan: Plan, frame: Int, wanted: Rect) {
   claim keeps_others(before, plan.timeline, frame)
   claim if before.shot_at(frame) is not none { has_same_holds(before, plan.timeline) }
 
+  // A keyframe that was there changes only its framing, so each frame keeps the same subject.
+  claim if before.shot_at(frame) is some(existing) {
+    framing = plan.camera(:wide).cover(wanted, subject: (old plan).kept_area(frame))
+    plan.timeline.shot_at(frame) == Shot { ..existing, framing }
+  }
+
+  claim if before.shot_at(frame) is not none {
+    every at in 0..before.frame_count { plan.timeline.kept_at(at) == before.kept_at(at) }
+  }
+
   wide = plan.camera(:wide)
   shot = match plan.timeline.shot_at(frame) {
     some(existing) => Shot {

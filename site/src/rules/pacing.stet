@@ -3,8 +3,12 @@ import ./plan { Plan }
 import ./rate { Rate }
 import ./sharing { share_out }
 import ./speed
-import ./timeline { Timeline, has_same_stops, is_retimed, longest_video }
+import ./timeline { Timeline, has_same_stops, is_pushed, is_retimed, longest_video }
 import ./track { Journey }
+
+part lemmas/pacing
+
+import ./geometry { Rect }
 
 // Why Fit refused. `shortest` is the fewest frames that it would accept.
 pub type Misfit = only_cuts | too_long | too_short(shortest: Int)
@@ -37,22 +41,84 @@ fn Trial.top_speed(self, length: Int) -> Int {
 
 // Lengthens a move until it isn't too fast. Returns false if the video would be too long by then.
 pub fn slow_down(edit plan: Plan, index: Int) -> Bool {
-  claim if result {
-    is_retimed((old plan).timeline, plan.timeline)
-  } else {
-    identical(plan, old plan)
+  require 0 <= index < plan.timeline.move_count()
+  spec before = (old plan).timeline
+
+  // It clears the move's warning, or else changes nothing.
+  claim if result and is_measurable(plan) { not is_too_fast(plan, index) }
+  claim result or identical(plan, old plan)
+  claim is_lengthened(before, plan.timeline, index) and plan.speed_limit == (old plan).speed_limit
+
+  // It's too fast at each length that was passed over. After a refusal, that's all that would fit.
+  claim every length in before.move_length(index)
+      ..=before.move_length(index) + before.spare_frames() {
+    (result and length >= plan.timeline.move_length(index))
+      or Trial(old plan, index).is_over(length, plan.speed_limit)
   }
 
   now = plan.timeline.move_length(index)
   most = now + plan.timeline.spare_frames()
-  length = Trial(plan, index).first_slow_length(now, most, plan.speed_limit) else return false
+  trial = Trial(plan, index)
+  length = trial.first_slow_length(now, most, plan.speed_limit) else return false
   plan.timeline.push_arrival(index + 1, plan.timeline.keyframes[index].leaves + length)
+  prove plan.timeline.move_length(index) == length
+  proof if is_measurable(plan) and length > 1 {
+    trial_foretells_warning(old plan, plan, index, trial, length, plan.speed_limit)
+  }
+
   true
+}
+
+// Only this move is longer. All that's later has shifted by as much, but not past five minutes.
+spec fn is_lengthened(before: Timeline, after: Timeline, index: Int) -> Bool {
+  require 0 <= index < before.move_count()
+
+  added = after.frame_count - before.frame_count
+  0 <= added <= before.spare_frames()
+    and is_retimed(before, after)
+    and is_pushed(before, after, index, added)
+    and after.keyframes[index] == before.keyframes[index]
+}
+
+spec fn is_too_fast(plan: Plan, index: Int) -> Bool {
+  require 0 <= index < plan.timeline.move_count()
+
+  speed.is_too_fast(plan.timeline, track.frames(plan, :wide), index, plan.speed_limit)
+    or speed.is_too_fast(plan.timeline, track.frames(plan, :tall), index, plan.speed_limit)
+}
+
+spec fn Trial.is_over(self, length: Int, limit: Int) -> Bool {
+  is_ever_over(@wide, @rate, length, limit) or is_ever_over(@tall, @rate, length, limit)
+}
+
+spec fn is_ever_over(way: Journey, rate: Rate, length: Int, limit: Int) -> Bool {
+  any step in 0..length { is_over_at(way, rate, step, length, limit) }
+}
+
+spec fn is_over_at(way: Journey, rate: Rate, step: Int, length: Int, limit: Int) -> Bool {
+  opaque
+
+  speed.between(way.frame(step, length), way.frame(step + 1, length), rate) > limit
+}
+
+// This is only false if working out the frames or their speeds would panic.
+spec fn is_measurable(plan: Plan) -> Bool {
+  opaque
+
+  if not (track.frames(plan, :wide) returns _ and track.frames(plan, :tall) returns _) {
+    return false
+  }
+
+  speed.of_moves(plan.timeline, track.frames(plan, :wide), track.frames(plan, :tall)) returns _
 }
 
 // A longer move can be faster, since its frames fall elsewhere on the route, so each length is
 // tried in turn. That's quick, because most are too fast at about the same step as the one before.
 fn Trial.first_slow_length(self, least: Int, most: Int, limit: Int) -> Int? {
+  require least >= 1
+  claim if result is some(length) { least <= length <= most and not @is_over(length, limit) }
+  claim every length in least..(result else (most + 1)) { @is_over(length, limit) }
+
   var step = 0
   for length in least..=most { step = @fast_step(length, limit, step) else return length }
 
@@ -61,11 +127,20 @@ fn Trial.first_slow_length(self, least: Int, most: Int, limit: Int) -> Int? {
 
 // Finds a step that's over the limit. It looks from `start` to the end, and then goes round.
 fn Trial.fast_step(self, length: Int, limit: Int, start: Int) -> Int? {
+  require 0 <= start <= length
+  claim (result is not none) == @is_over(length, limit)
+
   for step in start..length {
+    invariant every past in start..step { not is_over_at(@wide, @rate, past, length, limit) }
+    invariant every past in start..step { not is_over_at(@tall, @rate, past, length, limit) }
+
     if @speed_at(step, length) > limit { return step }
   }
 
   for step in 0..start {
+    invariant every past in 0..step { not is_over_at(@wide, @rate, past, length, limit) }
+    invariant every past in 0..step { not is_over_at(@tall, @rate, past, length, limit) }
+
     if @speed_at(step, length) > limit { return step }
   }
 
@@ -81,6 +156,14 @@ pub fn fit(line: Timeline, frame_count: Int) -> Timeline {
       and has_same_stops(line, result)
       and has_same_cuts(line, result)
   }
+
+  // It refuses only when it has to. The shortest video has no move over two frames.
+  spec has_move = any i in 0..line.move_count() { not line.is_cut(i) }
+  spec shortest = line.last_departure()
+    + 1
+    - line.move_lengths().sum()
+    + line.move_lengths().sum(it => min(it, 2))
+  claim succeeds == (has_move and shortest <= frame_count <= longest_video(line.rate))
 
   lengths = line.move_lengths()
   if lengths.all(it => it == 1) { fail Misfit.only_cuts }
@@ -107,6 +190,7 @@ pub fn even_out(plan: Plan) -> Timeline {
 
   line = plan.timeline
   (lengths, second) = (line.move_lengths(), line.rate.frames(1.0))
+  prove second >= 2 by { cases line.rate }
   weights = List.filled_by(lengths.size, i => if line.is_cut(i) {
     0
   } else {

@@ -21,6 +21,12 @@ pub fn share_out(total: Int, least: [Int], weights: [Int]) -> List<Int> {
 
 // The ratios are compared by multiplying out, so that a tie is exact. The earliest wins one.
 fn neediest(lengths: [Int], weights: [Int]) -> Int {
+  proved require weights.size == lengths.size and lengths.size > 0
+  proved require every i in 0..lengths.size { lengths[i] >= 1 and weights[i] >= 0 }
+  claim 0 <= result < lengths.size
+  claim every i in 0..lengths.size { weights[i] * lengths[result] <= weights[result] * lengths[i] }
+  claim every i in 0..result { weights[i] * lengths[result] < weights[result] * lengths[i] }
+
   var best = 0
   for i in 1..lengths.size {
     if weights[i] * lengths[best] > weights[best] * lengths[i] { best = i }

@@ -40,30 +40,67 @@ spec fn rounds_below(travel: Int, both_sides: Int, rate: Rate, speed: Int) -> Bo
   travel * 400 * rate.count < (2 * speed - 1) * both_sides * rate.period
 }
 
+// The speed at one step of a move that runs from the frame `first`.
+pub fn at_step(frames: [Rect], first: Int, step: Int, rate: Rate) -> Int {
+  between(frames[first + step], frames[first + step + 1], rate)
+}
+
 // The greatest speed between any two consecutive frames from `first` through `last`.
 fn top_speed(frames: [Rect], first: Int, last: Int, rate: Rate) -> Int {
   require 0 <= first < last < frames.size
-  claim every at in first..last { between(frames[at], frames[at + 1], rate) <= result }
-  claim any at in first..last { between(frames[at], frames[at + 1], rate) == result }
+  claim is_top_speed(result, frames, first, last, rate)
 
-  var top = between(frames[first], frames[first + 1], rate)
-  for at in first + 1..last { top = max(top, between(frames[at], frames[at + 1], rate)) }
+  var top = at_step(frames, first, 0, rate)
+  for step in 1..last - first { top = max(top, at_step(frames, first, step, rate)) }
 
   top
 }
 
+spec fn is_top_speed(speed: Int, frames: [Rect], first: Int, last: Int, rate: Rate) -> Bool {
+  require 0 <= first and last < frames.size
+
+  (every step in 0..last - first { at_step(frames, first, step, rate) returns _ })
+    and (every step in 0..last - first { at_step(frames, first, step, rate) <= speed })
+    and any step in 0..last - first { at_step(frames, first, step, rate) == speed }
+}
+
 // Each move's speeds, measured on both versions' frames. A cut has none.
 pub fn of_moves(line: Timeline, wide: [Rect], tall: [Rect]) -> List<Speeds?> {
+  require wide.size == line.frame_count and tall.size == line.frame_count
+  claim result.size == line.keyframes.size - 1
+  claim every index, measured in result { is_measure_of(measured, line, wide, tall, index) }
+
   List.filled_by(line.move_count(), index => of_move(line, wide, tall, index))
 }
 
 fn of_move(line: Timeline, wide: [Rect], tall: [Rect], index: Int) -> Speeds? {
+  proved require wide.size == line.frame_count and tall.size == line.frame_count
+  proved require 0 <= index < line.keyframes.size - 1
+  claim is_measure_of(result, line, wide, tall, index)
+
   if line.is_cut(index) { return none }
   (first, last) = line.move_ends(index)
   Speeds {
     wide: top_speed(wide, first, last, line.rate),
     tall: top_speed(tall, first, last, line.rate),
   }
+}
+
+spec fn is_measure_of(
+  measured: Speeds?,
+  line: Timeline,
+  wide: [Rect],
+  tall: [Rect],
+  index: Int,
+) -> Bool {
+  require wide.size == line.frame_count and tall.size == line.frame_count
+  require 0 <= index < line.keyframes.size - 1
+
+  (first, last) = (line.keyframes[index].leaves, line.keyframes[index + 1].arrives)
+  speeds = measured else return last - first == 1
+  last - first > 1
+    and is_top_speed(speeds.wide, wide, first, last, line.rate)
+    and is_top_speed(speeds.tall, tall, first, last, line.rate)
 }
 
 pub fn too_fast(moves: [Speeds?], limit: SpeedLimit) -> List<FastMove> {
@@ -95,4 +132,27 @@ pub fn too_fast(moves: [Speeds?], limit: SpeedLimit) -> List<FastMove> {
   }
 
   found
+}
+
+// The move isn't a cut, and two of its consecutive frames are further apart than the limit allows.
+pub spec fn is_too_fast(line: Timeline, frames: [Rect], index: Int, limit: Int) -> Bool {
+  require frames.size == line.frame_count and 0 <= index < line.keyframes.size - 1
+
+  (first, last) = (line.keyframes[index].leaves, line.keyframes[index + 1].arrives)
+  last - first > 1
+    and any step in 0..last - first { at_step(frames, first, step, line.rate) > limit }
+}
+
+pub proof fn just_the_fast_moves_are_warned_of(
+  line: Timeline,
+  wide: [Rect],
+  tall: [Rect],
+  limit: SpeedLimit,
+  index: Int,
+) {
+  require wide.size == line.frame_count and tall.size == line.frame_count
+  require 0 <= index < line.keyframes.size - 1
+  require of_moves(line, wide, tall) returns _
+  claim (any fast in too_fast(of_moves(line, wide, tall), limit) { fast.index == index })
+    == (is_too_fast(line, wide, index, limit) or is_too_fast(line, tall, index, limit))
 }

@@ -172,6 +172,7 @@ pub spec fn has_same_holds(before: Timeline, after: Timeline) -> Bool {
 // Moves a keyframe and its hold as near to `arrives` as its neighbors allow.
 pub fn Timeline.slide(edit self, index: Int, arrives: Int) {
   claim has_same_holds(old self, self)
+  claim is_retimed(old self, self)
 
   hold = @keyframes[index].leaves - @keyframes[index].arrives
   start = arrives.clamp(@earliest_arrival(index), @latest_departure(index) - hold)
@@ -182,6 +183,7 @@ pub fn Timeline.slide(edit self, index: Int, arrives: Int) {
 // Ends a keyframe's hold as near to `leaves` as the next one allows.
 pub fn Timeline.hold_until(edit self, index: Int, leaves: Int) {
   claim has_same_holds(old self, self)
+  claim is_retimed(old self, self)
 
   end = leaves.clamp(@keyframes[index].arrives, @latest_departure(index))
   @keyframes[index].leaves = end
@@ -195,16 +197,18 @@ fn Timeline.latest_departure(self, index: Int) -> Int {
   (@keyframes.get(index + 1)?.arrives else @frame_count) - 1
 }
 
-// Only times differ. The same keyframes are in the same order, each with its framing, subject and
-// settings.
-pub spec fn is_retimed(before: Timeline, after: Timeline) -> Bool {
-  after.rate == before.rate
-    and after.keyframes.size == before.keyframes.size
+// The same keyframes are in the same order, each with its framing, subject and settings.
+spec fn has_same_shots(before: Timeline, after: Timeline) -> Bool {
+  after.keyframes.size == before.keyframes.size
     and every i, keyframe in before.keyframes { after.keyframes[i].shot == keyframe.shot }
 }
 
+pub spec fn is_retimed(before: Timeline, after: Timeline) -> Bool {
+  after.rate == before.rate and has_same_shots(before, after)
+}
+
 // Every keyframe after this one has shifted, as has the video's end, and none before it has.
-spec fn is_pushed(before: Timeline, after: Timeline, index: Int, shift: Int) -> Bool {
+pub spec fn is_pushed(before: Timeline, after: Timeline, index: Int, shift: Int) -> Bool {
   after.frame_count == before.frame_count + shift
     and (every i in 0..index { after.keyframes[i] == before.keyframes[i] })
     and every i in index + 1..before.keyframes.size {
@@ -279,6 +283,22 @@ pub fn Timeline.with_move_lengths(self, lengths: [Int], frame_count: FrameCount)
 
   var keyframes: List<Keyframe> = [@keyframes[0]]
   for index, length in lengths {
+    invariant keyframes.size == index + 1 and keyframes[0] == @keyframes[0]
+    invariant every i in 0..=index {
+      keyframes[i].shot == @keyframes[i].shot
+        and keyframes[i].leaves - keyframes[i].arrives
+          == @keyframes[i].leaves - @keyframes[i].arrives
+    }
+
+    invariant every i in 0..index { keyframes[i + 1].arrives - keyframes[i].leaves == lengths[i] }
+    invariant every i in 0..=index {
+      0 <= keyframes[i].arrives <= keyframes[i].leaves <= keyframes[index].leaves
+        and every j in 0..i { keyframes[j].leaves < keyframes[i].arrives }
+    }
+
+    invariant keyframes[index].leaves
+      == @keyframes[index].leaves - @move_lengths()[..index].sum() + lengths[..index].sum()
+
     next = @keyframes[index + 1]
     arrives = keyframes[index].leaves + length
     keyframes.push(Keyframe { ..next, arrives, leaves: arrives + (next.leaves - next.arrives) })
@@ -290,6 +310,7 @@ pub fn Timeline.with_move_lengths(self, lengths: [Int], frame_count: FrameCount)
 // Keyframes keep their moments, and the last hold may be cut. Returns none if one would be lost.
 pub fn Timeline.with_length(self, frame_count: Int) -> Timeline? {
   claim if result is some(changed) { has_same_holds(self, changed) }
+  claim if result is some(changed) { is_retimed(self, changed) }
 
   cut = @keyframes.map(it => Keyframe { ..it, leaves: min(it.leaves, frame_count - 1) })
   Timeline.of(@rate, frame_count, cut)
@@ -299,6 +320,7 @@ pub fn Timeline.with_length(self, frame_count: Int) -> Timeline? {
 // the video is too long.
 pub fn Timeline.with_rate(self, rate: Rate) -> Timeline? {
   claim if result is some(changed) { has_same_holds(self, changed) }
+  claim if result is some(changed) { has_same_shots(self, changed) }
 
   count = max(rate.frames(@rate.seconds(@frame_count)), 1)
   moved = @keyframes.map(it => Keyframe {

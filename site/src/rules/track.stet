@@ -3,6 +3,9 @@ import ./camera { Camera, Version }
 import ./geometry { Rect }
 import ./move { Move }
 import ./plan { Plan }
+import ./timeline { is_retimed }
+
+part lemmas/track
 
 // One version of one move, apart from its timing. `kept` is the subject that it keeps in view.
 pub type Journey { camera: Camera, start: Rect, end: Rect, kept: Rect?, move: Move }
@@ -60,6 +63,9 @@ pub fn frames(plan: Plan, version: Version) -> List<Rect> {
     plan.camera(version).cover(result[at], subject: plan.kept_area(at)) == result[at]
   }
 
+  // A move's frames are its journey's, so that can tell what they'd be at another length.
+  claim every at in 0..result.size { follows_journey(plan, version, at, result[at]) }
+
   journeys = List.filled_by(plan.timeline.move_count(), i => journey(plan, version, i))
   List.filled_by(plan.timeline.frame_count, at => frame_at(plan, version, journeys, at))
 }
@@ -97,6 +103,16 @@ spec fn keeps_to_keyframes(plan: Plan, version: Version, at: Int, frame: Rect) -
   }
 }
 
+spec fn follows_journey(plan: Plan, version: Version, at: Int, frame: Rect) -> Bool {
+  opaque
+
+  :moving(to) = plan.timeline.phase_at(at) else return true
+  (first, last) = (plan.timeline.keyframes[to - 1].leaves, plan.timeline.keyframes[to].arrives)
+  journey(plan, version, to - 1) returns _
+    and journey(plan, version, to - 1).frame(at - first, last - first) returns _
+    and frame == journey(plan, version, to - 1).frame(at - first, last - first)
+}
+
 // The lesser width of the two ends of the move that arrives at this keyframe.
 spec fn tighter_end(plan: Plan, version: Version, to: Int) -> Int {
   require 1 <= to < plan.timeline.keyframes.size
@@ -116,7 +132,8 @@ spec fn has_sharp_keyframes(plan: Plan, version: Version, at: Int) -> Bool {
 }
 
 pub fn journey(plan: Plan, version: Version, index: Int) -> Journey {
-  claim result.move.tightest * version.across >= tighter_end(plan, version, index + 1)
+  require 0 <= index < plan.timeline.move_count()
+  claim joins_keyframes(plan, version, index, result)
 
   (from, to) = (plan.timeline.keyframes[index].shot, plan.timeline.keyframes[index + 1].shot)
   (start, end) = (plan.frame_of(from, version), plan.frame_of(to, version))
@@ -129,8 +146,23 @@ pub fn journey(plan: Plan, version: Version, index: Int) -> Journey {
   }
 }
 
+spec fn joins_keyframes(plan: Plan, version: Version, index: Int, way: Journey) -> Bool {
+  require 0 <= index < plan.timeline.move_count()
+
+  (from, to) = (plan.timeline.keyframes[index].shot, plan.timeline.keyframes[index + 1].shot)
+  way.camera == plan.camera(version)
+    and way.kept == (if from.subject == to.subject { plan.held_area(to) } else { none })
+    and way.move.tightest * version.across >= tighter_end(plan, version, index + 1)
+}
+
 // Its rectangle after `step` frames, if it lasts for `length`.
 pub fn Journey.frame(self, step: Int, length: Int) -> Rect {
+  spec is_between = 0 < step < length
+  claim if is_between { @camera.cover(result, subject: @kept) == result }
+  claim if is_between and @kept is some(area) and @camera.artwork.bounds().contains(area) {
+    result.contains(area) or not @camera.can_hold(area)
+  }
+
   if step == 0 { return @start }
   if step == length { return @end }
   (center, scale) = @move.at(F64(step) / F64(length))
@@ -141,9 +173,14 @@ pub fn Journey.frame(self, step: Int, length: Int) -> Rect {
 
 fn frame_at(plan: Plan, version: Version, journeys: [Journey], at: Int) -> Rect {
   proved require journeys.size == plan.timeline.move_count()
-  proved require every i in 0..journeys.size { identical(journeys[i], journey(plan, version, i)) }
+  proved require every i in 0..journeys.size {
+    journey(plan, version, i) returns _ and identical(journeys[i], journey(plan, version, i))
+  }
+
+  proved require every i in 0..journeys.size { joins_keyframes(plan, version, i, journeys[i]) }
 
   claim keeps_to_keyframes(plan, version, at, result)
+  claim follows_journey(plan, version, at, result)
   claim shows_or_reports(plan, version, plan.timeline.kept_at(at), result)
   claim plan.camera(version).cover(result, subject: plan.kept_area(at)) == result
 
@@ -151,6 +188,8 @@ fn frame_at(plan: Plan, version: Version, journeys: [Journey], at: Int) -> Rect 
     :resting(on) => plan.frame_of(plan.timeline.keyframes[on].shot, version)
     :moving(next) => {
       (first, last) = plan.timeline.move_ends(next - 1)
+      prove journeys[next - 1].kept == plan.kept_area(at)
+      prove journeys[next - 1].camera == plan.camera(version)
       journeys[next - 1].frame(at - first, last - first)
     }
   }

@@ -10,7 +10,12 @@ pub view Transport() {
     <div class="row end">
       // Space is a switch's only key, so here it doesn't play.
       <label class="pushing" on.keydown={if event.key == " " { event.stop_propagation() }}>
-        <input type="checkbox" role="switch" checked={pushing.is_on} on.change={pushing.set(checked)}/>
+        <input
+          type="checkbox"
+          role="switch"
+          checked={pushing.is_on}
+          on.change={pushing.set(checked)}
+        />
         "Push later keyframes"
       </label>
       <VideoSettings/>
