@@ -49,12 +49,11 @@ pub fn slow_down(edit plan: Plan, index: Int) -> Bool {
   claim result or identical(plan, old plan)
   claim is_lengthened(before, plan.timeline, index) and plan.speed_limit == (old plan).speed_limit
 
-  // It's too fast at each length that was passed over. After a refusal, that's all that would fit.
-  claim every length in before.move_length(index)
-      ..=before.move_length(index) + before.spare_frames() {
-    (result and length >= plan.timeline.move_length(index))
-      or Trial(old plan, index).is_over(length, plan.speed_limit)
-  }
+  // It takes the first length that will do, and only refuses if none that fits would.
+  spec least = before.move_length(index)
+  spec first = Trial(old plan, index)
+    .first_slow_length(least, least + before.spare_frames(), (old plan).speed_limit)
+  claim if result { first == plan.timeline.move_length(index) } else { first is none }
 
   now = plan.timeline.move_length(index)
   most = now + plan.timeline.spare_frames()

@@ -136,11 +136,13 @@ pub fn too_fast(moves: [Speeds?], limit: SpeedLimit) -> List<FastMove> {
 
 // The move isn't a cut, and two of its consecutive frames are further apart than the limit allows.
 pub spec fn is_too_fast(line: Timeline, frames: [Rect], index: Int, limit: Int) -> Bool {
-  require frames.size == line.frame_count and 0 <= index < line.keyframes.size - 1
+  require 0 <= index < line.keyframes.size - 1
 
   (first, last) = (line.keyframes[index].leaves, line.keyframes[index + 1].arrives)
-  last - first > 1
-    and any step in 0..last - first { at_step(frames, first, step, line.rate) > limit }
+  last - first > 1 and any step in 0..last - first {
+    at_step(frames, first, step, line.rate) returns _
+      and at_step(frames, first, step, line.rate) > limit
+  }
 }
 
 pub proof fn just_the_fast_moves_are_warned_of(
