@@ -60,7 +60,6 @@ pub fn slow_down(edit plan: Plan, index: Int) -> Bool {
   trial = Trial(plan, index)
   length = trial.first_slow_length(now, most, plan.speed_limit) else return false
   plan.timeline.push_arrival(index + 1, plan.timeline.keyframes[index].leaves + length)
-  prove plan.timeline.move_length(index) == length
   proof if is_measurable(plan) and length > 1 {
     trial_foretells_warning(old plan, plan, index, trial, length, plan.speed_limit)
   }

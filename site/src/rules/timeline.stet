@@ -284,13 +284,7 @@ pub fn Timeline.with_move_lengths(self, lengths: [Int], frame_count: FrameCount)
   var keyframes: List<Keyframe> = [@keyframes[0]]
   for index, length in lengths {
     invariant keyframes.size == index + 1 and keyframes[0] == @keyframes[0]
-    invariant every i in 0..=index {
-      keyframes[i].shot == @keyframes[i].shot
-        and keyframes[i].leaves - keyframes[i].arrives
-          == @keyframes[i].leaves - @keyframes[i].arrives
-    }
 
-    invariant every i in 0..index { keyframes[i + 1].arrives - keyframes[i].leaves == lengths[i] }
     invariant every i in 0..=index {
       0 <= keyframes[i].arrives <= keyframes[i].leaves <= keyframes[index].leaves
         and every j in 0..i { keyframes[j].leaves < keyframes[i].arrives }

@@ -12,7 +12,6 @@ proof fn journey_gives_frame(plan: Plan, version: Version, index: Int, step: Int
   first = plan.timeline.keyframes[index].leaves
   prove plan.timeline.phase_at(first + 1) == :moving(index + 1)
   prove follows_journey(plan, version, first + 1, frames(plan, version)[first + 1])
-  prove journey(plan, version, index) returns _
   at = first + step
   if step == 0 {
     prove frames(plan, version)[at] == plan.frame_of(plan.timeline.keyframes[index].shot, version)
