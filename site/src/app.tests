@@ -1,5 +1,10 @@
+import json
 import test_tabs { BrowserTab, css, open_tab, role, wait }
-import ./helpers { drag, enter }
+import ./helpers { drag, enter, open_saved, rect, timing }
+import ./rules/geometry { Artwork }
+import ./rules/plan { Plan }
+import ./rules/shot { Shot }
+import ./rules/timeline { Keyframe, Timeline }
 
 with test_tabs
 
@@ -107,6 +112,26 @@ test "whatever is pressed after typing, the plan is the same as if Enter had com
   }
 
   expect plans[0] is not none and plans[1] == plans[0]
+}
+
+test "the tightest frames, at opposite corners of the largest artwork, can be paced" {
+  set_time_limit(120s)
+  keyframes = List.filled_by(100, i => Keyframe {
+    arrives: i * 2,
+    leaves: i * 2,
+    shot: Shot { framing: rect(i % 2 * 999_984, i % 2 * 999_991, 16, 9), pull_back: :off },
+  })
+
+  line = Timeline.of(:fps_29_97, 199, keyframes) else panic("they're in order")
+  tab = open_saved(json.encode(Plan(Artwork { width: 1_000_000, height: 1_000_000 }, line)))
+  tab.click(css("li:last-child button", text: "Slow down"))
+  expect tab.is_visible("Slowing this move enough would take the video past 300 seconds.")
+  tab.click(css("#video-settings"))
+  enter(tab, "Fit to (s)", "300")
+  tab.click("Even out")
+  (arrivals, frame_count) = timing(tab)
+  expect arrivals[..3] == [0, 91, 182] and arrivals[98..] == [8900, 8990] and frame_count == 8991
+  expect tab.count(css(".fast-mark")) == 99
 }
 
 test "nothing that's done at random breaks the page" {

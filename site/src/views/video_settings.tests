@@ -183,3 +183,12 @@ test "Fit and Even out both keep a cut" {
   tab.click("Even out")
   expect saved_timeline(tab).move_lengths() == [1, 53, 74, 105, 53] and fast_moves(tab) == []
 }
+
+test "Fit's field starts at the video's length each time that the settings open" {
+  tab = open_tab("/")
+  tab.click(settings)
+  expect tab.value("Fit to (s)") == "24"
+  enter(tab, "Length (s)", "25.5")
+  for _ in 0..2 { tab.click(settings) }
+  expect tab.value("Fit to (s)") == "25.5"
+}
