@@ -20,8 +20,9 @@ drawing's real size in pixels.
 3. **Camera.** Pick a moment on the timeline, and drag the frame or draw a new one. That sets a
    keyframe, which can keep one subject in view. Drag it along the timeline to retime it, or drag
    its right edge to hold it for longer.
-4. **Warnings** say where the picture would look soft, and which subjects are too large. Click one
-   to go there. **Widen** backs a soft stretch off until it's sharp.
+4. **Warnings** say which subjects are too large, where the picture would look soft, and which moves
+   are too fast (see Pacing). Click one to go there. **Widen** backs a soft stretch off until it's
+   sharp.
 5. **Export** the values as CSV, as JSON, or as keyframes to paste into After Effects.
 
 The plan is kept in the browser, and **File** saves or opens a copy, without its picture. Undo lasts
@@ -59,7 +60,8 @@ retiming is one step of Undo, and leaves the playhead inside the video.
 ## The rules
 
 These are proved for every plan, in `site/src/rules`. Most of the claims are in `track.stet`,
-`exports.stet`, `framing.stet` and `timeline.stet`, and one is in `views/camera_panel.stet`.
+`exports.stet`, `framing.stet`, `timeline.stet`, `speed.stet` and `pacing.stet`, and one is in
+`views/camera_panel.stet`.
 
 - **No frame shows anything beyond the artwork's edge,** at a keyframe or between two, and each is
   exactly 16:9 or 9:16, apart from the largest. That one spans the artwork from edge to edge, and
@@ -101,6 +103,24 @@ These are proved for every plan, in `site/src/rules`. Most of the claims are in 
 - **A close-up's wide frame is sharp, or is at least two thirds as wide as the largest.** Its
   framing backs off no further than the lesser of those, to the nearest pixel, except to leave air
   round its subject. That it does leave air is only tested.
+- **Every move that's too fast in either version's frames is on the list of fast moves, and no other
+  is.** Each is there once, in time order, with its faster version and that one's speed, which is
+  exactly as Pacing defines it. That the page measures the frames that it exports is only tested.
+- **Slow down leaves its move not too fast in either version, or refuses and changes nothing.** It
+  takes the first length that will do, and refuses only if none fits in 300 seconds. Every later
+  keyframe and the video's end shift by as much, and no earlier one moves.
+- **Retiming never loses or reorders a keyframe, or changes its framing, subject or settings.** That
+  covers a moment or a hold, with pushing on or off, Slow down, Fit, Even out, the length and the
+  rate.
+- **Pushing shifts every later keyframe and the video's end by as much as the one that's retimed,**
+  and goes as far as it's asked to, up to its four stops. The switch and a drag's scale are only
+  tested.
+- **After Fit, the video has exactly the frames that were asked for,** and so has each export. The
+  last hold ends on the last frame, and Fit refuses only in the three cases under Pacing. Turning
+  seconds into frames is only tested, as are the reason and the shortest time that a refusal gives.
+- **Neither Fit nor Even out changes a hold's length or the first keyframe's moment, or makes or
+  removes a cut.** Even out also keeps the video's length and the last keyframe, and takes no move
+  below its least length. How many frames each move gets is only tested.
 - The camera is still throughout a hold, and a wide framing that keeps the rules and is at least 16
   pixels across is left exactly as it was set.
 - The soft stretches cover every frame that's enlarged past the tolerance, and no other. Each is one
@@ -121,7 +141,7 @@ The rest is only tested:
   when and how far a journey pulls back, all in both versions. Also that a move curves away from an
   edge without bumping into it, what a dragged or drawn keyframe holds, that a close-up's tall
   frame is sharp if it can be, that another rate keeps the moments, and that the exported text reads
-  back as the right frames.
+  back as the right frames. Fit and Even out are compared with a plain model.
 - **On chosen examples:** the exports at each rate and each resolution, where the tall frame is put,
   and all that the page draws and does. That includes showing the warnings that the rules find.
 
@@ -154,13 +174,19 @@ The After Effects text has never been pasted into After Effects.
 - **A subject that's too large** gets the largest frame there is.
 - **Soft** means that a pixel of the artwork fills more than one of the video. That tolerance is in
   the video's settings, above the timeline.
+- **A speed** of exactly a half rounds up. Its warning leads to the middle of the move.
+- **A longer move can be slightly faster,** since its frames fall elsewhere on the route. So Slow
+  down tries each length in turn, and one more frame may bring the warning back.
+- **A second,** for Even out, is 24 frames at 23.976 and 30 at 29.97.
+- **Slow down, Fit and Even out** leave the playhead at its frame, or at the last if that's gone.
 - **The route** is dark with a light edge, to show on paper and on any picture. Its colors have only
   been checked by eye.
 - **Notices** are at the bottom left, or near the top of a narrow window, away from the warnings.
 - Frames count from 0, and positions are exact to a thousandth of a pixel. The artwork's sides are
   from 100 to 1,000,000 pixels, and a video lasts up to five minutes. A file that's edited by hand
   is only held to 18,000 frames, which is longer at a rate under 60. Such a video has to be
-  shortened before a tour or a change of rate. A keyframe that names a missing subject holds nothing.
+  shortened before a tour, a change of rate or Slow down. Fit and pushing can shorten it, and nothing
+  lengthens it. A keyframe that names a missing subject holds nothing.
 
 ## Limits
 
@@ -175,6 +201,7 @@ The After Effects text has never been pasted into After Effects.
 ## The code
 
 `site/src/rules` has plain values and functions, `state` has the page's vars, and `views` draws them.
+The longer proofs are in `rules/lemmas`.
 
 The page uses Stet's look, icons, dialog, toasts, tabs, menus, tooltips, shortcuts, uploads,
 data_table, undo and gestures. It leaves out three parts that might have fitted.
