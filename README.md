@@ -57,6 +57,24 @@ Slow down and Fit refuse to pass 300 seconds. Fit also refuses a time that's too
 the shortest, and a plan with no moves but cuts. A refusal says why and changes nothing. Each
 retiming is one step of Undo, and leaves the playhead inside the video.
 
+## Room for captions
+
+Phones lay captions and buttons over the bottom of a tall video. "Tall: captions (%)" in the video's
+settings is from 0 to 40, is saved with the plan, and starts at 0, in older plans too. The **band**
+is that percentage of the tall frame's height, along its bottom, and the tall preview shades it. A
+subject is **clear** if its bottom is at or above the band's top.
+
+Wherever a subject is kept and isn't clear, the tall frame goes down by just enough to clear it.
+Moves run between the lowered frames. The wide version never changes, and nor does the size of a
+keyframe's tall frame, or its place from left to right.
+
+**A subject can't always be cleared,** since the frame has to stay on the artwork and mustn't crop
+it. The frame then goes as far as it can, and there's no warning, so look at the shading.
+
+- It stops at the artwork's bottom edge. A subject near that needs a tighter frame, or more artwork.
+- It stops when its top meets the subject's. Raise "Tall: more room" to make space for both.
+- It stays put if the subject is too large and its top is cut off already.
+
 ## The rules
 
 These are proved for every plan, in `site/src/rules`. Most of the claims are in `track.stet`,
