@@ -1,6 +1,8 @@
+import crc
 import ../drawn { drawn_plan }
 import ../helpers { plan_of, rect }
 import ./rate { Rate }
+import ./sample
 import ./shot { Shot }
 import ./softness { Resolution }
 import ./timeline { Keyframe, Timeline }
@@ -171,4 +173,18 @@ test "any plan's CSV and JSON read back as its rows" (seed: u64, version: Versio
   text = as_json(made)
   expect json.parse(text).at(version.name).at("frames").decode<List<Row>>() == rows(made, version)
   expect csv.decode<Row>(as_csv(made, version), ',') == rows(made, version)
+}
+
+const earlier_plan: Str = embed "../views/earlier_plan.json"
+
+fn checksum(made: Plan) -> Int {
+  texts = Version.all.map(it => as_csv(made, it) + for_after_effects(made, it))
+  crc.crc32(0, as_json(made) + texts.join(""))
+}
+
+// These checksums were taken before there was a band for captions.
+test "the sample, a new plan and an earlier file export just what they always have" {
+  expect checksum(sample.harbor()) == 576_695_447
+  expect checksum(Plan.blank(Artwork { width: 12_000, height: 8000 })) == 2_241_647_171
+  expect checksum(json.decode<Plan>(earlier_plan)) == 876_931_573
 }
