@@ -40,6 +40,16 @@ test "the pacing controls fit a phone, and pushing doesn't move the timeline" {
   expect tab.bounding_box(css(".time-area")).height == height
 }
 
+test "the field for captions fits a phone" {
+  tab = open_tab("/")
+  tab.resize(390, 740)
+  tab.click(css("#video-settings"))
+  box = tab.bounding_box("Tall: captions (%)")
+  expect box.x >= 0.0 and box.x + box.width <= 390.0
+  expect box.y >= 0.0 and box.y + box.height <= 740.0
+  expect not tab.overflows_horizontally(css("html"))
+}
+
 test "the notice after a tour leaves the warnings clear" {
   tab = open_tab("/")
   tab.resize(1440, 900)

@@ -156,6 +156,12 @@ pub fn enter(tab: BrowserTab, field: Str, text: Str) {
   tab.press("enter")
 }
 
+pub fn set_captions(tab: BrowserTab, percent: Int) {
+  tab.click(css("#video-settings"))
+  enter(tab, "Tall: captions (%)", "{percent}")
+  tab.press("escape")
+}
+
 // Clicks the ruler at one of the sample's 720 frames.
 pub fn scrub_to(tab: BrowserTab, frame: Int) {
   tab.point_at(css("#lanes"), tab.bounding_box(css("#lanes")).width * F64(frame) / 720.0, 10.0)

@@ -1,5 +1,6 @@
 // Everything that the editor has decided. The frames and the warnings are worked out from it.
 import json { Json }
+import ./band
 import ./camera { Camera, Version }
 import ./geometry { Artwork, Rect, SavedRect }
 import ./shot { Shot }
@@ -22,6 +23,7 @@ pub type Plan {
   pub timeline: Timeline,
   pub quality: Quality = Quality {},
   pub speed_limit: SpeedLimit = 120,
+  pub tall_captions: band.Percent = 0,
 }
   claim every _, subject in @subjects { @artwork.bounds().contains(subject.area) }
 
@@ -37,6 +39,11 @@ pub fn Plan.blank(artwork: Artwork) -> Plan {
 }
 
 pub fn Plan.camera(self, version: Version) -> Camera { Camera { artwork: @artwork, version } }
+
+// The wide version has no band.
+pub fn Plan.band_percent(self, version: Version) -> band.Percent {
+  if version == :tall { @tall_captions } else { 0 }
+}
 
 pub fn Plan.held_by(self, shot: Shot) -> read Subject? { @subjects.get(try shot.subject) }
 pub fn Plan.held_area(self, shot: Shot) -> Rect? { @held_by(shot)?.area }

@@ -34,8 +34,8 @@ test "an earlier plan opens with the same keyframes and settings, and its tower 
     == ["Tall: soft from 7.07 s to 13.73 s The artwork is enlarged to as much as 178%."]
   tab.click("File")
   tab.click("Save this plan")
-  expect tab.downloads()[0].text()
-    == earlier_plan.trim().replace(`"tolerance":100}`, `"tolerance":100},"speed_limit":120`)
+  expect tab.downloads()[0].text() == earlier_plan.trim()
+    .replace(`"tolerance":100}`, `"tolerance":100},"speed_limit":120,"tall_captions":0`)
 }
 
 test "a file from before there was a speed limit opens with 120, whatever the limit was" {
@@ -45,6 +45,22 @@ test "a file from before there was a speed limit opens with 120, whatever the li
   expect becomes_true(5s, () => shown(tab).0 == "0 0 8888.888 5000")
   tab.click(css("#video-settings"))
   expect tab.value("Fast above (%)") == "120"
+}
+
+test "an earlier file, the sample and a new plan open with no band, whatever the band was" {
+  var banded = sample.harbor()
+  banded.tall_captions = 15
+  tab = open_saved(json.encode(banded))
+  expect tab.count(css(".band")) == 1
+  match each("file", "sample", "new") {
+    "file" => open_file(tab, earlier_plan)
+    "sample" => for button in ["File", "Open the sample"] { tab.click(button) }
+    else => for button in ["New", "Start"] { tab.click(button) }
+  }
+
+  expect becomes_true(5s, () => tab.count(css(".band")) == 0)
+  tab.click(css("#video-settings"))
+  expect tab.value("Tall: captions (%)") == "0"
 }
 
 test "a file that breaks a plan's rules is refused" {
@@ -57,6 +73,7 @@ test "a file that breaks a plan's rules is refused" {
     (`"frame_count":720`, `"frame_count":719`),
     (`"tolerance":100`, `"tolerance":0`),
     (`"speed_limit":120`, `"speed_limit":9`),
+    (`"tall_captions":0`, `"tall_captions":41`),
     (`"tall_height":100`, `"tall_height":318`),
     (`"timeline"`, `"time"`),
   )

@@ -14,5 +14,8 @@ figcaption span:last-child { display: block }
   font-size: 11px; font-weight: 600; color: var(--ink); background: var(--soft);
 }
 
+/* The light edge shows where the band begins, even on a picture that's too dark to shade. */
+.band { fill: var(--ink); fill-opacity: 0.3; stroke: var(--version); vector-effect: non-scaling-stroke }
+
 .block { fill: var(--subject-line); opacity: 0.16 }
 text { fill: var(--subject-line); font-weight: 600; text-anchor: middle; dominant-baseline: central; text-rendering: geometricPrecision }

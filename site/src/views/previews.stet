@@ -1,4 +1,5 @@
 // What each version shows at the playhead, with its framing values.
+import ../rules/band
 import ../rules/camera { Version }
 import ../rules/geometry { in_pixels, whole_pixels }
 import ../state/editor
@@ -16,11 +17,15 @@ pub view Previews() {
 view Preview(version: Version) {
   live frame = editor.rect_at(version, playback.frame)
   live quality = editor.plan.quality
+  live band_percent = editor.plan.band_percent(version)
 
   <figure class="preview is-{version.name}">
     <Viewport class="screen" area={@frame} role="img" aria-label="{version.label} preview">
       <StandIn/>
       if editor.plan.backdrop == :paper or picture.is_missing { <SubjectBlocks/> }
+      if @band_percent > 0 {
+        <Outline class="band" area={band.area(@frame, @band_percent)}/>
+      }
     </Viewport>
     if @quality.is_soft(version, @frame) {
       <span class="soft-mark">"Soft {@quality.resolution.enlargement(version, @frame)}%"</span>

@@ -102,6 +102,17 @@ pub view VideoSettings() {
         </label>
         <small class="muted">"100% is the frame's longer side in a second."</small>
       </div>
+      <div class="fields">
+        <label>
+          "Tall: captions (%)"
+          <input
+            inputmode="numeric"
+            value={editor.plan.tall_captions}
+            on.change={editor.change(it => it.tall_captions = value)}
+          />
+        </label>
+        <small class="muted">"How much of the bottom a phone covers, up to 40%."</small>
+      </div>
       <SharingForm/>
     </div>
   </menus.Popover>

@@ -2,7 +2,7 @@ import json
 import test_tabs { BrowserTab, css, open_tab }
 import ../helpers {
   captions, enter, exported_rows, held_names, move_texts, open_saved, sample_holds, saved_timeline,
-  timing,
+  shown, timing,
 }
 import ../rules/sample
 
@@ -78,6 +78,17 @@ test "the speed limit is a whole number from 10 to 1000" {
   tab.reload()
   tab.click(settings)
   expect tab.value("Fast above (%)") == kept
+}
+
+test "the band for captions is a whole number from 0 to 40" {
+  tab = open_tab("/")
+  before = shown(tab)
+  tab.click(settings)
+  expect tab.value("Tall: captions (%)") == "0"
+  for mistake in ["41", "-1", "12.5", ""] {
+    enter(tab, "Tall: captions (%)", mistake)
+    expect shown(tab) == before and tab.count(css(".band")) == 0 and tab.is_disabled("Undo")
+  }
 }
 
 fn fit_to(tab: BrowserTab, seconds: Str) {
