@@ -52,6 +52,14 @@ pub fn quick_pan() -> Plan {
   Plan(Artwork { width: 20_000, height: 9000 }, line else panic("they're in order"))
 }
 
+// Twenty seconds at rest on a tower, whose foot is 160 pixels above the bottom of both frames.
+pub fn tower_plan() -> Plan {
+  var made = Plan.blank(Artwork { width: 12_000, height: 8000 })
+  made.set_subject(1, "Tower", rect(5700, 3600, 600, 800))
+  made.timeline.set_shot_at(0, Shot { framing: rect(4080, 2400, 3840, 2160), subject: 1 })
+  made
+}
+
 pub const panorama = Artwork { width: 20_000, height: 5000 }
 pub const upright = Artwork { width: 4000, height: 12_000 }
 
@@ -73,13 +81,18 @@ pub fn timing(tab: BrowserTab) -> (List<Int>, Int) {
   (line.keyframes.map(it => it.arrives), line.frame_count)
 }
 
-// How many rows the wide and the tall export have, under their headers.
-pub fn exported_rows(tab: BrowserTab) -> List<Int> {
+// The wide and the tall version's CSV files.
+pub fn exported(tab: BrowserTab) -> List<Text> {
   for button in ["Export", "Wide as CSV", "Tall, 1080 × 1920", "Tall as CSV", "Close"] {
     tab.click(button)
   }
 
-  tab.downloads().last_items(2).map(file => file.text().lines().size - 1)
+  tab.downloads().last_items(2).map(file => file.text())
+}
+
+// How many rows they have, under their headers.
+pub fn exported_rows(tab: BrowserTab) -> List<Int> {
+  exported(tab).map(text => text.lines().size - 1)
 }
 
 // A blank plan with one subject, which is selected.

@@ -1,4 +1,5 @@
-// Where a frame may be. Every frame that's shown or exported comes out of `Camera.fit`.
+// Where a frame may be. Every frame that's shown or exported comes out of `Camera.fit`, though
+// `band.lowered` may then take a tall one down.
 import ./geometry { Artwork, Point, Rect, per_pixel }
 
 // A frame of scale `s` is `across * s` wide and `down * s` high, unless it's the largest.

@@ -59,7 +59,8 @@ pub fn Plan.frame_of(self, shot: Shot, version: Version) -> Rect {
     @camera(:wide).allows(shot.framing) and shot.framing.width >= 16_000 and has_subject
   claim if version == :wide and is_good { result == shot.framing }
 
-  shot.frame(@camera(version), @held_area(shot))
+  held = @held_area(shot)
+  band.lowered(shot.frame(@camera(version), held), held, @band_percent(version), @artwork)
 }
 
 pub fn Plan.is_sharp(self, shot: Shot, version: Version) -> Bool {
