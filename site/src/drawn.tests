@@ -41,6 +41,7 @@ pub fn drawn_plan(seed: u64, stops: Int) -> Plan {
   chosen = Rate.all[dice.below(Rate.all.size)]
   line = Timeline.of(chosen, (stops - 1) * move_frames + 1, keyframes)
   made.timeline = line else panic("they're in order")
+  made.tall_captions = dice.below(2) * dice.below(41)
   made
 }
 

@@ -1,3 +1,4 @@
+import ../drawn { drawn_plan, move_frames }
 import ../helpers { rect, tower_plan, upright }
 import ./plan { Plan }
 import ./shot { Shot }
@@ -32,4 +33,34 @@ test "no more is cut off a subject that's too high for any tall frame" {
 test "a band that isn't a whole thousandth of a pixel high is cleared completely" {
   frame = Rect { x: 0, y: 0, width: 9009, height: 16_016 }
   expect lowered(frame, rect(0, 15, 1, 1), 1, upright).y == 145
+}
+
+// The ticket's words.
+fn plainly_clear(frame: Rect, subject: Rect, percent: Int) -> Bool {
+  (subject.y + subject.height) * 100 <= frame.y * 100 + frame.height * (100 - percent)
+}
+
+test "a move is lowered further than the line between its ends, if that clears its subject" {
+  var made = tower_plan()
+  made.set_subject(1, "Tower", rect(5700, 2600, 600, 1800))
+  made.timeline.set_shot_at(120, Shot { framing: rect(2160, 200, 7680, 4320), subject: 1 })
+  made.tall_captions = 25
+  tall = track.frames(made, :tall)
+  expect tall[30].y == 2_600_000 and tall[120].y == 1_160_000
+
+  // There's room for the tower and the band once the frame is 2400 high.
+  for frame in tall {
+    expect plainly_clear(frame, rect(5700, 2600, 600, 1800), 25) == (frame.height >= 2_400_000)
+    expect frame.height >= 2_400_000 or frame.y == 2_600_000
+  }
+}
+
+test "a drawn move that's clear at both ends is clear all the way" (seed: u64, percent: Percent) {
+  var made = drawn_plan(seed, 2)
+  made.tall_captions = percent
+  made.timeline.change_shots(it => Shot { ..it, subject: 1 })
+  (tall, subject) = (track.frames(made, :tall), made.kept_area(0) else panic("it's held"))
+  if [tall[0], tall[move_frames]].all(it => plainly_clear(it, subject, percent)) {
+    for frame in tall { expect plainly_clear(frame, subject, percent) }
+  }
 }

@@ -1,4 +1,5 @@
 // A plan's rectangle for every frame. The previews, the warnings and the exports all read this.
+import ./band
 import ./camera { Camera, Version }
 import ./geometry { Rect }
 import ./move { Move }
@@ -8,7 +9,14 @@ import ./timeline { is_retimed }
 part lemmas/track
 
 // One version of one move, apart from its timing. `kept` is the subject that it keeps in view.
-pub type Journey { camera: Camera, start: Rect, end: Rect, kept: Rect?, move: Move }
+pub type Journey {
+  camera: Camera,
+  start: Rect,
+  end: Rect,
+  kept: Rect?,
+  band_percent: band.Percent,
+  move: Move,
+}
 
 pub fn frames(plan: Plan, version: Version) -> List<Rect> {
   spec keyframes = plan.timeline.keyframes
@@ -142,6 +150,7 @@ pub fn journey(plan: Plan, version: Version, index: Int) -> Journey {
     start,
     end,
     kept: if from.subject == to.subject { plan.held_area(to) } else { none },
+    band_percent: plan.band_percent(version),
     move: Move(plan.camera(version), start, end, to.pace, to.pull_back),
   }
 }
@@ -168,7 +177,7 @@ pub fn Journey.frame(self, step: Int, length: Int) -> Rect {
   (center, scale) = @move.at(F64(step) / F64(length))
 
   // The move only proposes a frame, so its floating-point sums need no proof.
-  @camera.fit(center, scale, subject: @kept)
+  band.lowered(@camera.fit(center, scale, subject: @kept), @kept, @band_percent, @camera.artwork)
 }
 
 fn frame_at(plan: Plan, version: Version, journeys: [Journey], at: Int) -> Rect {

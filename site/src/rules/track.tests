@@ -119,9 +119,18 @@ test "a drawn journey widens by as much as its centers are too far apart, or by 
   expect_pull_back(made, version, share)
 }
 
+// If a kept subject can't be cleared at one end, the band can take a move off its straight line.
+fn may_bend(made: Plan, version: Version) -> Bool {
+  subject = made.kept_area(1) else return false
+  made.timeline.keyframes.any(it => {
+    band.area(made.frame_of(it.shot, version), made.band_percent(version)).y < subject.bottom()
+  })
+}
+
 test "a drawn steady move feels as fast all the way" (seed: u64, version: Version) {
   var made = drawn_plan(seed, 2)
   made.timeline.change_shots(it => Shot { ..it, pace: :steady })
+  if may_bend(made, version) { made.tall_captions = 0 }
   path = frames(slowed(made), version)
   speeds = List.filled_by(slow_frames, at => {
     (a, b) = (path[at], path[at + 1])

@@ -1,9 +1,12 @@
+import csv
 import json
 import test_tabs { BrowserTab, css, open_tab, role }
 import ../helpers {
-  captions, enter, exported, open_saved, outline, set_captions, shown, tower_plan,
+  captions, enter, exported, move_texts, open_saved, outline, rect, set_captions, shown, timing,
+  tower_plan,
 }
 import ../rules/exports { Row }
+import ../rules/shot { Shot }
 
 with test_tabs
 
@@ -83,6 +86,45 @@ test "the two sliders still set a lowered frame's size, and its place from left 
   tab.type("Tall: more room", "100")
   tab.type("Tall: left or right", "10")
   expect shown(tab).1 == "5584.5 2780 1215 2160"
+}
+
+test "the tower is clear all through a move that keeps it, and after a keyframe splits that" {
+  var made = tower_plan()
+  made.timeline.set_shot_at(120, Shot { framing: rect(2160, 200, 7680, 4320), subject: 1 })
+  made.timeline.hold_until(1, 150)
+  tab = open_saved(json.encode(made))
+  set_captions(tab, 25)
+  if each(false, true) {
+    tab.click("Watch")
+    tab.type("Frame", "75")
+    for button in ["Close", "Add a keyframe here"] { tab.click(button) }
+    expect timing(tab).0 == [0, 75, 120]
+  }
+
+  file = exported(tab)[1]
+  expect rectangles(file)[120] == "4785.000 1160.000 2430.000 4320.000"
+  rows = csv.decode<Row>(file, ',')
+  expect rows.size == 600
+  for row in rows {
+    expect row.y.units * 4 + row.height.units * 3 >= 4_400_000 * 4
+  }
+}
+
+test "a move's speed and its warning follow the lowered frames" {
+  var made = tower_plan()
+  far = Shot { framing: rect(4080, 240, 3840, 2160), pace: :steady, pull_back: :off }
+  made.timeline.set_shot_at(60, far)
+  made.speed_limit = 110
+  tab = open_saved(json.encode(made))
+  expect move_texts(tab) == ["1.00 s move · Wide 56% · Tall 100%"] and tab.is_visible("No warnings")
+
+  // The tall frame now travels 2540 pixels, and is 2160 high.
+  set_captions(tab, 25)
+  expect move_texts(tab) == ["1.00 s move · Wide 56% · Tall 118%"]
+  expect tab.texts(css(".message"))
+    == ["Tall: too fast from 1.00 s to 2.00 s Its speed reaches 118%."]
+  tab.click("Slow down")
+  expect timing(tab).0 == [0, 62] and tab.is_visible("No warnings")
 }
 
 test "the stage, the caption, Watch and all three exports have the lowered frame" {
