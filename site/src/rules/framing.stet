@@ -167,6 +167,7 @@ spec fn has_same_setting(plan: Plan, other: Plan) -> Bool {
   plan.artwork == other.artwork
     and identical(plan.subjects, other.subjects)
     and plan.quality == other.quality
+    and plan.tall_captions == other.tall_captions
     and plan.timeline.rate == other.timeline.rate
     and plan.timeline.frame_count == other.timeline.frame_count
 }

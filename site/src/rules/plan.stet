@@ -63,6 +63,18 @@ pub fn Plan.frame_of(self, shot: Shot, version: Version) -> Rect {
   band.lowered(shot.frame(@camera(version), held), held, @band_percent(version), @artwork)
 }
 
+// The band leaves a keyframe's wide frame alone, and only takes its tall one down, by just enough.
+pub proof fn band_only_lowers_a_keyframe(plan: Plan, shot: Shot, version: Version) {
+  require plan.frame_of(shot, version) returns _
+
+  spec (frame, held) = (plan.frame_of(shot, version), plan.held_area(shot))
+  spec plain = shot.frame(plan.camera(version), held)
+  claim if version == :wide or plan.tall_captions == 0 { frame == plain }
+  claim if version == :tall {
+    band.is_lowered(plain, frame, held, plan.tall_captions, plan.artwork)
+  }
+}
+
 pub fn Plan.is_sharp(self, shot: Shot, version: Version) -> Bool {
   not @quality.is_soft(version, @frame_of(shot, version))
 }

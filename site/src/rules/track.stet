@@ -3,7 +3,7 @@ import ./band
 import ./camera { Camera, Version }
 import ./geometry { Rect }
 import ./move { Move }
-import ./plan { Plan }
+import ./plan { Plan, band_only_lowers_a_keyframe }
 import ./timeline { is_retimed }
 
 part lemmas/track
@@ -161,6 +161,7 @@ spec fn joins_keyframes(plan: Plan, version: Version, index: Int, way: Journey) 
   (from, to) = (plan.timeline.keyframes[index].shot, plan.timeline.keyframes[index + 1].shot)
   way.camera == plan.camera(version)
     and way.kept == (if from.subject == to.subject { plan.held_area(to) } else { none })
+    and way.band_percent == plan.band_percent(version)
     and way.move.tightest * version.across >= tighter_end(plan, version, index + 1)
 }
 

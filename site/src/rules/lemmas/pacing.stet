@@ -10,6 +10,7 @@ proof fn trial_foretells_warning(
   limit: Int,
 ) {
   require before.artwork == after.artwork and identical(before.subjects, after.subjects)
+  require before.tall_captions == after.tall_captions
   require is_retimed(before.timeline, after.timeline) and 0 <= index < after.timeline.move_count()
   require Trial(before, index) returns _ and identical(trial, Trial(before, index))
   require length == after.timeline.move_length(index) and length > 1
