@@ -283,6 +283,7 @@ pub fn Timeline.with_move_lengths(self, lengths: [Int], frame_count: FrameCount)
 
   var keyframes: List<Keyframe> = [@keyframes[0]]
   for index, length in lengths {
+    // The keyframes up to this move are placed, and the first is as it was.
     invariant keyframes.size == index + 1 and keyframes[0] == @keyframes[0]
 
     invariant every i in 0..=index {

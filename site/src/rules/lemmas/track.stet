@@ -10,8 +10,6 @@ proof fn journey_gives_frame(plan: Plan, version: Version, index: Int, step: Int
     == frames(plan, version)[plan.timeline.keyframes[index].leaves + step]
 
   first = plan.timeline.keyframes[index].leaves
-  prove plan.timeline.phase_at(first + 1) == :moving(index + 1)
-  prove follows_journey(plan, version, first + 1, frames(plan, version)[first + 1])
   at = first + step
   if step == 0 {
     prove frames(plan, version)[at] == plan.frame_of(plan.timeline.keyframes[index].shot, version)
