@@ -65,8 +65,9 @@ is that percentage of the tall frame's height, along its bottom, and the tall pr
 subject is **clear** if its bottom is at or above the band's top.
 
 Wherever a subject is kept and isn't clear, the tall frame goes down by just enough to clear it.
-Moves run between the lowered frames. The wide version never changes, and nor does the size of a
-keyframe's tall frame, or its place from left to right.
+Moves run between the lowered frames, so their speeds, and how far they pull back, can change. The
+wide version never does, and nor does the size of a keyframe's tall frame, or its place from left to
+right.
 
 **A subject can't always be cleared,** since the frame has to stay on the artwork and mustn't crop
 it. The frame then goes as far as it can, and there's no warning, so look at the shading.
@@ -75,11 +76,14 @@ it. The frame then goes as far as it can, and there's no warning, so look at the
 - It stops when its top meets the subject's. Raise "Tall: more room" to make space for both.
 - It stays put if the subject is too large and its top is cut off already.
 
+If that happens at one end of a move that keeps the subject, each frame of the move is still cleared
+as far as it can be. That can bend its route, so a Steady one may not pan quite evenly.
+
 ## The rules
 
 These are proved for every plan, in `site/src/rules`. Most of the claims are in `track.stet`,
-`exports.stet`, `framing.stet`, `timeline.stet`, `speed.stet` and `pacing.stet`, and one is in
-`views/camera_panel.stet`.
+`exports.stet`, `framing.stet`, `timeline.stet`, `speed.stet`, `pacing.stet` and `band.stet`, and
+one is in `views/camera_panel.stet`.
 
 - **No frame shows anything beyond the artwork's edge,** at a keyframe or between two, and each is
   exactly 16:9 or 9:16, apart from the largest. That one spans the artwork from edge to edge, and
@@ -90,6 +94,13 @@ These are proved for every plan, in `site/src/rules`. Most of the claims are in 
   that one holds it. It's listed only if it's held and no true 16:9 or 9:16 rectangle inside the
   artwork contains it, and touching the edge counts as inside. The warning's largest frame is
   rounded down, so a subject of that size fits, and one that's a pixel broader or higher doesn't.
+- **Wherever a subject is kept, it's clear of the band, or the tall frame can go no lower** without
+  passing the artwork's edge or cutting into the subject's top. That's for a band above 0. No frame
+  goes down further than it has to, to a thousandth of a pixel, and no part of the subject that was
+  in view is lost.
+- **The band changes no frame of the wide version,** and only ever takes a keyframe's tall frame
+  straight down. At 0, or where nothing is kept, no frame is lowered, at a keyframe or in a move.
+  That the exports at 0 are what they were before there was a band is only tested, on three plans.
 - **A keyframe goes on holding its subject** until you choose otherwise, delete one of the two, or
   replace the keyframes. Changing the rate, the length, a keyframe's timing or framing, a move's
   settings, a subject's box or the artwork's size never changes which subject any keyframe holds.
@@ -155,17 +166,22 @@ The proofs say nothing of a call that panics. Generated runs of edits look for t
 
 The rest is only tested:
 
-- **On generated plans:** that a zoom is even, that a steady move feels as fast all the way, and
-  when and how far a journey pulls back, all in both versions. Also that a move curves away from an
-  edge without bumping into it, what a dragged or drawn keyframe holds, that a close-up's tall
-  frame is sharp if it can be, that another rate keeps the moments, and that the exported text reads
-  back as the right frames. Fit and Even out are compared with a plain model.
+- **On generated plans:** that a zoom is even, that a steady move feels as fast all the way unless
+  the band bends it, and when and how far a journey pulls back, all in both versions. Also that a
+  move's route curves away from an edge without bumping into it, what a dragged or drawn keyframe
+  holds, that a close-up's tall frame is sharp if it can be, that another rate keeps the moments,
+  that a subject that's clear at both ends of a move is clear all through it, and that the exported
+  text reads back as the right frames. Fit and Even out are compared with a plain model.
 - **On chosen examples:** the exports at each rate and each resolution, where the tall frame is put,
-  and all that the page draws and does. That includes showing the warnings that the rules find.
+  and all that the page draws and does. That includes showing the warnings that the rules find, and
+  shading the band.
 
 The After Effects text has never been pasted into After Effects.
 
 ## Choices that the brief left open
+
+The owner has accepted those about pacing, including that Slow down takes the first length that will
+do.
 
 - **Even zoom** means an equal ratio in equal time. A move eases in and out of that, unless it's set
   to Steady.
@@ -175,7 +191,8 @@ The After Effects text has never been pasted into After Effects.
   to the largest frame.
 - **The tall frame** is as high as the wide one and is centered across on the held subject. It grows
   if the subject is too broad, and two sliders adjust it. "Tall: more room" is its height as a
-  percentage of the wide frame's, from 100 to 317, where it's as broad as the wide frame.
+  percentage of the wide frame's, from 100 to 317, where it's as broad as the wide frame. The
+  band may then lower it (see Room for captions).
 - **A keyframe from the button or its key** starts with the sliders that come nearest to the tall
   frame that was showing: first in size, and then from left to right. If several settings give the
   same frame, it gets the least.
