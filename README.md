@@ -81,90 +81,110 @@ as far as it can be. That can bend its route, so a Steady one may not pan quite 
 
 ## The rules
 
-These are proved for every plan, in `site/src/rules`. Most of the claims are in `track.stet`,
-`exports.stet`, `framing.stet`, `timeline.stet`, `speed.stet`, `pacing.stet` and `band.stet`, and
-one is in `views/camera_panel.stet`.
+These are proved for every plan, except where a rule says otherwise. The claims are in
+`site/src/rules`, apart from one in `views/camera_panel.stet`.
 
-- **No frame shows anything beyond the artwork's edge,** at a keyframe or between two, and each is
-  exactly 16:9 or 9:16, apart from the largest. That one spans the artwork from edge to edge, and
-  its other side may be short of the exact shape by less than a thousandth of a pixel.
-- **A held subject is wholly inside both versions, or is on that version's list of subjects that
-  are too large.** That covers every frame of its hold, and wherever it's *kept*: in a move between
-  two keyframes that both hold it, and in the rest before the first keyframe or after the last, if
-  that one holds it. It's listed only if it's held and no true 16:9 or 9:16 rectangle inside the
-  artwork contains it, and touching the edge counts as inside. The warning's largest frame is
-  rounded down, so a subject of that size fits, and one that's a pixel broader or higher doesn't.
-- **Wherever a subject is kept, it's clear of the band, or the tall frame can go no lower** without
-  passing the artwork's edge or cutting into the subject's top. That's for a band above 0. No frame
-  goes down further than it has to, to a thousandth of a pixel, and no part of the subject that was
-  in view is lost.
-- **The band changes no frame of the wide version,** and only ever takes a keyframe's tall frame
-  straight down. At 0, or where nothing is kept, no frame is lowered, at a keyframe or in a move.
-  That the exports at 0 are what they were before there was a band is only tested, on three plans.
-- **A keyframe goes on holding its subject** until you choose otherwise, delete one of the two, or
-  replace the keyframes. Changing the rate, the length, a keyframe's timing or framing, a move's
-  settings, a subject's box or the artwork's size never changes which subject any keyframe holds.
-  Nor does making, changing or deleting another keyframe, or deleting another subject. Each of those
-  edits is proved by itself, so a new one needs its own claim. That the two sliders keep the hold is
-  only tested, as is that each control makes the right edit.
-- **Adding a keyframe with the button or its key never takes a kept subject out of either version.**
-  Every frame keeps the subject that it kept before, and the wide frame at that moment is unchanged,
-  as is every other keyframe. The moves on either side of it are worked out afresh.
-- **Both parts of a move that's split have the settings that it had.** A keyframe that's made in a
-  move starts with its "Move to here" and "Pull back if it's far", whether it comes from the button,
-  its key, dragging, drawing or "Hold it at". The keyframe that ends the move is unchanged.
-- **Each version's export has exactly one row for each frame,** in order, with that frame's
-  rectangle, and its time at the video's rate to the nearest millisecond.
-- **A row's center and scale show its rectangle** at the video's resolution: each of the four edges
-  lands less than half a video pixel from the video's own. The center is right to a thousandth of a
-  pixel, and the scale to four decimal places. Writing the rows and their headers as CSV, JSON or
-  After Effects text is only tested, as are the numbers that "29.97" or "4K" stand for.
-- **A move is never tighter than its tighter end,** so one between two sharp keyframes is sharp.
-  That's proved of a limit that every move is held to. That the curve never needs it is only tested.
-- **Wherever Widen is offered, it makes each keyframe in its stretch sharp.** It makes no soft
-  keyframe tighter in either version, changes only their framing and "Tall: more room", and touches
-  no other keyframe. A move to a keyframe in another soft stretch may be soft until that one is
-  widened too. It's only tested that widening each stretch in turn clears them all, and that Widen
-  goes no further than it has to.
-- **"Needs larger artwork" is said of a version only when no frame of its shape inside the artwork
-  is sharp.** Otherwise Widen is offered. That's of frames in whole thousandths of a pixel, which
-  matters in an exact tie (see Limits).
-- **A close-up's wide frame is sharp, or is at least two thirds as wide as the largest.** Its
-  framing backs off no further than the lesser of those, to the nearest pixel, except to leave air
-  round its subject. That it does leave air is only tested.
-- **Every move that's too fast in either version's frames is on the list of fast moves, and no other
-  is.** Each is there once, in time order, with its faster version and that one's speed, which is
-  exactly as Pacing defines it. That the page measures the frames that it exports is only tested.
+**The proofs cover the calculations, and not the page.** It's only tested that each control makes
+the right edit, that an edit is saved, and that the previews, the warnings and the downloads all use
+the same frames. Nor do the proofs rule out a panic, so generated runs of edits look for those.
+
+A keyframe **holds** the subject in its "Keep in view". That subject is **kept** through the
+keyframe's hold, and through a move between two keyframes that both hold it. The first keyframe's is
+also kept before it, and the last one's after it. A frame is **soft** if it enlarges the artwork past
+"Soft above (%)", and otherwise it's **sharp**.
+
+### Frames and subjects
+
+- **No frame shows anything beyond the artwork's edge,** at a keyframe or between two. Each is
+  exactly 16:9 or 9:16, except that the largest may be off by less than a thousandth of a pixel.
+- **A kept subject is wholly inside each version's frame, or is listed as too large for that
+  version.** Touching the edge counts as inside. It's listed only if it's held, and no 16:9 or 9:16
+  rectangle inside the artwork contains it. A subject of the size that the warning gives as the
+  largest does fit, and one that's a pixel broader or higher doesn't.
+- **The camera is still throughout a hold.** A wide framing is left exactly as it was set, if it's
+  16:9, is on the artwork, contains its subject and is at least 16 pixels across.
+
+### The band
+
+- **With a band, a kept subject is clear of it, or the tall frame can go no lower** without passing
+  the artwork's edge or cutting into the subject's top. So a subject may still be covered.
+- **The band only takes a keyframe's tall frame straight down,** and no further than it has to, to a
+  thousandth of a pixel. No part of the subject that was in view is lost. A keyframe that holds
+  nothing isn't lowered.
+- **A move runs between the lowered frames,** so its tall frames can change in place and size even
+  if it keeps nothing. It's taken lower than that route only for a kept subject, and by just enough.
+- **The band changes no wide frame, and at 0 it lowers nothing.** That the exports at 0 are what they
+  were before there was a band is only tested, on three plans.
+
+### Editing
+
+- **A keyframe goes on holding its subject** when you change the rate, the length, a keyframe's
+  timing or framing, a move's settings, a subject's box or the artwork's size. The same goes for
+  making, changing or deleting another keyframe, and deleting another subject. Each of those is
+  proved by itself, so a new kind of edit needs its own claim. The two Tall sliders are only tested.
+- **After "Add a keyframe here" or its key, every frame keeps the subject that it kept before.** The
+  wide frame at that moment is unchanged, as is every other keyframe. The tall frame there can
+  change, and the moves on either side are worked out afresh.
+- **A new keyframe in a move leaves both parts with that move's settings,** which are "Move to here"
+  and "Pull back if it's far". That holds for the button, its key, dragging, drawing and "Hold it
+  at". The keyframe that ends the move is unchanged.
+- **No keyframe goes on holding a deleted subject,** and a new subject starts out held by none.
+  Marking or deleting a subject, or resizing the artwork, loses no other subject.
+- **A box that's drawn is the part of the artwork between the two ends of the drag,** to within a
+  pixel in position and size. Finding where the pointer is on the artwork is only tested.
+- **Keyframes stay in order and within the video, and subjects stay on the artwork.** A plan that's
+  read from storage or a file is checked for this, and is refused if it fails.
+
+### Softness
+
+- **The soft stretches cover every soft frame, and no other.** Each is one whole run, and names its
+  softest frame. An enlargement is rounded up to a whole percent.
+- **A move never zooms in further than its tighter end,** so one between two sharp keyframes is
+  sharp. The code stops the zoom there, and it's only tested that the route never runs into that stop.
+- **Wherever Widen is offered, it makes each keyframe in its stretch sharp.** It changes only their
+  framing and "Tall: more room", makes no soft one tighter in either version, and touches no other
+  keyframe. A move to a keyframe in another soft stretch may be soft until that one is widened too.
+  It's only tested that widening each stretch in turn clears them all, and that Widen goes no further
+  than it has to.
+- **"Needs larger artwork" is said only when no frame of that version inside the artwork is sharp.**
+  Otherwise Widen is offered. See Limits for an exact tie.
+- **A close-up's wide frame is sharp, or is at least two thirds as wide as the largest frame.** A
+  close-up is the framing that the page chooses for a subject, as in a tour. It backs off no further
+  than that takes, except to leave some space round its subject. That it does leave space is only
+  tested.
+
+### Timing
+
+- **Every move that's too fast in either version is listed, and no other is.** Each is there once, in
+  time order, with its faster version and that one's speed, exactly as Pacing defines it.
 - **Slow down leaves its move not too fast in either version, or refuses and changes nothing.** It
   takes the first length that will do, and refuses only if none fits in 300 seconds. Every later
   keyframe and the video's end shift by as much, and no earlier one moves.
 - **Retiming never loses or reorders a keyframe, or changes its framing, subject or settings.** That
   covers a moment or a hold, with pushing on or off, Slow down, Fit, Even out, the length and the
-  rate.
-- **Pushing shifts every later keyframe and the video's end by as much as the one that's retimed,**
-  and goes as far as it's asked to, up to its four stops. The switch and a drag's scale are only
-  tested.
+  rate. A change of rate can turn a cut into a very short move, though.
+- **Pushing shifts every later keyframe and the video's end by as much as the one that's retimed.**
+  It goes as far as it's asked to, unless it reaches the previous keyframe, frame 0, a hold of 0 or
+  300 seconds. Turning a drag into frames is only tested.
 - **After Fit, the video has exactly the frames that were asked for,** and so has each export. The
   last hold ends on the last frame, and Fit refuses only in the three cases under Pacing. Turning
   seconds into frames is only tested, as are the reason and the shortest time that a refusal gives.
 - **Neither Fit nor Even out changes a hold's length or the first keyframe's moment, or makes or
   removes a cut.** Even out also keeps the video's length and the last keyframe, and takes no move
   below its least length. How many frames each move gets is only tested.
-- The camera is still throughout a hold, and a wide framing that keeps the rules and is at least 16
-  pixels across is left exactly as it was set.
-- The soft stretches cover every frame that's enlarged past the tolerance, and no other. Each is one
-  whole run, and names its softest frame. An enlargement is rounded up to a whole percent.
-- No keyframe goes on holding a subject that's deleted, and a new subject's id is one that no
-  keyframe holds. Marking or deleting a subject, or resizing the artwork, loses no other subject.
-- A box that's drawn is just the part of the artwork between the two ends of the drag, and placing
-  it changes its position and size by at most a pixel. Finding where the pointer is on the artwork
-  is only tested.
-- Keyframes stay in order and within the video, and subjects stay on the artwork. A plan that's read
-  from storage or a file is checked for this, and is refused if it fails.
 
-The proofs say nothing of a call that panics. Generated runs of edits look for those.
+### Exports
 
-The rest is only tested:
+- **Each version has exactly one row for each frame,** in order, with that frame's rectangle, and its
+  time at the video's rate to the nearest millisecond.
+- **A row's center and scale show its rectangle** at the video's resolution: each of the four edges
+  lands less than half a video pixel from the video's own. The center is right to a thousandth of a
+  pixel, and the scale to four decimal places.
+
+Writing the rows and their headers as CSV, JSON or After Effects text is only tested, as are the
+numbers that "29.97" or "4K" stand for.
+
+### What else is only tested
 
 - **On generated plans:** that a zoom is even, that a steady move feels as fast all the way unless
   the band bends it, and when and how far a journey pulls back, all in both versions. Also that a
