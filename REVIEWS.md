@@ -61,3 +61,53 @@ Each starts from the sample.
   3598 in one frame, where it had moved by 2. That's a cut, so there's no warning.
 - **Should "Keep in view" reset "Tall: left or right"?** Choosing "Nothing" took it from 10 to 0,
   which README.md doesn't mention.
+
+## 2027-01-08, of 29fef64, a second look
+
+I drove the built page in Chromium, in places that the review above didn't try. The code hasn't
+changed since then, so its four bugs are still open.
+
+- **The editing and timing rules held** on 152 random plans, on artwork from 100 to 1,000,000 pixels
+  across. A separate script checked Widen, Slow down, Even out, Fit, adding a keyframe, and each
+  exported row's edges. A third of the plans were toured first.
+- **48 runs of up to 60 random actions** had no panic, even with keys pressed in the middle of a
+  drag. After each, Undo led back to the sample, and Redo and a reload to the edited plan.
+- **Nothing went wrong** with Back after another tab's edit, full storage, odd names, a browser in
+  German, Arabic or Hindi, drawing on a magnified stage, sorting the export's table, a refused rate,
+  or a transparent picture on artwork 900,000 pixels wide.
+
+### Bugs, worst first
+
+Each starts from the sample.
+
+1. **Undo forgets all but the last 200 steps without a word, so a replaced plan can be lost.**
+   - Input: rename the Cat, click New and Start, and sketch 205 short strokes. Undo until the button
+     is disabled.
+   - Right: the earlier plan is back. New says "Undo brings back the plan that's open", and README.md
+     says that Undo lasts until a reload or another tab's change. Neither gives a limit.
+   - Seen: it stops at the blank plan with five strokes, and the earlier plan is gone for good.
+   - One held key is enough. Delete the Cat, give "Tall: more room" the focus, and hold the right
+     arrow until the slider reaches its end. That's 217 steps, where a drag is one. Undo then stops
+     with the slider at 117 and the Cat still deleted.
+2. **Widen can change a keyframe other than the one whose warning was clicked.**
+   - Input: choose 4K, click keyframe 4, and type 4000 in "Width" without pressing Enter. Click Widen
+     beside "Tall: soft from 0.00 s to 1.40 s".
+   - Right: keyframe 1's "Tall: more room" goes to 122, as it does if Enter is pressed first.
+     README.md says that Widen touches no keyframe outside its stretch.
+   - Seen: keyframe 1 stays at 100 and is still soft. Keyframe 2 goes from 100 to 171, with no notice.
+     A double click on the first Widen also widens the stretch that's listed after it.
+3. **On a phone that's held sideways, the page can get stuck on the stage.**
+   - Input: in a touch window of 844 × 390 (I used Chromium's emulation), flick up gently from the
+     previews, so that the page stops between 508 and 658 pixels down. Swipe up or down.
+   - Right: there's some way to scroll on to the timeline, or back to Undo.
+   - Seen: the stage is 540 high and fills the window, so no swipe scrolls, even at the sides. The
+     first one changed keyframe 1's width from 5600 to 8038, and that was saved. Slow swipes from the
+     top can't pass the stage either: it takes a harder flick.
+
+### For the owner to decide
+
+- **Should Backspace and Delete work behind the video's settings?** Open them, click Fit or Even out,
+  and press Backspace, as if to correct the number. The keyframe under the playhead is deleted, with
+  no notice. Undo brings it back.
+- **Should New keep the stage's magnification?** After zooming in on the sample, a new plan opened on
+  a tenth of its blank artwork's width, with no edge in sight.
