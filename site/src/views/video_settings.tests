@@ -1,8 +1,8 @@
 import json
 import test_tabs { BrowserTab, css, open_tab }
 import ../helpers {
-  captions, enter, exported_rows, held_names, move_texts, open_saved, sample_holds, saved_timeline,
-  shown, timing,
+  captions, enter, exported, exported_rows, held_names, move_texts, open_saved, sample_holds,
+  saved_timeline, shown, timing,
 }
 import ../rules/sample
 
@@ -202,4 +202,59 @@ test "Fit's field starts at the video's length each time that the settings open"
   enter(tab, "Length (s)", "25.5")
   for _ in 0..2 { tab.click(settings) }
   expect tab.value("Fit to (s)") == "25.5"
+}
+
+fn open_and_type(field: Str, text: Str) -> BrowserTab {
+  tab = open_tab("/")
+  tab.click(settings)
+  tab.type(field, text)
+  tab
+}
+
+// The tall frame's top at frame 0, as it's downloaded.
+fn exported_top(tab: BrowserTab) -> Text { exported(tab)[1].lines()[1].split(',').list()[3] }
+
+test "captions that are typed without Enter are exported, and are one step of Undo" {
+  set_time_limit(120s)
+  tab = open_and_type("Tall: captions (%)", "15")
+  expect exported_top(tab) == "3702.500"
+  tab.click("Undo")
+  expect exported_top(tab) == "3600.000" and tab.is_disabled("Undo")
+}
+
+test "a length that's typed without Enter is exported" {
+  set_time_limit(120s)
+  expect exported_rows(open_and_type("Length (s)", "30")) == [900, 900]
+}
+
+test "a tolerance that's typed without Enter is kept by Play" {
+  tab = open_and_type("Soft above (%)", "150")
+  tab.click("Play")
+  expect tab.is_visible("Pause") and tab.is_visible("1 warning")
+  expect tab.has_text(css(".message"), "Train is too large")
+}
+
+test "a speed limit that's typed without Enter is kept by a tap on Watch" {
+  tab = open_tab("/")
+  tab.resize(390, 800)
+  tab.tap(settings)
+  tab.type("Fast above (%)", "100")
+  tab.tap("Watch")
+  tab.tap("Close")
+  expect tab.texts(css(".message small"))[2..]
+    == ["Its speed reaches 108%.", "Its speed reaches 102%."]
+}
+
+test "Escape drops what's typed, a mistake isn't kept, and Fit's field waits for Fit" {
+  set_time_limit(120s)
+  (field, text, is_escaped) = each(
+    ("Tall: captions (%)", "15", true),
+    ("Tall: captions (%)", "41", false),
+    ("Fit to (s)", "15", false),
+  )
+
+  tab = open_and_type(field, text)
+  if is_escaped { tab.press("escape") }
+  expect exported_top(tab) == "3600.000" and tab.texts(settings) == ["24.00 s · 30 fps · 1080p"]
+  expect tab.is_disabled("Undo") and tab.stored(:local, "plan") is none
 }
