@@ -124,6 +124,46 @@ test "whatever is pressed after typing, the plan is the same as if Enter had com
   expect plans[0] is not none and plans[1] == plans[0]
 }
 
+// The saved plan and what the page shows, after typing in a field and then clicking something.
+fn after_typing(field: Str, text: Str, has_enter: Bool, target: Str) -> (Text?, List<Text>) {
+  tab = open_tab("/", browser: "with enter: {has_enter}")
+  if not tab.is_visible(field) { tab.click(css("#video-settings")) }
+  tab.type(field, text)
+  if has_enter { tab.press("enter") }
+  tab.click(target)
+  (tab.stored(:local, "plan"), tab.texts(css(".clock, .message, figcaption, .toast, dialog")))
+}
+
+test "no part of the page acts on a click before what's been typed is entered" {
+  set_time_limit(120s)
+  (field, text) = each(
+    ("Length (s)", "30"),
+    ("Soft above (%)", "110"),
+    ("Fast above (%)", "110"),
+    ("Tall: captions (%)", "15"),
+    ("Width", "7000"),
+  )
+
+  target = each(
+    css("h1"),
+    Text("New"),
+    Text("File"),
+    Text("Watch"),
+    Text("Subjects"),
+    css(".preview.is-tall"),
+    Text("Tall: more room"),
+    Text("Delete"),
+    Text("Play"),
+    Text("Next keyframe"),
+    Text("Push later keyframes"),
+    css("#video-settings"),
+    css(".message", showing: "Train"),
+  )
+
+  entered = after_typing(field, text, true, target)
+  expect entered.0 is not none and after_typing(field, text, false, target) == entered
+}
+
 test "the tightest frames, at opposite corners of the largest artwork, can be paced" {
   set_time_limit(120s)
   keyframes = List.filled_by(100, i => Keyframe {
