@@ -30,6 +30,10 @@ until the page is reloaded or another tab changes the plan. The keyboard button 
 Space plays even from a button, so press one with Enter, but it works the switch by the timeline
 while that has the focus. Sketching needs a pointer.
 
+A valid entry in a field is kept, as one step of Undo, on Enter or before whatever you click or tap
+next acts. In the video's settings, Escape drops it. "Fit to (s)" and the artwork's size wait for
+Enter or their own button.
+
 ## Pacing
 
 A **move** runs from the frame where one keyframe leaves to the frame where the next arrives. One

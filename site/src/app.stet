@@ -10,10 +10,15 @@ import ./views/stage { Stage }
 import ./views/tool_tabs { ToolPanel, ToolTabs }
 import ./views/top_bar { TopBar }
 import ./views/transport { Transport }
+import ./views/typing
 import ./views/warnings { Warnings }
 
 view Page() {
-  <main class="app dark" on.keydown={commands.press(event)}>
+  <main
+    class="app dark"
+    on.mount={typing.enter_before_popovers_close()}
+    on.keydown={commands.press(event)}
+  >
     <header class="top-bar"><TopBar/></header>
     <uploads.DropZone class="stage-area" on.files={for file in value { picture.choose(file) }}>
       <ToolTabs/>

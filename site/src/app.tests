@@ -124,18 +124,25 @@ test "whatever is pressed after typing, the plan is the same as if Enter had com
   expect plans[0] is not none and plans[1] == plans[0]
 }
 
-// The saved plan and what the page shows, after typing in a field and then clicking something.
-fn after_typing(field: Str, text: Str, has_enter: Bool, target: Str) -> (Text?, List<Text>) {
-  tab = open_tab("/", browser: "with enter: {has_enter}")
+// What's saved and shown after typing in one of the sample's fields and then clicking something.
+fn after_typing(
+  tab: BrowserTab,
+  field: Str,
+  text: Str,
+  has_enter: Bool,
+  target: Str,
+) -> List<Text> {
+  tab.store(:local, "plan", none)
+  tab.reload()
   if not tab.is_visible(field) { tab.click(css("#video-settings")) }
   tab.type(field, text)
   if has_enter { tab.press("enter") }
   tab.click(target)
-  (tab.stored(:local, "plan"), tab.texts(css(".clock, .message, figcaption, .toast, dialog")))
+  saved = tab.stored(:local, "plan") else "nothing"
+  [saved] + tab.texts(css(".clock, .message, figcaption, .toast, dialog"))
 }
 
-test "no part of the page acts on a click before what's been typed is entered" {
-  set_time_limit(120s)
+fn expect_entry_before(targets: [Text]) {
   (field, text) = each(
     ("Length (s)", "30"),
     ("Soft above (%)", "110"),
@@ -144,24 +151,26 @@ test "no part of the page acts on a click before what's been typed is entered" {
     ("Width", "7000"),
   )
 
-  target = each(
-    css("h1"),
-    Text("New"),
-    Text("File"),
-    Text("Watch"),
-    Text("Subjects"),
-    css(".preview.is-tall"),
-    Text("Tall: more room"),
-    Text("Delete"),
-    Text("Play"),
-    Text("Next keyframe"),
-    Text("Push later keyframes"),
-    css("#video-settings"),
-    css(".message", showing: "Train"),
-  )
+  tab = open_tab("/")
+  for target in targets {
+    entered = after_typing(tab, field, text, true, target)
+    expect entered[0] != "nothing"
+    expect (target, after_typing(tab, field, text, false, target)) == (target, entered)
+  }
+}
 
-  entered = after_typing(field, text, true, target)
-  expect entered.0 is not none and after_typing(field, text, false, target) == entered
+test "no part of the page acts on a click before what's been typed is entered" {
+  set_time_limit(240s)
+  expect_entry_before([
+    css("h1"), "New", "File", "Watch", "Subjects", css(".preview.is-tall"), "Delete", "Play",
+    "Next keyframe", "Push later keyframes", css("#video-settings"),
+  ])
+}
+
+// These two are by themselves because they need Chromium, which is slower.
+test "no slider or warning acts on a click before what's been typed is entered" {
+  set_time_limit(240s)
+  expect_entry_before(["Tall: more room", css(".message", showing: "Train")])
 }
 
 test "the tightest frames, at opposite corners of the largest artwork, can be paced" {

@@ -1,4 +1,5 @@
 // The settings of the keyframe that's under the playhead.
+import browser
 import icons { Icon }
 import ../rules/framing
 import ../rules/geometry { Rect }
@@ -11,6 +12,7 @@ import ../state/playback
 import ../state/pushing
 import ../state/tools
 import ./number_fields { LengthField, TimeField }
+import ./typing
 
 live line = editor.plan.timeline
 live current = @line.index_at(playback.frame)
@@ -77,7 +79,7 @@ view KeyframeForm(index: Int, keyframe: Keyframe) {
     </label>
     <FramingFields keyframe={keyframe}/>
   </div>
-  <div class="fields" on.keydown={commands.keep_arrows(event)}>
+  <div class="fields" on.mount={typing.enter_before_press_on(element)} on.keydown={commands.keep_arrows(event)}>
     <TallSliders keyframe={keyframe}/>
   </div>
   if index > 0 {
