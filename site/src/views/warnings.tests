@@ -1,8 +1,8 @@
 import json
-import test_tabs { css, open_tab }
+import test_tabs { BrowserTab, css, open_tab, role }
 import ../helpers {
   captions, enter, exported_rows, move_texts, open_saved, open_with_tower, panorama, quick_pan,
-  rect, rounded, shown, timing, upright,
+  rect, rounded, set_captions, shown, timing, upright,
 }
 import ../rules/geometry { Artwork }
 
@@ -198,4 +198,54 @@ test "Slow down refuses to pass five minutes, and says why" {
   tab.click("Slow down")
   expect tab.is_visible(reason) and tab.is_visible("1 warning")
   expect timing(tab) == ([0, 60], frames) and tab.is_disabled("Undo")
+}
+
+// The warnings of subjects that are under the captions.
+fn under_captions(tab: BrowserTab) -> List<Text> {
+  tab.texts(css(".message", showing: "under the captions"))
+}
+
+fn covered_text(name: Str, percent: Int) -> Text {
+  "Tall: {name} is under the captions As much as {percent}% of its height is covered."
+}
+
+test "the sample's subjects that the band covers are listed between its other two warnings" {
+  tab = open_tab("/")
+  others = tab.texts(css(".message"))
+  set_captions(tab, 15)
+  expect tab.is_visible("2 warnings") and tab.texts(css(".message")) == others
+  for (percent, lighthouse, whale) in [(20, 2, 16), (25, 8, 35)] {
+    set_captions(tab, percent)
+    expect tab.texts(css(".message")) == [
+      others[0],
+      covered_text("Lighthouse", lighthouse),
+      covered_text("Whale", whale),
+      others[1],
+    ]
+    expect tab.is_visible("4 warnings")
+  }
+
+  tab.click(css(".message", showing: "Whale"))
+  expect tab.texts(css(".clock")) == ["17.00 s frame 510"]
+  tab.click("Export")
+  expect tab.is_visible("4 warnings left")
+}
+
+test "a subject is listed from a sliver to all of its height, but only while it's kept" {
+  tab = open_tab("/")
+  set_captions(tab, 25)
+  enter(tab, "Tall: more room", "108")
+  expect under_captions(tab) == [covered_text("Lighthouse", 1), covered_text("Whale", 35)]
+  enter(tab, "Tall: more room", "109")
+  expect under_captions(tab) == [covered_text("Whale", 35)]
+
+  tab.click("Subjects")
+  tab.click(role(:button, "Whale"))
+  enter(tab, "Height", "500")
+  enter(tab, "Top", "9000")
+  expect under_captions(tab) == [covered_text("Whale", 100)]
+  tab.click("Camera")
+  tab.press_in("Keyframe 5", "enter")
+  tab.type("Keep in view", "Nothing")
+  expect under_captions(tab) == []
 }
