@@ -188,3 +188,11 @@ test "the sample, a new plan and an earlier file export just what they always ha
   expect checksum(Plan.blank(Artwork { width: 12_000, height: 8000 })) == 2_241_647_171
   expect checksum(json.decode<Plan>(earlier_plan)) == 876_931_573
 }
+
+// These were taken before a covered subject had a warning.
+test "a band that covers some of the sample's subjects exports just what it always has" {
+  (percent, wanted) = each((20, 2_412_572_445), (25, 3_181_393_948))
+  var made = sample.harbor()
+  made.tall_captions = percent
+  expect checksum(made) == wanted
+}

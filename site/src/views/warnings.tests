@@ -1,10 +1,13 @@
 import json
 import test_tabs { BrowserTab, css, open_tab, role }
+import ../drawn { drawn_plan }
 import ../helpers {
   captions, enter, exported_rows, move_texts, open_saved, open_with_tower, panorama, quick_pan,
   rect, rounded, set_captions, shown, timing, upright,
 }
 import ../rules/geometry { Artwork }
+import ../rules/plan { Plan }
+import ../rules/track
 
 with test_tabs
 
@@ -248,4 +251,47 @@ test "a subject is listed from a sliver to all of its height, but only while it'
   tab.press_in("Keyframe 5", "enter")
   tab.type("Keep in view", "Nothing")
   expect under_captions(tab) == []
+}
+
+// From the ticket's words: the least whole percent that's enough, and the first frame with the
+// most.
+fn plainly_covered(made: Plan) -> List<(Text, Int)> {
+  tall = track.frames(made, :tall)
+  var found = List<(Text, Int)>()
+  for id, subject in made.subjects {
+    if track.too_large(made, :tall).has(id) { continue }
+    var most = 0, worst = 0
+    for at, frame in tall {
+      // These are a hundred times as large, so that the band's top is exact.
+      band_top = frame.y * 100 + frame.height * (100 - made.tall_captions)
+      below = subject.area.bottom() * 100 - max(band_top, subject.area.y * 100)
+      if made.timeline.kept_at(at) == id and below > most { (most, worst) = (below, at) }
+    }
+
+    var percent = 0
+    while percent * subject.area.height < most { percent += 1 }
+    if most > 0 { found.push((covered_text(subject.name, percent), worst)) }
+  }
+
+  found
+}
+
+test "in drawn plans, just the subjects that the band covers are listed, and lead to their worst" {
+  set_time_limit(180s)
+  tab = open_tab("/")
+  var listed = 0
+  for seed in 0..60 {
+    made = drawn_plan(u64(seed), 5)
+    wanted = plainly_covered(made)
+    tab.store(:local, "plan", json.encode(made))
+    expect (seed, under_captions(tab)) == (seed, wanted.map(it => it.0))
+    for (text, worst) in wanted {
+      tab.click(css(".message", text: text))
+      expect tab.texts(css(".clock .muted")) == ["frame {worst}"]
+    }
+
+    listed += wanted.size
+  }
+
+  expect listed >= 10
 }
