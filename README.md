@@ -20,9 +20,9 @@ drawing's real size in pixels.
 3. **Camera.** Pick a moment on the timeline, and drag the frame or draw a new one. That sets a
    keyframe, which can keep one subject in view. Drag it along the timeline to retime it, or drag
    its right edge to hold it for longer.
-4. **Warnings** say which subjects are too large, where the picture would look soft, and which moves
-   are too fast (see Pacing). Click one to go there. **Widen** backs a soft stretch off until it's
-   sharp.
+4. **Warnings** say which subjects are too large or under the captions, where the picture would look
+   soft, and which moves are too fast (see Pacing). Click one to go there. **Widen** backs a soft
+   stretch off until it's sharp.
 5. **Export** the values as CSV, as JSON, or as keyframes to paste into After Effects.
 
 The plan is kept in the browser, and **File** saves or opens a copy, without its picture. Undo lasts
@@ -74,7 +74,7 @@ wide version never does, and nor does the size of a keyframe's tall frame, or it
 right.
 
 **A subject can't always be cleared,** since the frame has to stay on the artwork and mustn't crop
-it. The frame then goes as far as it can, and there's no warning, so look at the shading.
+it. The frame then goes as far as it can.
 
 - It stops at the artwork's bottom edge. A subject near that needs a tighter frame, or more artwork.
 - It stops when its top meets the subject's. Raise "Tall: more room" to make space for both.
@@ -82,6 +82,12 @@ it. The frame then goes as far as it can, and there's no warning, so look at the
 
 If that happens at one end of a move that keeps the subject, each frame of the move is still cleared
 as far as it can be. That can bend its route, so a Steady one may not pan quite evenly.
+
+**A subject that isn't clear in some frame where it's kept gets one warning,** which says that it's
+under the captions. That gives the greatest share of its height that's below the band's top in those
+frames, rounded up to a whole percent. A click goes to the first frame with that share, as it is
+before the rounding. These warnings follow the too-large ones, in the subjects' order. There's none
+at 0, or for a subject that's listed as too large for tall.
 
 ## The rules
 
@@ -112,6 +118,9 @@ also kept before it, and the last one's after it. A frame is **soft** if it enla
 
 - **With a band, a kept subject is clear of it, or the tall frame can go no lower** without passing
   the artwork's edge or cutting into the subject's top. So a subject may still be covered.
+- **A kept subject is clear of the band, or is listed as under the captions or too large for tall.**
+  None that's clear wherever it's kept is listed as under them. Each is there once, with the order,
+  the share and the frame that Room for captions gives.
 - **The band only takes a keyframe's tall frame straight down,** and no further than it has to, to a
   thousandth of a pixel. No part of the subject that was in view is lost. A keyframe that holds
   nothing isn't lowered.

@@ -28,6 +28,12 @@ fn descent(frame: SavedRect, subject: SavedRect?, percent: Percent, artwork: Art
   max(min(covered, room), 0)
 }
 
+// How much of the subject's height is below the band's top. It's times 100, which makes it exact.
+pub fn covered_height(subject: Rect, frame: Rect, percent: Percent) -> Int {
+  top = frame.y * 100 + frame.height * (100 - percent)
+  (subject.bottom() * 100 - top).clamp(0, subject.height * 100)
+}
+
 // A subject is clear just if it's above what's shaded, which is the bottom of the frame.
 pub proof fn shading_is_the_band(frame: Rect, percent: Percent, subject: Rect) {
   require area(frame, percent) returns _
@@ -66,7 +72,7 @@ spec fn shows(rect: Rect, point: Point) -> Bool {
 }
 
 // How far the subject's bottom is below the band's top, times 100. At 0 or less, it's clear.
-spec fn depth_in_band(subject: Rect, frame: Rect, percent: Int) -> Int {
+pub spec fn depth_in_band(subject: Rect, frame: Rect, percent: Int) -> Int {
   (subject.y + subject.height - frame.y - frame.height) * 100 + frame.height * percent
 }
 

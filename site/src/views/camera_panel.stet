@@ -79,7 +79,11 @@ view KeyframeForm(index: Int, keyframe: Keyframe) {
     </label>
     <FramingFields keyframe={keyframe}/>
   </div>
-  <div class="fields" on.mount={typing.enter_before_press_on(element)} on.keydown={commands.keep_arrows(event)}>
+  <div
+    class="fields"
+    on.mount={typing.enter_before_press_on(element)}
+    on.keydown={commands.keep_arrows(event)}
+  >
     <TallSliders keyframe={keyframe}/>
   </div>
   if index > 0 {

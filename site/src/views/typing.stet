@@ -12,14 +12,11 @@ pub fn enter_before_press_on(surface: HTMLElement) {
 
 // A press outside a popover closes it. This has to hear that first, so it listens from the start.
 pub fn enter_before_popovers_close() {
-  window.on_pointerdown(
-    event => {
-      field = focused_field() else return
-      popover = field.closest(".floating-panel") else return
-      if not popover.contains(event.target?.as<Node>()) { field.blur() }
-    },
-    capture: true,
-  )
+  window.on_pointerdown(event => {
+    field = focused_field() else return
+    popover = field.closest(".floating-panel") else return
+    if not popover.contains(event.target?.as<Node>()) { field.blur() }
+  }, capture: true)
 }
 
 fn focused_field() -> HTMLElement? { document.query_selector("input:focus")?.as<HTMLElement>() }

@@ -1,5 +1,6 @@
 import icons { Icon }
 import ../rules/camera { Version }
+import ../rules/covering { Covered }
 import ../rules/framing
 import ../rules/pacing
 import ../rules/softness { Stretch }
@@ -12,8 +13,9 @@ import ../state/playback
 live oversized =
   Version.all.flat_map(version => track.too_large(editor.plan, version).map(id => (version, id)))
 
+live covered = covering.covered(editor.plan, editor.tall_frames)
 live soft = Version.all.flat_map(version => editor.soft_stretches(version).map(it => (version, it)))
-pub live count = @oversized.size + @soft.size + editor.fast_moves.size
+pub live count = @oversized.size + @covered.size + @soft.size + editor.fast_moves.size
 
 pub view Warnings() {
   <header class="panel-heading">
@@ -29,6 +31,7 @@ pub view Warnings() {
   }
   <ul tabindex="-1">
     for index, (version, id) in @oversized key index { <TooLarge version={version} id={id}/> }
+    for found in @covered key found.id { <UnderCaptions found={found}/> }
     for index, (version, stretch) in @soft key index { <Soft version={version} stretch={stretch}/> }
     for fast in editor.fast_moves { <TooFast fast={fast}/> }
   </ul>
@@ -43,6 +46,17 @@ view TooLarge(version: Version, id: Int) {
     <button class="plain message" on.click={playback.seek(first_hold.arrives)}>
       <b>"{version.label}: "</b>"{subject.name} is too large to fit "
       <small>"It's {subject.area.size_text()}, and the largest frame is {width} × {height}."</small>
+    </button>
+  </li>
+}
+
+view UnderCaptions(found: Covered) {
+  subject = editor.plan.subjects.get(found.id) else return
+
+  <li class="is-tall">
+    <button class="plain message" on.click={playback.seek(found.worst)}>
+      <b>"Tall: "</b>"{subject.name} is under the captions "
+      <small>"As much as {found.percent}% of its height is covered."</small>
     </button>
   </li>
 }
