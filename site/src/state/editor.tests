@@ -1,6 +1,6 @@
 import json
-import test_tabs { BrowserTab, css, open_tab }
-import ../helpers { open_saved, shown }
+import test_tabs { BrowserTab, css, open_tab, role }
+import ../helpers { enter, held_names, open_saved, sample_holds, saved_timeline, shown }
 import ../rules/sample
 
 with test_tabs
@@ -57,5 +57,55 @@ test "a click that slips changes nothing, on anything that can be dragged" {
         expect (part, tab.is_disabled("Undo")) == (part, true)
       }
     }
+  }
+}
+
+test "Undo brings back the plan from before New and a long sketch, and Redo the sketch" {
+  set_time_limit(480s)
+  tab = open_tab("/")
+  tab.click("Subjects")
+  tab.click(role(:button, "Cat"))
+  enter(tab, "Name", "Kitten")
+  for button in ["New", "Start"] { tab.click(button) }
+  tab.point_at(css("#stage"), 1000.0, 1000.0)
+  for stroke in 0..205 {
+    tab.pointer_down()
+    tab.point_at(css("#stage"), if stroke % 2 == 0 { 5000.0 } else { 1000.0 }, 1000.0)
+    tab.pointer_up()
+  }
+
+  for _ in 0..206 { tab.press("ctrl+z") }
+  expect held_names(tab) == ["Lighthouse", "Balloon", "Train", "Kitten", "Whale", ""]
+  tab.press("ctrl+z")
+  expect held_names(tab) == sample_holds and tab.is_disabled("Undo")
+  for _ in 0..207 { tab.press("ctrl+shift+z") }
+  expect tab.count(css("#stage .pencil")) == 205 and tab.is_disabled("Redo")
+}
+
+fn hold_key(tab: BrowserTab, slider: Str, key: Str, repeats: Int) {
+  tab.focus(slider)
+  tab.key_down(key)
+  for _ in 0..repeats { tab.key_repeat(key) }
+  tab.key_up(key)
+}
+
+test "one hold of a key on a slider is one step of Undo, and each separate press is another" {
+  set_time_limit(120s)
+  tab = open_tab("/")
+  tab.click("Subjects")
+  tab.click(role(:button, "Cat"))
+  for button in ["Delete", "Camera"] { tab.click(button) }
+  hold_key(tab, "Tall: more room", "right", 220)
+  expect tab.value("Tall: more room") == "317"
+  expect saved_timeline(tab).keyframes[0].shot.tall_height == 317
+  tab.click("Undo")
+  expect tab.value("Tall: more room") == "100" and held_names(tab)[3] == ""
+  tab.click("Undo")
+  expect held_names(tab) == sample_holds and tab.is_disabled("Undo")
+
+  for _ in 0..3 { tab.press_in("Tall: more room", "right") }
+  for value in ["102", "101", "100"] {
+    tab.click("Undo")
+    expect tab.value("Tall: more room") == value
   }
 }
