@@ -1,6 +1,7 @@
 import json
+import random
 import test_tabs { BrowserTab, css, open_tab, role }
-import ../helpers { enter, held_names, open_saved, sample_holds, saved_timeline, shown }
+import ../helpers { enter, held_names, open_saved, sample_holds, saved_timeline, shown, tower_plan }
 import ../rules/sample
 
 with test_tabs
@@ -107,5 +108,61 @@ test "one hold of a key on a slider is one step of Undo, and each separate press
   for value in ["102", "101", "100"] {
     tab.click("Undo")
     expect tab.value("Tall: more room") == value
+  }
+}
+
+test "Undo reaches each of the last 5,000 steps" {
+  set_time_limit(600s)
+
+  // A video of one frame is the quickest to draw.
+  var brief = tower_plan()
+  brief.timeline.hold_until(0, 0)
+  brief.timeline = brief.timeline.with_length(1) else panic("its keyframe is at frame 0")
+  tab = open_saved(json.encode(brief))
+  tab.focus("Tall: more room")
+  var plans = [tab.stored(:local, "plan")].list()
+  for step in 0..5000 {
+    tab.press(if step / 200 % 2 == 0 { "right" } else { "left" })
+    plans.push(tab.stored(:local, "plan"))
+  }
+
+  for step in reverse 0..5000 {
+    tab.press("ctrl+z")
+    expect plans[step] != plans[step + 1] and tab.stored(:local, "plan") == plans[step]
+  }
+}
+
+const sliders: List<Text> = ["Tall: left or right", "Tall: more room"]
+
+fn slider_values(tab: BrowserTab) -> List<Text> { sliders.map(it => tab.value(it)) }
+
+test "in drawn runs, each hold of a key that moves a slider is one step of Undo and of Redo" {
+  set_time_limit(240s)
+  var dice = random.new(u64(each(0..4)))
+  tab = open_tab("/")
+  var steps = [slider_values(tab)].list(), at = 0
+  for _ in 0..30 {
+    match dice.below(5) {
+      0 => {
+        tab.press("ctrl+z")
+        at = max(at - 1, 0)
+      }
+      1 => {
+        tab.press("ctrl+shift+z")
+        at = min(at + 1, steps.size - 1)
+      }
+      else => {
+        key = ["left", "right", "up", "down", "home", "end"][dice.below(6)]
+        hold_key(tab, sliders[dice.below(2)], key, dice.below(4))
+        if slider_values(tab) != steps[at] {
+          steps.truncate(at + 1)
+          steps.push(slider_values(tab))
+          at += 1
+        }
+      }
+    }
+
+    expect slider_values(tab) == steps[at]
+    expect tab.is_enabled("Undo") == (at > 0) and tab.is_enabled("Redo") == (at < steps.size - 1)
   }
 }
