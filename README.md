@@ -25,10 +25,12 @@ drawing's real size in pixels.
    stretch off until it's sharp.
 5. **Export** the values as CSV, as JSON, or as keyframes to paste into After Effects.
 
-The plan is kept in the browser, and **File** saves or opens a copy, without its picture. Undo lasts
-until the page is reloaded or another tab changes the plan. The keyboard button lists the shortcuts.
-Space plays even from a button, so press one with Enter, but it works the switch by the timeline
-while that has the focus. Sketching needs a pointer.
+The plan is kept in the browser, and **File** saves or opens a copy, without its picture. Undo keeps
+the last 5,000 steps, until the page is reloaded or another tab changes the plan. A drag is one step,
+and so is one hold of a key on a slider.
+
+The keyboard button lists the shortcuts. Space plays even from a button, so press one with Enter, but
+it works the switch by the timeline while that has the focus. Sketching needs a pointer.
 
 A valid entry in a field is kept, as one step of Undo, on Enter or before whatever you click or tap
 next acts. In the video's settings, Escape drops it. "Fit to (s)" and the artwork's size wait for

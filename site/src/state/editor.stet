@@ -16,9 +16,12 @@ data Draft { gesture: Int, plan: Plan }
 
 live saved = storage.slot("plan", sample.harbor(), on.outside_change: forget_history())
 
-var history = undo.History<Plan>.new(max_steps: 200)
+var history = undo.History<Plan>.new(max_steps: 5000)
 var draft: Draft? = none
 var gestures_begun = 0
+
+// The gesture that made the saved plan and the latest step of Undo, if one did.
+var saved_by: Int? = none
 
 pub live plan = @draft?.plan else @saved.value
 pub live has_draft = @plan != @saved.value
@@ -58,7 +61,12 @@ pub fn change(make: fn(edit Plan)) {
   cancel()
   var changed = copy @saved.value
   @history.change(edit changed, make)
-  if changed != @saved.value { @saved.set(changed) }
+  if changed != @saved.value { save(changed) }
+}
+
+fn save(made: Plan) {
+  @saved.set(made)
+  @saved_by = none
 }
 
 // Says why a new timeline couldn't be made from this one.
@@ -84,9 +92,15 @@ pub fn preview(gesture: Int, make: fn(edit Plan)) {
   @draft = Draft { gesture, plan: changed }
 }
 
-pub fn finish(gesture: Int) {
+// A held key makes a gesture each time it repeats. Each is saved, but they share one step of Undo.
+pub fn finish(gesture: Int, is_repeat: Bool = false) {
+  if not is_under_way(gesture) { return }
   finished = @plan
-  if is_under_way(gesture) { change(it => it = finished) }
+  cancel()
+  if finished == @saved.value { return }
+  if not (is_repeat and @saved_by == gesture - 1) { @history.record(@saved.value) }
+  save(finished)
+  @saved_by = gesture
 }
 
 pub fn cancel() { @draft = none }
@@ -94,17 +108,18 @@ pub fn cancel() { @draft = none }
 pub fn step_back() {
   cancel()
   var restored = copy @saved.value
-  if @history.undo(edit restored) { @saved.set(restored) }
+  if @history.undo(edit restored) { save(restored) }
 }
 
 pub fn step_forward() {
   cancel()
   var restored = copy @saved.value
-  if @history.redo(edit restored) { @saved.set(restored) }
+  if @history.redo(edit restored) { save(restored) }
 }
 
 // Once another tab has saved, an Undo here would erase its work.
 fn forget_history() {
   cancel()
   @history.clear()
+  @saved_by = none
 }

@@ -79,13 +79,7 @@ view KeyframeForm(index: Int, keyframe: Keyframe) {
     </label>
     <FramingFields keyframe={keyframe}/>
   </div>
-  <div
-    class="fields"
-    on.mount={typing.enter_before_press_on(element)}
-    on.keydown={commands.keep_arrows(event)}
-  >
-    <TallSliders keyframe={keyframe}/>
-  </div>
+  <TallSliders keyframe={keyframe}/>
   if index > 0 {
     <div class="fields"><MoveFields keyframe={keyframe}/></div>
   }
@@ -125,6 +119,7 @@ view FramingFields(keyframe: Keyframe) {
 
 view TallSliders(keyframe: Keyframe) {
   var gesture = 0
+  var is_key_repeating = false
 
   // The previews follow the slider, but the whole slide is one step of Undo.
   fn slide(shot: Shot) {
@@ -132,30 +127,39 @@ view TallSliders(keyframe: Keyframe) {
     editor.preview(@gesture, it => it.timeline.set_shot_at(keyframe.arrives, shot))
   }
 
-  <label>
-    "Tall: left or right"
-    <input
-      type="range"
-      min="-100"
-      max="100"
-      value={keyframe.shot.tall_shift}
-      on.input={slide(Shot { ..keyframe.shot, tall_shift: value })}
-      on.change={editor.finish(@gesture)}
-      on.pointercancel={editor.cancel()}
-    />
-  </label>
-  <label>
-    "Tall: more room"
-    <input
-      type="range"
-      min="100"
-      max={most_tall_height}
-      value={keyframe.shot.tall_height}
-      on.input={slide(Shot { ..keyframe.shot, tall_height: value })}
-      on.change={editor.finish(@gesture)}
-      on.pointercancel={editor.cancel()}
-    />
-  </label>
+  <div
+    class="fields"
+    on.mount={typing.enter_before_press_on(element)}
+    on.keydown={
+      commands.keep_arrows(event)
+      @is_key_repeating = event.repeat
+    }
+    on.keyup={@is_key_repeating = false}
+    on.pointerdown={@is_key_repeating = false}
+    on.change={editor.finish(@gesture, is_repeat: @is_key_repeating)}
+    on.pointercancel={editor.cancel()}
+  >
+    <label>
+      "Tall: left or right"
+      <input
+        type="range"
+        min="-100"
+        max="100"
+        value={keyframe.shot.tall_shift}
+        on.input={slide(Shot { ..keyframe.shot, tall_shift: value })}
+      />
+    </label>
+    <label>
+      "Tall: more room"
+      <input
+        type="range"
+        min="100"
+        max={most_tall_height}
+        value={keyframe.shot.tall_height}
+        on.input={slide(Shot { ..keyframe.shot, tall_height: value })}
+      />
+    </label>
+  </div>
 }
 
 view MoveFields(keyframe: Keyframe) {
