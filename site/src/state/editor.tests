@@ -1,6 +1,6 @@
 import json
 import random
-import test_tabs { BrowserTab, css, open_tab, role }
+import test_tabs { BrowserTab, css, open_tab, role, wait }
 import ../helpers { enter, held_names, open_saved, sample_holds, saved_timeline, shown, tower_plan }
 import ../rules/sample
 
@@ -165,4 +165,35 @@ test "in drawn runs, each hold of a key that moves a slider is one step of Undo 
     expect slider_values(tab) == steps[at]
     expect tab.is_enabled("Undo") == (at > 0) and tab.is_enabled("Redo") == (at < steps.size - 1)
   }
+}
+
+test "a slider that's dragged while the video plays pauses it, and is saved when it's let go" {
+  set_time_limit(120s)
+  slider = sliders[each(0..2)]
+  tab = open_tab("/")
+  tab.set_frame_rate(10)
+  enter(tab, "Hold (s)", "3")
+  tab.point_at(slider, 36.0, 8.0)
+  tab.pointer_down()
+  tab.pointer_up()
+  first = tab.value(slider)
+  tab.press("space")
+  wait(500ms)
+  expect tab.is_visible("Pause")
+
+  tab.pointer_down()
+  tab.point_at(slider, 128.0, 8.0)
+  second = tab.value(slider)
+  wait(4s)
+  tab.pointer_up()
+  expect tab.is_visible("Play") and tab.is_visible(css("h2", text: "Keyframe 1"))
+  expect second != first and tab.value(slider) == second
+  expect open_tab("/").value(slider) == second
+
+  tab.click(css("#stage"))
+  tab.click("Keyframe 1")
+  tab.press("right")
+  expect tab.value(slider) == second
+  tab.click("Undo")
+  expect tab.value(slider) == first
 }
