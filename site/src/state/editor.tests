@@ -197,3 +197,49 @@ test "a slider that's dragged while the video plays pauses it, and is saved when
   tab.click("Undo")
   expect tab.value(slider) == first
 }
+
+// The plan that's shown and exported, as File gives it.
+fn plan_on_show(tab: BrowserTab) -> Text? {
+  for button in ["File", "Save this plan"] { tab.click(button) }
+  tab.downloads().last()?.text()
+}
+
+test "whatever happens in the middle of a drag, the plan on show afterward is the saved one" {
+  set_time_limit(240s)
+  (target, from, to, y) = each(
+    (Text("Tall: more room"), 8.0, 100.0, 8.0),
+    (Text("Tall: left or right"), 30.0, 130.0, 8.0),
+    (css("#stage"), 4000.0, 5000.0, 5000.0),
+    (css("#lanes"), 10.0, 40.0, 40.0),
+  )
+
+  is_touch = each(false, true)
+  tab = open_tab("/")
+  tab.set_frame_rate(4)
+  for (button, key) in [
+    (Text("Next keyframe"), "enter"),
+    (Text("Next keyframe"), "k"),
+    (Text("Play"), "enter"),
+    (Text("Play"), "space"),
+    (Text("Watch"), "enter"),
+    (Text("New"), "enter"),
+    (css(".message", showing: "Train"), "enter"),
+  ] {
+    tab.store(:local, "plan", json.encode(sample.harbor()))
+    tab.click("Keyframe 1")
+    if is_touch {
+      tab.finger_down(target, from, y)
+      tab.finger_move(target, to, y)
+    } else {
+      tab.point_at(target, from, y)
+      tab.pointer_down()
+      tab.point_at(target, to, y)
+    }
+
+    tab.press_in(button, key)
+    wait(2s)
+    if is_touch { tab.finger_up() } else { tab.pointer_up() }
+    if tab.count(css("dialog")) > 0 { tab.press("escape") }
+    expect (button, key, plan_on_show(tab)) == (button, key, tab.stored(:local, "plan"))
+  }
+}
