@@ -27,7 +27,8 @@ drawing's real size in pixels.
 
 The plan is kept in the browser, and **File** saves or opens a copy, without its picture. Undo keeps
 the last 5,000 steps, until the page is reloaded or another tab changes the plan. A drag is one step,
-and so is one hold of a key on a slider.
+and so is one hold of a key on a slider. Moving either Tall slider pauses the video, and letting go
+saves it. A shortcut in the middle of any drag takes that drag back.
 
 The keyboard button lists the shortcuts. Space plays even from a button, so press one with Enter, but
 it works the switch by the timeline while that has the focus. Sketching needs a pointer.

@@ -1,18 +1,16 @@
 // The settings of the keyframe that's under the playhead.
-import browser
 import icons { Icon }
 import ../rules/framing
 import ../rules/geometry { Rect }
 import ../rules/move { Pace, PullBack }
-import ../rules/shot { Shot, most_tall_height }
+import ../rules/shot { Shot }
 import ../rules/timeline { Keyframe }
-import ../state/commands
 import ../state/editor
 import ../state/playback
 import ../state/pushing
 import ../state/tools
 import ./number_fields { LengthField, TimeField }
-import ./typing
+import ./tall_sliders { TallSliders }
 
 live line = editor.plan.timeline
 live current = @line.index_at(playback.frame)
@@ -115,51 +113,6 @@ view FramingFields(keyframe: Keyframe) {
     length={@frame.width}
     on.enter={reframe(Rect.around(@frame.center(), value, 0))}
   />
-}
-
-view TallSliders(keyframe: Keyframe) {
-  var gesture = 0
-  var is_key_repeating = false
-
-  // The previews follow the slider, but the whole slide is one step of Undo.
-  fn slide(shot: Shot) {
-    if not editor.is_under_way(@gesture) { @gesture = editor.begin() }
-    editor.preview(@gesture, it => it.timeline.set_shot_at(keyframe.arrives, shot))
-  }
-
-  <div
-    class="fields"
-    on.mount={typing.enter_before_press_on(element)}
-    on.keydown={
-      commands.keep_arrows(event)
-      @is_key_repeating = event.repeat
-    }
-    on.keyup={@is_key_repeating = false}
-    on.pointerdown={@is_key_repeating = false}
-    on.change={editor.finish(@gesture, is_repeat: @is_key_repeating)}
-    on.pointercancel={editor.cancel()}
-  >
-    <label>
-      "Tall: left or right"
-      <input
-        type="range"
-        min="-100"
-        max="100"
-        value={keyframe.shot.tall_shift}
-        on.input={slide(Shot { ..keyframe.shot, tall_shift: value })}
-      />
-    </label>
-    <label>
-      "Tall: more room"
-      <input
-        type="range"
-        min="100"
-        max={most_tall_height}
-        value={keyframe.shot.tall_height}
-        on.input={slide(Shot { ..keyframe.shot, tall_height: value })}
-      />
-    </label>
-  </div>
 }
 
 view MoveFields(keyframe: Keyframe) {
