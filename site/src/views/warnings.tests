@@ -3,10 +3,11 @@ import test_tabs { BrowserTab, css, open_tab, role }
 import ../drawn { drawn_plan }
 import ../helpers {
   captions, enter, exported_rows, move_texts, open_saved, open_with_tower, panorama, quick_pan,
-  rect, rounded, set_captions, shown, timing, upright,
+  rect, rounded, saved_timeline, set_captions, shown, timing, upright,
 }
 import ../rules/geometry { Artwork }
 import ../rules/plan { Plan }
+import ../rules/sample
 import ../rules/track
 
 with test_tabs
@@ -294,4 +295,36 @@ test "in drawn plans, just the subjects that the band covers are listed, and lea
   }
 
   expect listed >= 10
+}
+
+fn open_at_4k() -> BrowserTab {
+  var made = sample.harbor()
+  made.quality.resolution = :ultra_hd
+  open_saved(json.encode(made))
+}
+
+const first_widen = css("li.is-tall:nth-child(3) button", text: "Widen")
+
+// Each keyframe's "Tall: more room".
+fn rooms(tab: BrowserTab) -> List<Int> {
+  saved_timeline(tab).keyframes.map(it => it.shot.tall_height)
+}
+
+test "Widen changes no other stretch when a typed width takes a warning off the list" {
+  tab = open_at_4k()
+  expect tab.has_text(css("li:nth-child(3)"), "Tall: soft from 0.00 s to 1.40 s")
+  tab.click("Keyframe 4")
+  tab.type("Width", "4000")
+  tab.click(first_widen)
+  expect tab.value("Width") == "4000" and rooms(tab)[1..] == [100, 100, 100, 100, 100]
+  if rooms(tab)[0] == 100 { tab.click(css("li:nth-child(2) button", text: "Widen")) }
+  expect rooms(tab) == [122, 100, 100, 100, 100, 100]
+}
+
+test "a double click on Widen widens one stretch, as one step of Undo" {
+  tab = open_at_4k()
+  tab.double_click(first_widen)
+  expect rooms(tab) == [122, 100, 100, 100, 100, 100]
+  tab.click("Undo")
+  expect rooms(tab)[0] == 100 and tab.is_disabled("Undo")
 }
