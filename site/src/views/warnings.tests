@@ -328,3 +328,66 @@ test "a double click on Widen widens one stretch, as one step of Undo" {
   tab.click("Undo")
   expect rooms(tab)[0] == 100 and tab.is_disabled("Undo")
 }
+
+// Starts again on keyframe 4 of a plan with eight warnings, with something typed in a field.
+fn start_typing(tab: BrowserTab, field: Str, text: Str) {
+  var made = sample.harbor()
+  made.quality.resolution = :ultra_hd
+  made.speed_limit = 90
+  tab.store(:local, "plan", json.encode(made))
+  tab.click("Keyframe 4")
+  if not tab.is_visible(field) { tab.click(css("#video-settings")) }
+  tab.type(field, text)
+}
+
+fn outcome(tab: BrowserTab) -> (Text?, List<Text>) {
+  (tab.stored(:local, "plan"), tab.texts(css(".clock")))
+}
+
+test "however the list changes under a press, no other warning acts, and none acts twice" {
+  set_time_limit(240s)
+
+  // These take a warning off the top of the list, add two there, and leave it as it is.
+  (field, text, is_steady) =
+    each(("Width", "4000", false), ("Tall: captions (%)", "25", false), ("Left", "12700", true))
+  way = each("click", "tap", "double click", "double tap")
+  tab = open_tab("/")
+  tab.resize(800, 1900)
+  for (headline, button) in [
+    ("Tall: soft from 0.00 s", ".message"),
+    ("Tall: soft from 0.00 s", "button.small"),
+    ("Tall: too fast from 1.00 s", ".message"),
+    ("Tall: too fast from 1.00 s", "button.small"),
+  ] {
+    // The keyboard gives what's right.
+    start_typing(tab, field, text)
+    tab.press("enter")
+    untouched = outcome(tab)
+    tab.press_in(button_of(tab, headline, button), "enter")
+    acted = outcome(tab)
+    expect acted != untouched
+
+    start_typing(tab, field, text)
+    press_by(tab, way, button_of(tab, headline, button))
+    expect outcome(tab) == acted or (outcome(tab) == untouched and not is_steady)
+  }
+}
+
+fn button_of(tab: BrowserTab, headline: Str, button: Str) -> Text {
+  row = tab.texts(css("li")).find_where(it => it.starts_with(headline)) else panic("it's listed")
+  css("li:nth-child({row + 1}) {button}")
+}
+
+fn press_by(tab: BrowserTab, way: Str, target: Str) {
+  match way {
+    "click" => tab.click(target)
+    "double click" => tab.double_click(target)
+    else => {
+      box = tab.bounding_box(target)
+      for _ in 0..if way == "tap" { 1 } else { 2 } {
+        tab.finger_down(css("main"), box.x + box.width / 2.0, box.y + box.height / 2.0)
+        tab.finger_up()
+      }
+    }
+  }
+}
