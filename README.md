@@ -37,6 +37,10 @@ A valid entry in a field is kept, as one step of Undo, on Enter or before whatev
 next acts. In the video's settings, Escape drops it. "Fit to (s)" and the artwork's size wait for
 Enter or their own button.
 
+A warning, its Widen and its Slow down act on the warning that you pressed. If that has just moved
+or gone, as it can when the press enters what you'd typed, nothing acts. A double click or a double
+tap acts once.
+
 ## Pacing
 
 A **move** runs from the frame where one keyframe leaves to the frame where the next arrives. One

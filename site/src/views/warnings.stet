@@ -1,3 +1,4 @@
+import browser
 import icons { Icon }
 import ../rules/camera { Version }
 import ../rules/covering { Covered }
@@ -9,6 +10,7 @@ import ../rules/timeline { most_seconds }
 import ../rules/track
 import ../state/editor
 import ../state/playback
+import ./pressing
 
 live oversized =
   Version.all.flat_map(version => track.too_large(editor.plan, version).map(id => (version, id)))
@@ -29,11 +31,15 @@ pub view Warnings() {
       "No frame is enlarged past {editor.plan.quality.tolerance}%, and every held subject fits."
     </p>
   }
-  <ul tabindex="-1">
-    for index, (version, id) in @oversized key index { <TooLarge version={version} id={id}/> }
+  <ul tabindex="-1" on.mount={pressing.click_only_what_was_pressed(element)}>
+    for (version, id) in @oversized key (version, id) { <TooLarge version={version} id={id}/> }
     for found in @covered key found.id { <UnderCaptions found={found}/> }
-    for index, (version, stretch) in @soft key index { <Soft version={version} stretch={stretch}/> }
-    for fast in editor.fast_moves { <TooFast fast={fast}/> }
+    for (version, stretch) in @soft key (version, stretch.first, stretch.last) {
+      <Soft version={version} stretch={stretch}/>
+    }
+    for fast in editor.fast_moves key editor.plan.timeline.move_ends(fast.index) {
+      <TooFast fast={fast}/>
+    }
   </ul>
 }
 

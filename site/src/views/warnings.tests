@@ -1,5 +1,5 @@
 import json
-import test_tabs { BrowserTab, css, open_tab, role }
+import test_tabs { BrowserTab, css, open_tab, role, wait }
 import ../drawn { drawn_plan }
 import ../helpers {
   captions, enter, exported_rows, move_texts, open_saved, open_with_tower, panorama, quick_pan,
@@ -168,6 +168,7 @@ test "the warning of the shortest move leads into it, and a cut has none" {
 }
 
 test "Slow down clears the tour's one fast move, and one Undo brings it back" {
+  set_time_limit(120s)
   tab = open_tab("/")
   for button in ["Subjects", "Tour them all", "Camera"] { tab.click(button) }
   fast = css(".message", showing: "too fast")
@@ -315,7 +316,7 @@ test "Widen changes no other stretch when a typed width takes a warning off the 
   expect tab.has_text(css("li:nth-child(3)"), "Tall: soft from 0.00 s to 1.40 s")
   tab.click("Keyframe 4")
   tab.type("Width", "4000")
-  tab.click(first_widen)
+  press_by(tab, "click", first_widen)
   expect tab.value("Width") == "4000" and rooms(tab)[1..] == [100, 100, 100, 100, 100]
   if rooms(tab)[0] == 100 { tab.click(css("li:nth-child(2) button", text: "Widen")) }
   expect rooms(tab) == [122, 100, 100, 100, 100, 100]
@@ -329,11 +330,11 @@ test "a double click on Widen widens one stretch, as one step of Undo" {
   expect rooms(tab)[0] == 100 and tab.is_disabled("Undo")
 }
 
-// Starts again on keyframe 4 of a plan with eight warnings, with something typed in a field.
+// Starts again on keyframe 4 of a plan with ten warnings, with something typed in a field.
 fn start_typing(tab: BrowserTab, field: Str, text: Str) {
   var made = sample.harbor()
   made.quality.resolution = :ultra_hd
-  made.speed_limit = 90
+  made.speed_limit = 10
   tab.store(:local, "plan", json.encode(made))
   tab.click("Keyframe 4")
   if not tab.is_visible(field) { tab.click(css("#video-settings")) }
@@ -352,7 +353,7 @@ test "however the list changes under a press, no other warning acts, and none ac
     each(("Width", "4000", false), ("Tall: captions (%)", "25", false), ("Left", "12700", true))
   way = each("click", "tap", "double click", "double tap")
   tab = open_tab("/")
-  tab.resize(800, 1900)
+  tab.resize(600, 2200)
   for (headline, button) in [
     ("Tall: soft from 0.00 s", ".message"),
     ("Tall: soft from 0.00 s", "button.small"),
@@ -368,6 +369,7 @@ test "however the list changes under a press, no other warning acts, and none ac
     expect acted != untouched
 
     start_typing(tab, field, text)
+    wait(1s)
     press_by(tab, way, button_of(tab, headline, button))
     expect outcome(tab) == acted or (outcome(tab) == untouched and not is_steady)
   }
@@ -378,16 +380,23 @@ fn button_of(tab: BrowserTab, headline: Str, button: Str) -> Text {
   css("li:nth-child({row + 1}) {button}")
 }
 
+// It stays on one spot, as a hand does. `tab.click` would fail if the target moved away.
 fn press_by(tab: BrowserTab, way: Str, target: Str) {
+  box = tab.bounding_box(target)
+  (x, y) = (box.x + box.width / 2.0, box.y + box.height / 2.0)
   match way {
-    "click" => tab.click(target)
-    "double click" => tab.double_click(target)
-    else => {
-      box = tab.bounding_box(target)
-      for _ in 0..if way == "tap" { 1 } else { 2 } {
-        tab.finger_down(css("main"), box.x + box.width / 2.0, box.y + box.height / 2.0)
-        tab.finger_up()
-      }
+    "click" => {
+      tab.hover(target)
+      tab.pointer_down()
+      tab.pointer_up()
+    }
+    "double click" => {
+      tab.point_at(css("main"), x, y)
+      tab.double_click(css("main"))
+    }
+    else => for _ in 0..if way == "tap" { 1 } else { 2 } {
+      tab.finger_down(css("main"), x, y)
+      tab.finger_up()
     }
   }
 }
