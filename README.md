@@ -32,6 +32,8 @@ saves it. A shortcut in the middle of any drag takes that drag back.
 
 The keyboard button lists the shortcuts. Space plays even from a button, so press one with Enter, but
 it works the switch by the timeline while that has the focus. Sketching needs a pointer.
+Shortcuts also work behind the video's settings while one of their buttons has the focus, so
+Backspace or Delete there deletes the keyframe under the playhead, or in Subjects the chosen subject.
 
 A valid entry in a field is kept, as one step of Undo, on Enter or before whatever you click or tap
 next acts. In the video's settings, Escape drops it. "Fit to (s)" and the artwork's size wait for
@@ -215,6 +217,9 @@ numbers that "29.97" or "4K" stand for.
 - **On chosen examples:** the exports at each rate and each resolution, where the tall frame is put,
   and all that the page draws and does. That includes showing the warnings that the rules find, and
   shading the band.
+- **On the page, over many cases each:** that just the covered subjects are listed, that an entry
+  is kept before the next click acts, that Undo has one step for each hold of a key and reaches back
+  5,000, that no drag leaves an unsaved plan on show, and that a press acts on no other warning.
 
 The After Effects text has never been pasted into After Effects.
 
@@ -235,7 +240,8 @@ do.
   band may then lower it (see Room for captions).
 - **A keyframe from the button or its key** starts with the sliders that come nearest to the tall
   frame that was showing: first in size, and then from left to right. If several settings give the
-  same frame, it gets the least.
+  same frame, it gets the least. So the tall frame can jump at an added keyframe, as when one that
+  holds nothing isn't lowered for the band, and there's no warning if it's a cut from its neighbor.
 - **A keyframe that's made by dragging or drawing** holds the kept subject if its wide frame contains
   all of it, and otherwise nothing. Its sliders start at 0 and 100.
 - **A keyframe that's made before the first or after the last** starts with "Ease in and out" and
@@ -244,8 +250,12 @@ do.
   close-up. They raise "Tall: more room" to the least setting that's sharp, if the tall frame would
   be soft and some setting isn't. That includes a tour's last stop, on the whole artwork. They never
   lower a keyframe's own setting. A close-up that's still soft keeps its warning.
+- **Any change of "Keep in view",** even to "Nothing", puts "Tall: left or right" back to 0.
 - **After a resize to another shape,** a framing still covers all that it showed, as far as the
   largest frame can. So it doesn't shrink when the old size is entered again, but Undo restores it.
+  A framing that its subject had pushed out is resized as it was set, and not as it was shown, so it
+  can lose some of what it showed, though it still holds its subject.
+- **New** keeps the stage's magnification, so press "Show all" to see the whole of the new artwork.
 - **A subject that's too large** gets the largest frame there is.
 - **Soft** means that a pixel of the artwork fills more than one of the video. That tolerance is in
   the video's settings, above the timeline.
@@ -254,6 +264,7 @@ do.
   down tries each length in turn, and one more frame may bring the warning back.
 - **A second,** for Even out, is 24 frames at 23.976 and 30 at 29.97.
 - **Slow down, Fit and Even out** leave the playhead at its frame, or at the last if that's gone.
+  If a second Fit brings that frame back before you've moved the playhead, it jumps back there.
 - **The route** is dark with a light edge, to show on paper and on any picture. Its colors have only
   been checked by eye.
 - **Notices** are at the bottom left, or near the top of a narrow window, away from the warnings.
@@ -269,6 +280,10 @@ do.
   center and scale, as After Effects does, can show a sliver past the artwork: under a thousandth of
   a video pixel in the sample, and a quarter of one on artwork of a million pixels.
 - **A browser that's killed may lose the last minute of edits.**
+- **If the browser's storage is full,** a notice says that your changes couldn't be saved, and they're
+  still shown and exported. Otherwise, outside an edit, the plan on show is the one that's saved.
+- **On a phone that's held sideways,** the stage can fill the window, and a swipe then edits the plan
+  and doesn't scroll, so turn the phone upright.
 - **The largest wide frame's width is rounded down** to a thousandth of a pixel, which can make it
   soft in an exact tie with the tolerance. So artwork of 4000 × 1000 at 1080p needs a tolerance of
   109%, and not 108%. There's no such tie at 100%.
