@@ -109,8 +109,6 @@ pub proof fn kept_subject_is_clear_or_listed(plan: Plan, at: Int, id: Int) {
   if plan.subjects.get(id) is some(subject)
       and depth_in_band(subject.area, tall[at], plan.tall_captions) > 0
       and not track.too_large(plan, :tall).has(id) {
-    prove subject.area.y + subject.area.height <= tall[at].y + tall[at].height
-    prove share_at(plan, tall, id, at) > 0
     prove needs_warning(plan, tall, id)
     prove covered(plan, tall).map(it => it.id).has(id)
   }
