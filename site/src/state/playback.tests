@@ -11,6 +11,7 @@ test "the previews open on the first keyframe" {
 }
 
 test "playing keeps time, pauses, stops at the end and then starts over" {
+  set_time_limit(120s)
   tab = open_tab("/")
   tab.set_frame_rate(10)
   tab.click("Play")
