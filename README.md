@@ -162,7 +162,8 @@ also kept before it, and the last one's after it. A frame is **soft** if it enla
 - **The soft stretches cover every soft frame, and no other.** Each is one whole run, and names its
   softest frame. An enlargement is rounded up to a whole percent.
 - **A move never zooms in further than its tighter end,** so one between two sharp keyframes is
-  sharp. The code stops the zoom there, and it's only tested that the route never runs into that stop.
+  sharp. The code stops the zoom there, and it's only tested that the route never runs into that
+  stop.
 - **Wherever Widen is offered, it makes each keyframe in its stretch sharp.** It changes only their
   framing and "Tall: more room", makes no soft one tighter in either version, and touches no other
   keyframe. A move to a keyframe in another soft stretch may be soft until that one is widened too.
@@ -241,7 +242,8 @@ do.
 - **A keyframe from the button or its key** starts with the sliders that come nearest to the tall
   frame that was showing: first in size, and then from left to right. If several settings give the
   same frame, it gets the least. So the tall frame can jump at an added keyframe, as when one that
-  holds nothing isn't lowered for the band, and there's no warning if it's a cut from its neighbor.
+  holds nothing isn't lowered for the band, and a jump from one frame to the next is a cut, which has
+  no warning.
 - **A keyframe that's made by dragging or drawing** holds the kept subject if its wide frame contains
   all of it, and otherwise nothing. Its sliders start at 0 and 100.
 - **A keyframe that's made before the first or after the last** starts with "Ease in and out" and
@@ -280,8 +282,9 @@ do.
   center and scale, as After Effects does, can show a sliver past the artwork: under a thousandth of
   a video pixel in the sample, and a quarter of one on artwork of a million pixels.
 - **A browser that's killed may lose the last minute of edits.**
-- **If the browser's storage is full,** a notice says that your changes couldn't be saved, and they're
-  still shown and exported. Otherwise, outside an edit, the plan on show is the one that's saved.
+- **If the browser's storage is full,** a notice says that your changes couldn't be saved, and
+  they're still shown and exported. Otherwise, outside an edit, the plan on show is the one that's
+  saved.
 - **On a phone that's held sideways,** the stage can fill the window, and a swipe then edits the plan
   and doesn't scroll, so turn the phone upright.
 - **The largest wide frame's width is rounded down** to a thousandth of a pixel, which can make it
