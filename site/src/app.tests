@@ -1,12 +1,27 @@
 import json
 import test_tabs { BrowserTab, css, open_tab, role, wait }
-import ./helpers { drag, enter, open_saved, rect, timing }
+import ./helpers { drag, enter, exported, open_saved, rect, timing }
 import ./rules/geometry { Artwork }
 import ./rules/plan { Plan }
 import ./rules/shot { Shot }
 import ./rules/timeline { Keyframe, Timeline }
 
 with test_tabs
+
+test "the example in README.md runs as shown, from New to the first exported rows" {
+  tab = open_tab("/")
+  tab.click("New")
+  expect tab.value("Width (px)") == "12000" and tab.value("Height (px)") == "8000"
+  for button in ["Start", "Subjects", "Add", "Tour them all"] { tab.click(button) }
+  expect tab.is_visible("No warnings")
+  files = exported(tab)
+  expect files.map(it => it.lines().size - 1) == [600, 600]
+  expect files[0].lines()[..2] == [
+    "frame,seconds,x,y,width,height,center_x,center_y,scale_percent",
+    "0,0,4008.888,2880.000,3982.224,2240.001,6000.000,4000.000,48.2143",
+  ]
+  expect files[1].lines()[1] == "0,0,5119.998,2435.552,1760.004,3128.896,6000.000,4000.000,61.3635"
+}
 
 test "each tool fits a phone and a small laptop" {
   tab = open_tab("/")

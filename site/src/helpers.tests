@@ -81,6 +81,11 @@ pub fn timing(tab: BrowserTab) -> (List<Int>, Int) {
   (line.keyframes.map(it => it.arrives), line.frame_count)
 }
 
+// Each keyframe's "Tall: more room".
+pub fn rooms(tab: BrowserTab) -> List<Int> {
+  saved_timeline(tab).keyframes.map(it => it.shot.tall_height)
+}
+
 // The wide and the tall version's CSV files.
 pub fn exported(tab: BrowserTab) -> List<Text> {
   for button in ["Export", "Wide as CSV", "Tall, 1080 × 1920", "Tall as CSV", "Close"] {

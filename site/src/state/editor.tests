@@ -1,7 +1,9 @@
 import json
 import random
 import test_tabs { BrowserTab, css, open_tab, role, wait }
-import ../helpers { enter, held_names, open_saved, sample_holds, saved_timeline, shown, tower_plan }
+import ../helpers {
+  enter, held_names, open_saved, rooms, sample_holds, saved_timeline, shown, tower_plan,
+}
 import ../rules/sample
 
 with test_tabs
@@ -109,6 +111,18 @@ test "one hold of a key on a slider is one step of Undo, and each separate press
     tab.click("Undo")
     expect tab.value("Tall: more room") == value
   }
+}
+
+test "holds of a key on two keyframes' sliders are two steps of Undo" {
+  tab = open_tab("/")
+  hold_key(tab, "Tall: more room", "right", 9)
+  tab.click("Keyframe 2")
+  hold_key(tab, "Tall: more room", "right", 4)
+  expect rooms(tab)[..2] == [110, 105]
+  tab.click("Undo")
+  expect rooms(tab)[..2] == [110, 100]
+  tab.click("Undo")
+  expect rooms(tab)[..2] == [100, 100] and tab.is_disabled("Undo")
 }
 
 test "Undo reaches each of the last 5,000 steps" {

@@ -1,5 +1,5 @@
 import test_tabs { css, open_tab, role }
-import ../helpers { drag, enter, outline, shown }
+import ../helpers { drag, enter, held_names, outline, shown }
 
 with test_tabs
 
@@ -15,6 +15,18 @@ test "resizing takes the subjects and framings along, and Undo restores the form
   tab.click("Artwork")
   tab.click("Undo")
   expect tab.value("Width (px)") == "18000"
+}
+
+test "a framing that its subject had pushed out is resized as it was set, and still holds it" {
+  tab = open_tab("/")
+  for button in ["Keyframe 4", "Subjects", role(:button, "Cat")] { tab.click(button) }
+  enter(tab, "Height", "2700")
+  expect shown(tab).0 == "11500 5670 4800 2700"
+  tab.click("Artwork")
+  enter(tab, "Width (px)", "36000")
+  expect shown(tab).0 == "25400 5670 4800 2700" and held_names(tab)[3] == "Cat"
+  tab.click("Subjects")
+  expect outline(tab, ".subject.selected") == "27360 5670 800 2700"
 }
 
 test "a size that's blank or out of range changes nothing" {

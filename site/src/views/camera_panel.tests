@@ -43,6 +43,15 @@ test "choosing one that's in view moves only the tall frame" {
   expect shown(tab) == ("480 0 17040 9585", "11184.217 0 5391.567 9585.008")
 }
 
+test "letting go of a subject resets the tall frame's shift, and leaves the wide frame alone" {
+  tab = open_tab("/")
+  enter(tab, "Tall: left or right", "10")
+  expect shown(tab) == ("200 3600 5600 3150", "1314.063 3600 1771.875 3150")
+  tab.type("Keep in view", "Nothing")
+  expect tab.value("Tall: left or right") == "0"
+  expect shown(tab) == ("200 3600 5600 3150", "2114.063 3600 1771.875 3150")
+}
+
 test "the sliders adjust the tall frame, and are saved" {
   tab = open_tab("/")
   enter(tab, "Tall: more room", "160")

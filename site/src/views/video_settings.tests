@@ -30,6 +30,32 @@ test "the playhead and the keyframes keep their moments at another rate" {
   expect tab.texts(css(".clock")) == ["4.00 s frame 200"] and tab.value("Hold (s)") == "1"
 }
 
+test "a rate at which two keyframes would share a frame is refused, and its field goes back" {
+  tab = open_tab("/")
+  tab.click(settings)
+  tab.type("Frames a second", "60")
+  tab.press("escape")
+  enter(tab, "Hold (s)", "5")
+  before = saved_timeline(tab)
+  expect before.rate == :fps_60 and before.keyframes[0].leaves == 239
+  tab.click(settings)
+  tab.type("Frames a second", "24")
+  expect tab.is_visible("Two keyframes would share a frame. Move them apart first.")
+  expect tab.value("Frames a second") == "fps_60" and saved_timeline(tab) == before
+}
+
+test "a higher rate turns a cut into a very short move, which is too fast" {
+  tab = open_tab("/")
+  enter(tab, "Hold (s)", "5")
+  expect saved_timeline(tab).is_cut(0)
+  tab.click(settings)
+  tab.type("Frames a second", "60")
+  tab.press("escape")
+  expect move_texts(tab)[0] == "0.03 s move · Wide 3975% · Tall 6423%"
+  expect tab.texts(css(".message", showing: "too fast"))
+    == ["Tall: too fast from 3.97 s to 4.00 s Its speed reaches 6423%."]
+}
+
 test "the warnings follow the resolution and the tolerance" {
   tab = open_tab("/")
   tab.click(settings)

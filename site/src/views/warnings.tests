@@ -3,7 +3,7 @@ import test_tabs { BrowserTab, css, open_tab, role, wait }
 import ../drawn { drawn_plan }
 import ../helpers {
   captions, enter, exported_rows, move_texts, open_saved, open_with_tower, panorama, quick_pan,
-  rect, rounded, saved_timeline, set_captions, shown, timing, upright,
+  rect, rooms, rounded, set_captions, shown, timing, upright,
 }
 import ../rules/geometry { Artwork }
 import ../rules/plan { Plan }
@@ -205,6 +205,29 @@ test "Slow down refuses to pass five minutes, and says why" {
   expect timing(tab) == ([0, 60], frames) and tab.is_disabled("Undo")
 }
 
+test "all four kinds of warning are listed in their order, and Export counts them" {
+  tab = open_tab("/")
+  tab.click(css("#video-settings"))
+  tab.type("Resolution", "4K")
+  enter(tab, "Tall: captions (%)", "25")
+  enter(tab, "Fast above (%)", "101")
+  tab.press("escape")
+  expect tab.is_visible("9 warnings")
+  expect tab.texts(css(".message")) == [
+    "Tall: Train is too large to fit It's 5860 × 500, and the largest frame is 5400 × 9600.",
+    covered_text("Lighthouse", 8),
+    covered_text("Whale", 35),
+    "Wide: soft from 10.13 s to 13.87 s The artwork is enlarged to as much as 160%.",
+    "Tall: soft from 0.00 s to 1.43 s The artwork is enlarged to as much as 122%.",
+    "Tall: soft from 3.17 s to 6.00 s The artwork is enlarged to as much as 171%.",
+    "Tall: soft from 10.10 s to 14.27 s The artwork is enlarged to as much as 285%.",
+    "Tall: too fast from 1.00 s to 4.00 s Its speed reaches 105%.",
+    "Tall: too fast from 13.00 s to 17.00 s Its speed reaches 102%.",
+  ]
+  tab.click("Export")
+  expect tab.is_visible("9 warnings left")
+}
+
 // The warnings of subjects that are under the captions.
 fn under_captions(tab: BrowserTab) -> List<Text> {
   tab.texts(css(".message", showing: "under the captions"))
@@ -305,11 +328,6 @@ fn open_at_4k() -> BrowserTab {
 }
 
 const first_widen = css("li.is-tall:nth-child(3) button", text: "Widen")
-
-// Each keyframe's "Tall: more room".
-fn rooms(tab: BrowserTab) -> List<Int> {
-  saved_timeline(tab).keyframes.map(it => it.shot.tall_height)
-}
 
 test "Widen changes no other stretch when a typed width takes a warning off the list" {
   tab = open_at_4k()
