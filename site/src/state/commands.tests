@@ -35,6 +35,15 @@ test "Escape or Undo in the middle of a drag takes back just that drag" {
   expect shown(tab).0 == "100 3600 5600 3150"
 }
 
+test "Undo during a press that has changed nothing takes back the last step" {
+  tab = open_tab("/")
+  enter(tab, "Left", "100")
+  tab.point_at(css("#stage"), 4000.0, 5000.0)
+  tab.pointer_down()
+  tab.press("ctrl+z")
+  expect shown(tab).0 == "200 3600 5600 3150" and tab.is_disabled("Undo")
+}
+
 test "fields, sliders and tabs keep their own keys" {
   tab = open_tab("/")
   tab.press_in("Width", "delete")

@@ -125,6 +125,48 @@ test "holds of a key on two keyframes' sliders are two steps of Undo" {
   expect rooms(tab)[..2] == [100, 100] and tab.is_disabled("Undo")
 }
 
+test "a held key begins another step of Undo if anything else has been saved or begun" {
+  set_time_limit(120s)
+  (between, undone) = each(("nothing", 100), ("change", 102), ("redo", 102), ("press", 102))
+  tab = open_tab("/")
+  hold_key(tab, "Tall: more room", "right", 1)
+  match between {
+    "change" => enter(tab, "Left", "100")
+    "redo" => for button in ["Undo", "Redo"] { tab.click(button) }
+    "press" => tab.click("Keyframe 1")
+    else => {}
+  }
+
+  // The key is down already when the slider gets the focus back.
+  tab.focus("Play")
+  tab.key_down("up")
+  tab.focus("Tall: more room")
+  for _ in 0..3 { tab.key_repeat("up") }
+  tab.key_up("up")
+  expect rooms(tab)[0] == 105
+  tab.click("Undo")
+  expect rooms(tab)[0] == undone
+}
+
+test "a slide that follows a held key is a step of its own" {
+  set_time_limit(120s)
+  tab = open_tab("/")
+  tab.focus("Tall: more room")
+  tab.key_down("right")
+  tab.key_repeat("right")
+  if each(true, false) {
+    tab.click("Tall: more room")
+    tab.key_up("right")
+  } else {
+    tab.key_up("right")
+    tab.type("Tall: more room", "200")
+  }
+
+  expect rooms(tab)[0] > 102
+  tab.click("Undo")
+  expect rooms(tab)[0] == 102
+}
+
 test "Undo reaches each of the last 5,000 steps" {
   set_time_limit(600s)
 
