@@ -2,14 +2,9 @@
 import storage
 import extra/undo
 import widgets/toasts
-import ../rules/camera { Version }
-import ../rules/geometry { Rect }
 import ../rules/plan { Plan }
 import ../rules/sample
-import ../rules/softness { Stretch }
-import ../rules/speed
 import ../rules/timeline { most_seconds }
-import ../rules/track
 
 // What a gesture that's under way would make of the plan. It's shown, but isn't saved yet.
 data Draft { gesture: Int, plan: Plan }
@@ -29,31 +24,10 @@ pub live is_unreadable = @saved.is_unreadable
 pub live can_undo = @history.can_undo()
 pub live can_redo = @history.can_redo()
 
-pub live wide_frames = track.frames(@plan, :wide)
-pub live tall_frames = track.frames(@plan, :tall)
-live wide_soft = @plan.quality.soft_stretches(:wide, @wide_frames)
-live tall_soft = @plan.quality.soft_stretches(:tall, @tall_frames)
-pub live speeds = speed.of_moves(@plan.timeline, @wide_frames, @tall_frames)
-pub live fast_moves = speed.too_fast(@speeds, @plan.speed_limit)
-
 task report_unreadable {
   run while @is_unreadable
 
   toasts.show("The plan that was saved here can't be read, so this is the sample.", kind: :warning)
-}
-
-pub fn soft_stretches(version: Version) -> List<Stretch> {
-  match version {
-    :wide => @wide_soft
-    :tall => @tall_soft
-  }
-}
-
-pub fn rect_at(version: Version, frame: Int) -> Rect {
-  match version {
-    :wide => @wide_frames[frame]
-    :tall => @tall_frames[frame]
-  }
 }
 
 // Makes a change as one step of Undo. Any gesture is dropped, since it began from the older plan.

@@ -5,6 +5,7 @@ import ../rules/grip { Grip }
 import ../rules/sketch { Stroke }
 import ../rules/subjects
 import ./editor
+import ./frames
 import ./playback
 
 pub table Tool | label: Str | hint: Str {
@@ -32,7 +33,7 @@ pub live selected: Int? = if @chosen_id is some(id) and editor.plan.subjects.has
 // The rectangle that has handles.
 pub live target: Rect? = match @tool {
   :artwork => none
-  :camera => editor.rect_at(:wide, playback.frame)
+  :camera => frames.rect_at(:wide, playback.frame)
   :subjects => if @selected is some(id) { editor.plan.subjects.get(id)?.area } else { none }
 }
 

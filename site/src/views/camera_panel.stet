@@ -6,6 +6,7 @@ import ../rules/move { Pace, PullBack }
 import ../rules/shot { Shot }
 import ../rules/timeline { Keyframe }
 import ../state/editor
+import ../state/frames
 import ../state/playback
 import ../state/pushing
 import ../state/tools
@@ -85,7 +86,7 @@ view KeyframeForm(index: Int, keyframe: Keyframe) {
 
 view MoveSpeed(index: Int) {
   <p class="move-speed">
-    if editor.speeds[index] is some(speeds) {
+    if frames.speeds[index] is some(speeds) {
       "{@line.rate.time_text(@line.move_length(index))} move · "
       <b class="is-wide">"Wide"</b>" {speeds.wide}% · "
       <b class="is-tall">"Tall"</b>" {speeds.tall}%"

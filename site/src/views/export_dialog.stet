@@ -6,7 +6,7 @@ import widgets/toasts
 import ../rules/camera { Version }
 import ../rules/exports
 import ../state/editor
-import ./warnings
+import ../state/warnings
 
 fn download(name: Str, content_type: Str, text: Str) {
   Files.download(Files.from_bytes(name, content_type, text))

@@ -5,6 +5,7 @@ import ../rules/timeline { Keyframe }
 import ../state/editor
 import ../state/playback
 import ../state/pushing
+import ../state/warnings
 import ./typing
 import ./zoom_graph { ZoomGraph }
 
@@ -94,7 +95,7 @@ pub view Lanes() {
       }
     </div>
     <div class="keyframes">
-      for fast in editor.fast_moves { <FastMark index={fast.index}/> }
+      for fast in warnings.fast_moves { <FastMark index={fast.index}/> }
       for index, keyframe in @line.keyframes key index {
         <Marker index={index} keyframe={keyframe}/>
       }

@@ -2,6 +2,7 @@
 import ../rules/camera { Version }
 import ../rules/geometry { Point, Rect, in_pixels }
 import ../state/editor
+import ../state/frames
 import ../state/playback
 import ../state/tools
 
@@ -30,12 +31,12 @@ pub view SubjectOutlines() {
 // Both frames at the playhead, with every keyframe's framing and the way between them.
 pub view CameraOutlines() {
   live bounds = editor.plan.artwork.bounds()
-  live route = trail(editor.wide_frames)
+  live route = trail(frames.wide)
 
   <mask id="out-of-frame">
     <Outline area={@bounds} fill="white"/>
     for version in Version.all {
-      <Outline area={editor.rect_at(version, playback.frame)} fill="black"/>
+      <Outline area={frames.rect_at(version, playback.frame)} fill="black"/>
     }
   </mask>
   <Outline class="shade" area={@bounds} mask="url(#out-of-frame)"/>
@@ -46,8 +47,8 @@ pub view CameraOutlines() {
   }
   <path class="line trail-edge" d={@route}/>
   <path class="line trail" d={@route}/>
-  <Outline class="line frame is-tall" area={editor.rect_at(:tall, playback.frame)}/>
-  <Outline class="line frame is-wide" area={editor.rect_at(:wide, playback.frame)}/>
+  <Outline class="line frame is-tall" area={frames.rect_at(:tall, playback.frame)}/>
+  <Outline class="line frame is-wide" area={frames.rect_at(:wide, playback.frame)}/>
 }
 
 // A line of no length is drawn as just its caps, which keep their size on the screen.
@@ -61,8 +62,8 @@ fn dots(points: [Point]) -> Text {
 }
 
 // The dots are evenly spaced in time, so they spread out where the camera is fast.
-fn trail(frames: [Rect]) -> Text {
-  dots(frames.chunks(frames.size.ceil_div(most_trail_dots)).map(chunk => chunk[0].center()))
+fn trail(rects: [Rect]) -> Text {
+  dots(rects.chunks(rects.size.ceil_div(most_trail_dots)).map(chunk => chunk[0].center()))
 }
 
 // Names are HTML, so that they keep their size however the stage is magnified.

@@ -3,6 +3,7 @@ import ../rules/band
 import ../rules/camera { Version }
 import ../rules/geometry { in_pixels, whole_pixels }
 import ../state/editor
+import ../state/frames
 import ../state/picture
 import ../state/playback
 import ./overlay { Outline }
@@ -15,7 +16,7 @@ pub view Previews() {
 }
 
 view Preview(version: Version) {
-  live frame = editor.rect_at(version, playback.frame)
+  live frame = frames.rect_at(version, playback.frame)
   live quality = editor.plan.quality
   live band_percent = editor.plan.band_percent(version)
 

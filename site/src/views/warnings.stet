@@ -7,37 +7,37 @@ import ../rules/pacing
 import ../rules/softness { Stretch }
 import ../rules/speed { FastMove }
 import ../rules/timeline { most_seconds }
-import ../rules/track
 import ../state/editor
+import ../state/frames
 import ../state/playback
+import ../state/warnings
 import ./pressing
-
-live oversized =
-  Version.all.flat_map(version => track.too_large(editor.plan, version).map(id => (version, id)))
-
-live covered = covering.covered(editor.plan, editor.tall_frames)
-live soft = Version.all.flat_map(version => editor.soft_stretches(version).map(it => (version, it)))
-pub live count = @oversized.size + @covered.size + @soft.size + editor.fast_moves.size
 
 pub view Warnings() {
   <header class="panel-heading">
     <h2 aria-live="polite">
-      if @count == 0 { "No warnings" } else { {@count.with_noun("warning", "warnings")} }
+      if warnings.count == 0 {
+        "No warnings"
+      } else {
+        {warnings.count.with_noun("warning", "warnings")}
+      }
     </h2>
   </header>
-  if @count == 0 {
+  if warnings.count == 0 {
     <p class="all-clear">
       <Icon name={icons.circle_check}/>
       "No frame is enlarged past {editor.plan.quality.tolerance}%, and every held subject fits."
     </p>
   }
   <ul tabindex="-1" on.mount={pressing.click_only_what_was_pressed(element)}>
-    for (version, id) in @oversized key (version, id) { <TooLarge version={version} id={id}/> }
-    for found in @covered key found.id { <UnderCaptions found={found}/> }
-    for (version, stretch) in @soft key (version, stretch.first, stretch.last) {
+    for (version, id) in warnings.too_large key (version, id) {
+      <TooLarge version={version} id={id}/>
+    }
+    for found in warnings.covered key found.id { <UnderCaptions found={found}/> }
+    for (version, stretch) in warnings.soft key (version, stretch.first, stretch.last) {
       <Soft version={version} stretch={stretch}/>
     }
-    for fast in editor.fast_moves key editor.plan.timeline.move_ends(fast.index) {
+    for fast in warnings.fast_moves key editor.plan.timeline.move_ends(fast.index) {
       <TooFast fast={fast}/>
     }
   </ul>
@@ -70,7 +70,7 @@ view UnderCaptions(found: Covered) {
 view Soft(version: Version, stretch: Stretch) {
   live rate = editor.plan.timeline.rate
   live percent =
-    editor.plan.quality.resolution.enlargement(version, editor.rect_at(version, stretch.worst))
+    editor.plan.quality.resolution.enlargement(version, frames.rect_at(version, stretch.worst))
 
   <li class="is-{version.name}">
     <button class="plain message" on.click={playback.seek(stretch.worst)}>

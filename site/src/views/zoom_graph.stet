@@ -3,25 +3,27 @@
 import ../rules/camera { Version }
 import ../rules/geometry { Rect, in_pixels }
 import ../state/editor
+import ../state/frames
+import ../state/warnings
 
 const most_samples = 400
 
 // `level` is the logarithm of the enlargement.
 data Sample { frame: Int, level: F64 }
 
-live wide = samples(:wide, editor.wide_frames)
-live tall = samples(:tall, editor.tall_frames)
+live wide = samples(:wide, frames.wide)
+live tall = samples(:tall, frames.tall)
 live limit = (F64(editor.plan.quality.tolerance) / 100.0).ln()
 live levels = (@wide + @tall).map(it => it.level)
 live lowest = min(@levels.min() else @limit, @limit - 0.5)
 live highest = max(@levels.max() else @limit, @limit + (@limit - @lowest) / 3.0)
 
-fn samples(version: Version, frames: [Rect]) -> List<Sample> {
-  step = frames.size.ceil_div(most_samples)
+fn samples(version: Version, rects: [Rect]) -> List<Sample> {
+  step = rects.size.ceil_div(most_samples)
   output = F64(editor.plan.quality.resolution.width(version))
-  List.filled_by(frames.size.ceil_div(step), i => Sample {
+  List.filled_by(rects.size.ceil_div(step), i => Sample {
     frame: i * step,
-    level: (output / in_pixels(frames[i * step].width)).ln(),
+    level: (output / in_pixels(rects[i * step].width)).ln(),
   })
 }
 
@@ -42,10 +44,8 @@ pub view ZoomGraph() {
       role="img"
       aria-label="Zoom over time"
     >
-      for version in Version.all {
-        for stretch in editor.soft_stretches(version) key stretch.first {
-          <rect x={stretch.first} width={stretch.last - stretch.first + 1} height="100"/>
-        }
+      for (version, stretch) in warnings.soft key (version, stretch.first) {
+        <rect x={stretch.first} width={stretch.last - stretch.first + 1} height="100"/>
       }
       <line x2={@width} y1={y_of(@limit)} y2={y_of(@limit)}/>
       <polyline class="is-tall" points={points(@tall)}/>
