@@ -4,7 +4,6 @@ import extra/undo
 import widgets/toasts
 import ../rules/plan { Plan }
 import ../rules/sample
-import ../rules/timeline { most_seconds }
 
 // What a gesture that's under way would make of the plan. It's shown, but isn't saved yet.
 data Draft { gesture: Int, plan: Plan }
@@ -41,12 +40,6 @@ pub fn change(make: fn(edit Plan)) {
 fn save(made: Plan) {
   @saved.set(made)
   @saved_by = none
-}
-
-// Says why a new timeline couldn't be made from this one.
-pub fn report_refusal(usual_reason: Str) {
-  too_long = "This video is longer than {most_seconds} seconds. Shorten it first."
-  toasts.show(if @plan.timeline.is_too_long() { too_long } else { usual_reason }, kind: :warning)
 }
 
 // Returns a number for the gesture, which stops working once anything interrupts it.

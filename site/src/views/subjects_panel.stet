@@ -1,9 +1,9 @@
 import icons { Icon }
-import widgets/toasts
 import ../rules/geometry { Rect }
 import ../rules/subjects
 import ../state/editor
 import ../state/playback
+import ../state/retiming
 import ../state/tools
 import ./number_fields { LengthField }
 
@@ -14,21 +14,11 @@ fn add_subject() {
   tools.select(id)
 }
 
-fn tour_all() {
-  toured = subjects.tour(editor.plan)
-    else return editor.report_refusal("There are too many subjects for one video.")
-
-  editor.change(it => it.timeline = toured)
-  toasts.show("The tour has replaced the keyframes. Undo brings them back.")
-  tools.pick(:camera)
-  playback.seek(0)
-}
-
 pub view SubjectsPanel() {
   <header class="panel-heading">
     <h2>{editor.plan.subjects.size.with_noun("subject", "subjects")}</h2>
     <button class="ghost small" on.click={add_subject()}><Icon name={icons.plus}/>"Add"</button>
-    <button class="small" disabled={editor.plan.subjects.is_empty()} on.click={tour_all()}>
+    <button class="small" disabled={editor.plan.subjects.is_empty()} on.click={retiming.tour_all()}>
       <Icon name={icons.route}/>"Tour them all"
     </button>
   </header>

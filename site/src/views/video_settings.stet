@@ -1,54 +1,13 @@
 import icons { Icon }
 import widgets/menus
-import widgets/toasts
-import ../rules/pacing
 import ../rules/rate { Rate }
 import ../rules/softness { Resolution }
-import ../rules/timeline { longest_video, most_seconds }
 import ../state/editor
-import ../state/playback
+import ../state/retiming
 import ./number_fields { TimeField }
 
 live line = editor.plan.timeline
 live quality = editor.plan.quality
-
-fn set_length(frame_count: Int) {
-  if not (1 <= frame_count <= longest_video(@line.rate)) {
-    return toasts.show("A video can last from one frame to {most_seconds} seconds.", kind: :warning)
-  }
-
-  changed = @line.with_length(frame_count) else return toasts.show(
-    "That would cut off a keyframe. Move or delete it first.",
-    kind: :warning,
-  )
-
-  editor.change(it => it.timeline = changed)
-}
-
-fn set_rate(chosen: Rate) {
-  changed = @line.with_rate(chosen)
-    else return editor.report_refusal("Two keyframes would share a frame. Move them apart first.")
-
-  moment = @line.rate.seconds(playback.frame)
-  editor.change(it => it.timeline = changed)
-  playback.seek(chosen.frames(moment))
-}
-
-fn fit(seconds: F64) {
-  fitted = pacing.fit(@line, @line.rate.frames(seconds)) catch misfit {
-    reason: Text = match misfit {
-      :only_cuts => "Fit needs a move that isn't a cut, and this plan has none."
-      :too_long => "A video can last up to {most_seconds} seconds."
-      :too_short(shortest) => "That's too short for the holds and moves. The shortest is {@line.rate.time_text(shortest)}."
-    }
-
-    return toasts.show(reason, kind: :warning)
-  }
-
-  editor.change(it => it.timeline = fitted)
-}
-
-fn even_out() { editor.change(it => it.timeline = pacing.even_out(it)) }
 
 pub view VideoSettings() {
   <menus.Popover id="video-settings" class="ghost small" popup_label="Video settings">
@@ -62,11 +21,11 @@ pub view VideoSettings() {
           label="Length (s)"
           frames={@line.frame_count}
           rate={@line.rate}
-          on.enter={set_length(value)}
+          on.enter={retiming.set_length(value)}
         />
         <label>
           "Frames a second"
-          <select value={@line.rate} on.change={set_rate(value)}>
+          <select value={@line.rate} on.change={retiming.set_rate(value)}>
             for choice in Rate.all { <option value={choice.name}>{choice.label}</option> }
           </select>
         </label>
@@ -121,10 +80,14 @@ pub view VideoSettings() {
 view SharingForm() {
   var seconds: F64? = @line.rate.seconds(@line.frame_count).round_to(2)
 
-  <form class="fields" on.submit={fit(@seconds else return)}>
+  <form class="fields" on.submit={retiming.fit(@seconds else return)}>
     <label>"Fit to (s)"<input inputmode="decimal" required value={edit @seconds}/></label>
     <button data-tip="Stretch or squeeze the moves to fill this time">"Fit"</button>
-    <button type="button" data-tip="Give the faster moves more of the time" on.click={even_out()}>
+    <button
+      type="button"
+      data-tip="Give the faster moves more of the time"
+      on.click={retiming.even_out()}
+    >
       "Even out"
     </button>
   </form>

@@ -3,13 +3,12 @@ import icons { Icon }
 import ../rules/camera { Version }
 import ../rules/covering { Covered }
 import ../rules/framing
-import ../rules/pacing
 import ../rules/softness { Stretch }
 import ../rules/speed { FastMove }
-import ../rules/timeline { most_seconds }
 import ../state/editor
 import ../state/frames
 import ../state/playback
+import ../state/retiming
 import ../state/warnings
 import ./pressing
 
@@ -105,20 +104,9 @@ view TooFast(fast: FastMove) {
     <button
       class="small"
       data-tip="Lengthen this move just enough, and shift all that's later"
-      on.click={slow_down(fast.index)}
+      on.click={retiming.slow_down(fast.index)}
     >
       "Slow down"
     </button>
   </li>
-}
-
-fn slow_down(index: Int) {
-  var slowed = copy editor.plan
-  if pacing.slow_down(edit slowed, index) {
-    editor.change(it => it = copy slowed)
-  } else {
-    editor.report_refusal(
-      "Slowing this move enough would take the video past {most_seconds} seconds."
-    )
-  }
 }
