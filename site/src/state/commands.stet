@@ -27,8 +27,8 @@ pub live all = Action.all.map(id => shortcuts.Command { id, label: id.label, key
 var listener = shortcuts.Listener()
 
 pub fn press(event: KeyEvent) {
-  // With no drag to cancel, Escape is left for whatever is open.
-  var usable = @all.filter(command => command.id != :cancel or editor.has_draft)
+  // With no unsaved change to take back, Escape is left for whatever is open.
+  var usable = @all.filter(command => command.id != :cancel or editor.has_unsaved_change)
 
   // A Mac's Delete key is Backspace to the browser.
   usable.push(shortcuts.Command { id: Action.delete, label: "Delete", keys: "backspace" })
@@ -41,8 +41,8 @@ pub fn keep_arrows(event: KeyEvent) {
 }
 
 fn run(id: Action) {
-  // In the middle of a drag, Undo should take back only the drag.
-  was_dragging = editor.has_draft
+  // Any shortcut takes back a drag. If that had changed something, Undo goes no further.
+  had_unsaved_change = editor.has_unsaved_change
   editor.cancel()
   match id {
     :play => playback.toggle()
@@ -53,7 +53,7 @@ fn run(id: Action) {
     :add => tools.add_keyframe()
     :delete => tools.delete()
     :cancel => {}
-    :undo => if not was_dragging { editor.step_back() }
+    :undo => if not had_unsaved_change { editor.step_back() }
     :redo => editor.step_forward()
     :look_left => magnifier.step(right: -1.0)
     :look_right => magnifier.step(right: 1.0)

@@ -1,12 +1,18 @@
-// The plan that's open, and what's worked out from it.
+// The plan that's open, what makes a step of Undo, and when it's saved.
+//
+// Every edit ends in `take_step`, which saves it at once. A step is one of these:
+// - A `change`, such as an entry in a field.
+// - A gesture, such as a drag, from `begin` to `finish`. Until then it's a draft, which is shown
+//   but isn't saved. Any other edit drops the draft, since that began from the older plan.
+// - One hold of a key on a slider. Each repeat is a gesture that joins the step of the one before.
 import storage
 import extra/undo
 import widgets/toasts
 import ../rules/plan { Plan }
 import ../rules/sample
 
-// What a gesture that's under way would make of the plan. It's shown, but isn't saved yet.
-data Draft { gesture: Int, plan: Plan }
+// `can_join` says that the latest step was made by the gesture just before this one.
+data Draft { gesture: Int, plan: Plan, can_join: Bool }
 
 live saved = storage.slot("plan", sample.harbor(), on.outside_change: forget_history())
 
@@ -14,11 +20,14 @@ var history = undo.History<Plan>.new(max_steps: 5000)
 var draft: Draft? = none
 var gestures_begun = 0
 
-// The gesture that made the saved plan and the latest step of Undo, if one did.
-var saved_by: Int? = none
+// A gesture leaves its step open for a repeat to join, until anything else is begun or saved.
+var is_step_open = false
 
 pub live plan = @draft?.plan else @saved.value
-pub live has_draft = @plan != @saved.value
+
+// This is false during a gesture that hasn't changed anything.
+pub live has_unsaved_change = @plan != @saved.value
+
 pub live is_unreadable = @saved.is_unreadable
 pub live can_undo = @history.can_undo()
 pub live can_redo = @history.can_redo()
@@ -29,23 +38,35 @@ task report_unreadable {
   toasts.show("The plan that was saved here can't be read, so this is the sample.", kind: :warning)
 }
 
-// Makes a change as one step of Undo. Any gesture is dropped, since it began from the older plan.
-pub fn change(make: fn(edit Plan)) {
-  cancel()
-  var changed = copy @saved.value
-  @history.change(edit changed, make)
-  if changed != @saved.value { save(changed) }
+// An edit that leaves the plan as it was makes no step, and returns false.
+fn take_step(made: Plan, joins_latest: Bool = false) -> Bool {
+  if made == @saved.value { return false }
+  if not joins_latest { @history.record(@saved.value) }
+  save(made)
+  true
 }
 
 fn save(made: Plan) {
   @saved.set(made)
-  @saved_by = none
+  @is_step_open = false
+}
+
+fn edited(make: fn(edit Plan)) -> Plan {
+  var changed = copy @saved.value
+  make(edit changed)
+  changed
+}
+
+pub fn change(make: fn(edit Plan)) {
+  cancel()
+  _ = take_step(edited(make))
 }
 
 // Returns a number for the gesture, which stops working once anything interrupts it.
 pub fn begin() -> Int {
   @gestures_begun += 1
-  @draft = Draft { gesture: @gestures_begun, plan: @saved.value }
+  @draft = Draft { gesture: @gestures_begun, plan: @saved.value, can_join: @is_step_open }
+  @is_step_open = false
   @gestures_begun
 }
 
@@ -54,20 +75,14 @@ pub fn is_under_way(gesture: Int) -> Bool { @draft?.gesture == gesture }
 // Each preview starts again from the saved plan, so dragging back undoes what dragging out did.
 pub fn preview(gesture: Int, make: fn(edit Plan)) {
   if not is_under_way(gesture) { return }
-  var changed = @saved.value
-  make(edit changed)
-  @draft = Draft { gesture, plan: changed }
+  changed = edited(make)
+  if edit @draft is some(draft) { draft.plan = changed }
 }
 
-// A held key makes a gesture each time it repeats. Each is saved, but they share one step of Undo.
-pub fn finish(gesture: Int, is_repeat: Bool = false) {
+pub fn finish(gesture: Int, is_key_repeat: Bool = false) {
   if not is_under_way(gesture) { return }
-  finished = @plan
-  cancel()
-  if finished == @saved.value { return }
-  if not (is_repeat and @saved_by == gesture - 1) { @history.record(@saved.value) }
-  save(finished)
-  @saved_by = gesture
+  finished = @draft.take() else panic("a gesture is under way")
+  @is_step_open = take_step(finished.plan, joins_latest: is_key_repeat and finished.can_join)
 }
 
 pub fn cancel() { @draft = none }
@@ -88,5 +103,5 @@ pub fn step_forward() {
 fn forget_history() {
   cancel()
   @history.clear()
-  @saved_by = none
+  @is_step_open = false
 }

@@ -5,6 +5,7 @@ import ../rules/timeline { Keyframe }
 import ../state/commands
 import ../state/editor
 import ../state/playback
+import ./held_key
 import ./typing
 
 var gesture = 0
@@ -17,8 +18,6 @@ task finish_when_left {
 }
 
 pub view TallSliders(keyframe: Keyframe) {
-  var is_key_repeating = false
-
   // The previews follow the slider, but the whole slide is one step of Undo.
   fn slide(shot: Shot) {
     playback.pause()
@@ -28,14 +27,12 @@ pub view TallSliders(keyframe: Keyframe) {
 
   <div
     class="fields"
-    on.mount={typing.enter_before_press_on(element)}
-    on.keydown={
-      commands.keep_arrows(event)
-      @is_key_repeating = event.repeat
+    on.mount={
+      typing.enter_before_press_on(element)
+      held_key.watch(element)
     }
-    on.keyup={@is_key_repeating = false}
-    on.pointerdown={@is_key_repeating = false}
-    on.change={editor.finish(@gesture, is_repeat: @is_key_repeating)}
+    on.keydown={commands.keep_arrows(event)}
+    on.change={editor.finish(@gesture, is_key_repeat: held_key.is_repeating)}
     on.pointercancel={editor.cancel()}
   >
     <label>
