@@ -79,6 +79,16 @@ pub fn Plan.is_sharp(self, shot: Shot, version: Version) -> Bool {
   not @quality.is_soft(version, @frame_of(shot, version))
 }
 
+// So a shot has the same frames in both plans, and they're as sharp.
+pub spec fn has_same_setting(plan: Plan, other: Plan) -> Bool {
+  plan.artwork == other.artwork
+    and identical(plan.subjects, other.subjects)
+    and plan.quality == other.quality
+    and plan.tall_captions == other.tall_captions
+    and plan.timeline.rate == other.timeline.rate
+    and plan.timeline.frame_count == other.timeline.frame_count
+}
+
 // Adds or replaces a subject. An area that's over an edge is slid back in.
 pub fn Plan.set_subject(edit self, id: Int, name: Str, area: Rect) {
   @subjects[id] = Subject { name, area: @artwork.place(area) }

@@ -1,9 +1,11 @@
 import ../helpers { gull, plan_of, rect }
+import ./close_ups
 import ./framing
 import ./pacing
 import ./rate { Rate }
 import ./subjects
 import ./track
+import ./widening
 
 // A rectangle in hundredths of the artwork, which may be empty, inside out or far over the edge.
 data Rough { x: i8, y: i8, width: i8, height: i8 }
@@ -51,7 +53,7 @@ fn apply(edit made: Plan, change: Edit) {
       keyframe = before.timeline.keyframes[Int(index) % keyframes]
       made.timeline.set_shot_at(
         keyframe.arrives,
-        framing.holding(before, keyframe.shot, Int(id % 3)),
+        close_ups.holding(before, keyframe.shot, Int(id % 3)),
       )
     }
     :hold_until(index, leaves) => made.timeline.hold_until(Int(index) % keyframes, leaves)
@@ -66,7 +68,7 @@ fn apply(edit made: Plan, change: Edit) {
     :even_out => made.timeline = pacing.even_out(before)
     :widen(version) => {
       soft = before.quality.soft_stretches(version, track.frames(before, version))
-      framing.sharpen(edit made, version, soft.first() else return)
+      widening.widen(edit made, version, soft.first() else return)
     }
   }
 }
@@ -91,7 +93,7 @@ const pulled = Shot { framing: rect(0, 0, 1600, 900), subject: gull }
 
 test "a frame that a subject has pulled stays there when the subject is let go, or deleted" {
   var made = plan_of([pulled])
-  expect framing.holding(made, pulled, none) == Shot { framing: rect(800, 1400, 1600, 900) }
+  expect close_ups.holding(made, pulled, none) == Shot { framing: rect(800, 1400, 1600, 900) }
   made.remove_subject(gull)
   expect made.timeline.shot_at(0) == Shot { framing: rect(800, 1400, 1600, 900) }
 }

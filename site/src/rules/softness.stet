@@ -37,6 +37,11 @@ pub fn Quality.sharp_width(self, version: Version) -> Int {
   (@resolution.width(version) * per_pixel * 100).ceil_div(@tolerance)
 }
 
+// The least scale at which a frame isn't soft.
+pub fn Quality.sharp_scale(self, version: Version) -> Int {
+  @sharp_width(version).ceil_div(version.across)
+}
+
 pub fn Quality.is_soft(self, version: Version, frame: Rect) -> Bool {
   claim result == (frame.width * @tolerance < @resolution.width(version) * 1000 * 100)
 

@@ -1,5 +1,5 @@
 // Marking subjects, and sending the camera to them.
-import ./framing
+import ./close_ups
 import ./geometry { Point, Rect }
 import ./plan { Plan }
 import ./shot { Shot }
@@ -51,7 +51,7 @@ pub fn visit(edit plan: Plan, id: Int, frame: Int) {
   area = plan.subjects.get(id)?.area else return
   existing = plan.timeline.shot_at(frame)
   held = Shot { ..(existing else Shot { framing: area }), subject: id }
-  shot = framing.close_up(plan, held, area)
+  shot = close_ups.close_up(plan, held, area)
   plan.timeline.set_shot_at(frame, shot)
 
   if existing is none and plan.timeline.index_at(frame) is some(index) {
@@ -66,10 +66,10 @@ pub fn visit(edit plan: Plan, id: Int, frame: Int) {
 // and the result is none if that makes it too long.
 pub fn tour(plan: Plan) -> Timeline? {
   var shots = plan.subjects.map((id, it) => {
-    framing.close_up(plan, Shot { framing: it.area, subject: id }, it.area)
+    close_ups.close_up(plan, Shot { framing: it.area, subject: id }, it.area)
   })
 
-  shots.push(framing.with_sharp_tall(plan, Shot { framing: plan.camera(:wide).overview() }))
+  shots.push(close_ups.with_sharp_tall(plan, Shot { framing: plan.camera(:wide).overview() }))
 
   beats = shots.size * 3 - 2
   count = max(plan.timeline.frame_count, plan.timeline.rate.frames(F64(beats)))

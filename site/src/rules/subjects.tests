@@ -87,7 +87,7 @@ test "a close-up is the same whether it comes from a tour, a visit or Keep in vi
   end = made.timeline.keyframes[1].shot
   expect visited.timeline.shot_at(10) == Shot { ..toured, pace: end.pace, pull_back: end.pull_back }
 
-  (kept, wide) = (framing.holding(made, start, 1), made.frame_of(start, :wide))
+  (kept, wide) = (close_ups.holding(made, start, 1), made.frame_of(start, :wide))
   if wide.contains(area) {
     expect kept == Shot { ..start, framing: wide, subject: 1, tall_shift: 0 }
   } else {

@@ -1,5 +1,6 @@
 // The settings of the keyframe that's under the playhead.
 import icons { Icon }
+import ../rules/close_ups
 import ../rules/framing
 import ../rules/geometry { Rect }
 import ../rules/move { Pace, PullBack }
@@ -68,7 +69,7 @@ view KeyframeForm(index: Int, keyframe: Keyframe) {
       "Keep in view"
       <select
         value={keyframe.shot.subject}
-        on.change={set_shot(keyframe, framing.holding(editor.plan, keyframe.shot, value))}
+        on.change={set_shot(keyframe, close_ups.holding(editor.plan, keyframe.shot, value))}
       >
         <option value="">"Nothing"</option>
         for id, subject in editor.plan.subjects key id {

@@ -2,9 +2,9 @@ import browser
 import icons { Icon }
 import ../rules/camera { Version }
 import ../rules/covering { Covered }
-import ../rules/framing
 import ../rules/softness { Stretch }
 import ../rules/speed { FastMove }
+import ../rules/widening
 import ../state/editor
 import ../state/frames
 import ../state/playback
@@ -77,11 +77,11 @@ view Soft(version: Version, stretch: Stretch) {
       "soft from {@rate.time_text(stretch.first)} to {@rate.time_text(stretch.last)} "
       <small>"The artwork is enlarged to as much as {@percent}%."</small>
     </button>
-    if framing.can_be_sharp(editor.plan, version) {
+    if widening.can_be_sharp(editor.plan, version) {
       <button
         class="small"
         data-tip="Widen these keyframes just enough to be sharp"
-        on.click={editor.change(it => framing.sharpen(edit it, version, stretch))}
+        on.click={editor.change(it => widening.widen(edit it, version, stretch))}
       >
         "Widen"
       </button>
