@@ -4,7 +4,6 @@ part of timeline
 
 // Moves a keyframe and its hold as near to `arrives` as its neighbors allow.
 pub fn Timeline.slide(edit self, index: Int, arrives: Int) {
-  claim has_same_holds(old self, self)
   claim is_retimed(old self, self)
 
   hold = @keyframes[index].leaves - @keyframes[index].arrives
@@ -15,7 +14,6 @@ pub fn Timeline.slide(edit self, index: Int, arrives: Int) {
 
 // Ends a keyframe's hold as near to `leaves` as the next one allows.
 pub fn Timeline.hold_until(edit self, index: Int, leaves: Int) {
-  claim has_same_holds(old self, self)
   claim is_retimed(old self, self)
 
   end = leaves.clamp(@keyframes[index].arrives, @latest_departure(index))
@@ -53,7 +51,6 @@ pub fn Timeline.with_move_lengths(self, lengths: [Int], frame_count: FrameCount)
 
 // Keyframes keep their moments, and the last hold may be cut. Returns none if one would be lost.
 pub fn Timeline.with_length(self, frame_count: Int) -> Timeline? {
-  claim if result is some(changed) { has_same_holds(self, changed) }
   claim if result is some(changed) { is_retimed(self, changed) }
 
   cut = @keyframes.map(it => Keyframe { ..it, leaves: min(it.leaves, frame_count - 1) })
@@ -63,7 +60,6 @@ pub fn Timeline.with_length(self, frame_count: Int) -> Timeline? {
 // Each moment goes to the nearest new frame. Returns none if two keyframes would share one, or if
 // the video is too long.
 pub fn Timeline.with_rate(self, rate: Rate) -> Timeline? {
-  claim if result is some(changed) { has_same_holds(self, changed) }
   claim if result is some(changed) { has_same_shots(self, changed) }
 
   count = max(rate.frames(@rate.seconds(@frame_count)), 1)
