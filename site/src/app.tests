@@ -1,6 +1,6 @@
 import json
 import test_tabs { BrowserTab, css, open_tab, role, wait }
-import ./helpers { drag, enter, exported, open_saved, rect, timing }
+import ./helpers { drag, enter, exported, open_saved, rect, settings, timing, type_in }
 import ./rules/geometry { Artwork }
 import ./rules/plan { Plan }
 import ./rules/shot { Shot }
@@ -38,7 +38,7 @@ test "the pacing controls fit a phone, and pushing doesn't move the timeline" {
   tab = open_tab("/")
   tab.resize(360, 740)
   height = tab.bounding_box(css(".time-area")).height
-  tab.click(css("#video-settings"))
+  tab.click(settings)
   enter(tab, "Fit to (s)", "7.83")
   for control in ["Push later keyframes", "Fast above (%)", "Fit to (s)", "Fit", "Even out"] {
     box = tab.bounding_box(control)
@@ -58,7 +58,7 @@ test "the pacing controls fit a phone, and pushing doesn't move the timeline" {
 test "the field for captions fits a phone" {
   tab = open_tab("/")
   tab.resize(390, 740)
-  tab.click(css("#video-settings"))
+  tab.click(settings)
   box = tab.bounding_box("Tall: captions (%)")
   expect box.x >= 0.0 and box.x + box.width <= 390.0
   expect box.y >= 0.0 and box.y + box.height <= 740.0
@@ -140,7 +140,7 @@ test "whatever is pressed after typing, the plan is the same as if Enter had com
 }
 
 // What's saved and shown after typing in one of the sample's fields and then clicking something.
-fn after_typing(
+fn outcome_of_click(
   tab: BrowserTab,
   field: Str,
   text: Str,
@@ -149,8 +149,7 @@ fn after_typing(
 ) -> List<Text> {
   tab.store(:local, "plan", none)
   tab.reload()
-  if not tab.is_visible(field) { tab.click(css("#video-settings")) }
-  tab.type(field, text)
+  type_in(tab, field, text)
   if has_enter { tab.press("enter") }
   tab.click(target)
   saved = tab.stored(:local, "plan") else "nothing"
@@ -168,9 +167,9 @@ fn expect_entry_before(targets: [Text]) {
 
   tab = open_tab("/")
   for target in targets {
-    entered = after_typing(tab, field, text, true, target)
+    entered = outcome_of_click(tab, field, text, true, target)
     expect entered[0] != "nothing"
-    expect (target, after_typing(tab, field, text, false, target)) == (target, entered)
+    expect (target, outcome_of_click(tab, field, text, false, target)) == (target, entered)
   }
 }
 
@@ -178,7 +177,7 @@ test "no part of the page acts on a click before what's been typed is entered" {
   set_time_limit(240s)
   expect_entry_before([
     css("h1"), "New", "File", "Watch", "Subjects", css(".preview.is-tall"), "Delete", "Play",
-    "Next keyframe", "Push later keyframes", css("#video-settings"),
+    "Next keyframe", "Push later keyframes", settings,
   ])
 }
 
@@ -200,7 +199,7 @@ test "the tightest frames, at opposite corners of the largest artwork, can be pa
   tab = open_saved(json.encode(Plan(Artwork { width: 1_000_000, height: 1_000_000 }, line)))
   tab.click(css("li:last-child button", text: "Slow down"))
   expect tab.is_visible("Slowing this move enough would take the video past 300 seconds.")
-  tab.click(css("#video-settings"))
+  tab.click(settings)
   enter(tab, "Fit to (s)", "300")
   tab.click("Even out")
   (arrivals, frame_count) = timing(tab)

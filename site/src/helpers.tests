@@ -60,6 +60,9 @@ pub fn tower_plan() -> Plan {
   made
 }
 
+// The page saved this when its largest wide frame fell just short of the artwork's edges.
+pub const earlier_plan: Str = embed "earlier_plan.json"
+
 pub const panorama = Artwork { width: 20_000, height: 5000 }
 pub const upright = Artwork { width: 4000, height: 12_000 }
 
@@ -99,6 +102,17 @@ pub fn exported(tab: BrowserTab) -> List<Text> {
 pub fn exported_rows(tab: BrowserTab) -> List<Int> {
   exported(tab).map(text => text.lines().size - 1)
 }
+
+// These two read the rows of such a file as they're written. A rectangle is "x y width height".
+pub fn rectangles(file: Str) -> List<Text> { cells_of(file)[1..].map(row => row[2..6].join(" ")) }
+
+pub fn column(file: Str, name: Str) -> List<Text> {
+  rows = cells_of(file)
+  index = rows[0].find(name) else panic("the header has that column")
+  rows[1..].map(row => row[index])
+}
+
+fn cells_of(file: Str) -> List<List<Str>> { file.lines().map(line => line.split(',').list()) }
 
 // A blank plan with one subject, which is selected.
 pub fn open_with_tower(artwork: Artwork, area: Rect) -> BrowserTab {
@@ -174,15 +188,29 @@ pub fn enter(tab: BrowserTab, field: Str, text: Str) {
   tab.press("enter")
 }
 
+// The button that opens the video's settings, and sums them up.
+pub const settings = css("#video-settings")
+
+// Opens the video's settings if the field isn't showing, and types in it without pressing Enter.
+pub fn type_in(tab: BrowserTab, field: Str, text: Str) {
+  if not tab.is_visible(field) { tab.click(settings) }
+  tab.type(field, text)
+}
+
 pub fn set_captions(tab: BrowserTab, percent: Int) {
-  tab.click(css("#video-settings"))
+  tab.click(settings)
   enter(tab, "Tall: captions (%)", "{percent}")
   tab.press("escape")
 }
 
-// Clicks the ruler at one of the sample's 720 frames.
+// Where one of the sample's 720 frames is along the lanes.
+pub fn x_of(tab: BrowserTab, frame: Int) -> F64 {
+  tab.bounding_box(css("#lanes")).width * F64(frame) / 720.0
+}
+
+// Clicks the ruler there.
 pub fn scrub_to(tab: BrowserTab, frame: Int) {
-  tab.point_at(css("#lanes"), tab.bounding_box(css("#lanes")).width * F64(frame) / 720.0, 10.0)
+  tab.point_at(css("#lanes"), x_of(tab, frame), 10.0)
   tab.pointer_down()
   tab.pointer_up()
 }

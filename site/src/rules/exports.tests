@@ -1,6 +1,6 @@
 import crc
 import ../drawn { drawn_plan }
-import ../helpers { plan_of, rect }
+import ../helpers { earlier_plan, plan_of, rect }
 import ./rate { Rate }
 import ./sample
 import ./shot { Shot }
@@ -174,8 +174,6 @@ test "any plan's CSV and JSON read back as its rows" (seed: u64, version: Versio
   expect json.parse(text).at(version.name).at("frames").decode<List<Row>>() == rows(made, version)
   expect csv.decode<Row>(as_csv(made, version), ',') == rows(made, version)
 }
-
-const earlier_plan: Str = embed "../views/earlier_plan.json"
 
 fn checksum(made: Plan) -> Int {
   texts = Version.all.map(it => as_csv(made, it) + for_after_effects(made, it))

@@ -1,5 +1,5 @@
 import test_tabs { css, open_tab }
-import ../helpers { enter, held_names, move_texts, sample_holds, sample_moves, timing }
+import ../helpers { enter, held_names, move_texts, sample_holds, sample_moves, settings, timing }
 
 with test_tabs
 
@@ -21,7 +21,7 @@ test "a typed hold or moment pushes the later keyframes and the end, up to five 
   tab.click("Keyframe 1")
   enter(tab, "Hold (s)", "999")
   expect tab.value("Hold (s)") == "278"
-  expect tab.texts(css("#video-settings")) == ["300.00 s · 30 fps · 1080p"]
+  expect tab.texts(settings) == ["300.00 s · 30 fps · 1080p"]
   tab.click("Undo")
   expect timing(tab) == ([0, 240, 315, 435, 600, 750], 810)
 }

@@ -1,10 +1,12 @@
 import json
 import test_tabs { css, open_tab }
-import ../helpers { enter, scrub_to, shown }
+import ../helpers { enter, rectangles, scrub_to, settings, shown }
 
 with test_tabs
 
-fn numbers(cells: [Str]) -> List<F64> { cells.map(cell => cell.to_float() else panic("a number")) }
+fn numbers(rectangle: Str) -> List<F64> {
+  rectangle.words().list().map(word => word.to_float() else panic("a number"))
+}
 
 test "the table shows the chosen version's values" {
   tab = open_tab("/")
@@ -27,7 +29,7 @@ test "each version's file has what its preview shows in the middle of a move" {
   for index, preview in [wide, tall] {
     text = tab.downloads()[index].text()
     expect text.lines().size == 721
-    expect numbers(text.lines()[451].split(',').list())[2..6] == numbers(preview.words().list())
+    expect numbers(rectangles(text)[450]) == numbers(preview)
   }
 
   tab.click("Copy tall for After Effects")
@@ -36,7 +38,7 @@ test "each version's file has what its preview shows in the middle of a move" {
 
 test "the table, the files and the clipboard follow the video's settings" {
   tab = open_tab("/")
-  tab.click(css("#video-settings"))
+  tab.click(settings)
   tab.type("Frames a second", "50")
   tab.type("Resolution", "4K")
   tab.press("escape")
@@ -56,7 +58,7 @@ test "the table, the files and the clipboard follow the video's settings" {
 test "the longest video exports all its frames" {
   set_time_limit(120s)
   tab = open_tab("/")
-  tab.click(css("#video-settings"))
+  tab.click(settings)
   enter(tab, "Length (s)", "300")
   tab.type("Frames a second", "60")
   tab.press("escape")

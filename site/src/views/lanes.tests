@@ -1,12 +1,7 @@
 import test_tabs { BrowserTab, css, open_tab }
-import ../helpers { enter, shown, timing }
+import ../helpers { enter, settings, shown, timing, x_of }
 
 with test_tabs
-
-// Where a frame of the sample's 720 is along the lanes.
-fn x_of(tab: BrowserTab, frame: Int) -> F64 {
-  tab.bounding_box(css("#lanes")).width * F64(frame) / 720.0
-}
 
 // Leaves the pointer down, in the row of keyframes.
 fn pull_along(tab: BrowserTab, from: Int, to: Int) {
@@ -104,7 +99,7 @@ test "a drag that goes out and comes back can move a keyframe by one frame" {
 
 test "a move that's too fast is marked from end to end" {
   tab = open_tab("/")
-  tab.click(css("#video-settings"))
+  tab.click(settings)
   enter(tab, "Fast above (%)", "107")
   mark = tab.bounding_box(css(".fast-mark"))
   expect mark.x.is_near(tab.bounding_box(css("#lanes")).x + x_of(tab, 30), 1.0)

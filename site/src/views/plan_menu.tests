@@ -1,5 +1,5 @@
 import test_tabs { BrowserTab, becomes_true, css, open_blank_tab, open_tab }
-import ../helpers { enter, open_saved, shown }
+import ../helpers { earlier_plan, enter, open_saved, settings, shown }
 
 with test_tabs
 
@@ -24,9 +24,6 @@ test "a saved plan opens in another browser" {
   expect there.value("Width") == "6400"
 }
 
-// The page saved this when its largest wide frame fell just short of the artwork's edges.
-const earlier_plan: Str = embed "earlier_plan.json"
-
 test "an earlier plan opens with the same keyframes and settings, and its tower fits" {
   tab = open_saved(earlier_plan)
   expect shown(tab).0 == "0 0 8888.888 5000"
@@ -43,7 +40,7 @@ test "a file from before there was a speed limit opens with 120, whatever the li
   expect tab.is_visible("7 warnings")
   open_file(tab, earlier_plan)
   expect becomes_true(5s, () => shown(tab).0 == "0 0 8888.888 5000")
-  tab.click(css("#video-settings"))
+  tab.click(settings)
   expect tab.value("Fast above (%)") == "120"
 }
 
@@ -59,7 +56,7 @@ test "an earlier file, the sample and a new plan open with no band, whatever the
   }
 
   expect becomes_true(5s, () => tab.count(css(".band")) == 0)
-  tab.click(css("#video-settings"))
+  tab.click(settings)
   expect tab.value("Tall: captions (%)") == "0"
 }
 

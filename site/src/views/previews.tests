@@ -2,8 +2,8 @@ import csv
 import json
 import test_tabs { BrowserTab, css, open_tab, role }
 import ../helpers {
-  captions, enter, exported, move_texts, open_saved, outline, rect, set_captions, shown, timing,
-  tower_plan,
+  captions, enter, exported, move_texts, open_saved, outline, rect, rectangles, set_captions, shown,
+  timing, tower_plan,
 }
 import ../rules/exports { Row }
 import ../rules/shot { Shot }
@@ -27,11 +27,6 @@ fn open_tower(percent: Int) -> BrowserTab {
   tab = open_saved(json.encode(tower_plan()))
   set_captions(tab, percent)
   tab
-}
-
-// Each row's rectangle, as "x y width height".
-fn rectangles(file: Str) -> List<Text> {
-  file.lines()[1..].map(line => line.split(',').list()[2..6].join(" "))
 }
 
 test "a band of 15 lowers two of the sample's tall frames, as one step of Undo" {

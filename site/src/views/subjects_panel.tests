@@ -1,7 +1,7 @@
 import test_tabs { BrowserTab, css, open_tab, role }
 import ../helpers {
   captions, drag, enter, held_names, open_with_tower, outline, panorama, rect, sample_holds,
-  saved_timeline, scrub_to, shown,
+  saved_timeline, scrub_to, settings, shown,
 }
 import ../rules/geometry { Artwork }
 
@@ -75,7 +75,7 @@ test "a tour of 99 subjects lengthens the video, and one of 100 is refused" {
   for _ in 0..94 { tab.click("Add") }
   tab.click("Tour them all")
   toured = saved_timeline(tab)
-  expect tab.texts(css("#video-settings")) == ["298.00 s · 30 fps · 1080p"]
+  expect tab.texts(settings) == ["298.00 s · 30 fps · 1080p"]
   expect tab.count(css(".marker")) == 100
   for button in ["Subjects", "Add", "Tour them all"] { tab.click(button) }
   expect tab.is_visible("There are too many subjects for one video.")

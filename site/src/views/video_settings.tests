@@ -1,14 +1,12 @@
 import json
 import test_tabs { BrowserTab, css, open_tab }
 import ../helpers {
-  captions, enter, exported, exported_rows, held_names, move_texts, open_saved, sample_holds,
-  saved_timeline, shown, timing,
+  captions, column, enter, exported, exported_rows, held_names, move_texts, open_saved,
+  sample_holds, saved_timeline, settings, shown, timing, type_in,
 }
 import ../rules/sample
 
 with test_tabs
-
-const settings = css("#video-settings")
 
 test "a length that's out of range, or would lose a keyframe, is refused with its reason" {
   tab = open_tab("/")
@@ -230,19 +228,13 @@ test "Fit's field starts at the video's length each time that the settings open"
   expect tab.value("Fit to (s)") == "25.5"
 }
 
-fn open_and_type(field: Str, text: Str) -> BrowserTab {
-  tab = open_tab("/")
-  tab.click(settings)
-  tab.type(field, text)
-  tab
-}
-
 // The tall frame's top at frame 0, as it's downloaded.
-fn exported_top(tab: BrowserTab) -> Text { exported(tab)[1].lines()[1].split(',').list()[3] }
+fn exported_top(tab: BrowserTab) -> Text { column(exported(tab)[1], "y")[0] }
 
 test "captions that are typed without Enter are exported, and are one step of Undo" {
   set_time_limit(120s)
-  tab = open_and_type("Tall: captions (%)", "15")
+  tab = open_tab("/")
+  type_in(tab, "Tall: captions (%)", "15")
   expect exported_top(tab) == "3702.500"
   tab.click("Undo")
   expect exported_top(tab) == "3600.000" and tab.is_disabled("Undo")
@@ -250,11 +242,14 @@ test "captions that are typed without Enter are exported, and are one step of Un
 
 test "a length that's typed without Enter is exported" {
   set_time_limit(120s)
-  expect exported_rows(open_and_type("Length (s)", "30")) == [900, 900]
+  tab = open_tab("/")
+  type_in(tab, "Length (s)", "30")
+  expect exported_rows(tab) == [900, 900]
 }
 
 test "a tolerance that's typed without Enter is kept by Play" {
-  tab = open_and_type("Soft above (%)", "150")
+  tab = open_tab("/")
+  type_in(tab, "Soft above (%)", "150")
   tab.click("Play")
   expect tab.is_visible("Pause") and tab.is_visible("1 warning")
   expect tab.has_text(css(".message"), "Train is too large")
@@ -279,7 +274,8 @@ test "Escape drops what's typed, a mistake isn't kept, and Fit's field waits for
     ("Fit to (s)", "15", false),
   )
 
-  tab = open_and_type(field, text)
+  tab = open_tab("/")
+  type_in(tab, field, text)
   if is_escaped { tab.press("escape") }
   expect exported_top(tab) == "3600.000" and tab.texts(settings) == ["24.00 s · 30 fps · 1080p"]
   expect tab.is_disabled("Undo") and tab.stored(:local, "plan") is none

@@ -2,8 +2,8 @@ import json
 import test_tabs { BrowserTab, css, open_tab, role, wait }
 import ../drawn { drawn_plan }
 import ../helpers {
-  captions, enter, exported_rows, move_texts, open_saved, open_with_tower, panorama, quick_pan,
-  rect, rooms, rounded, set_captions, shown, timing, upright,
+  captions, column, enter, exported_rows, move_texts, open_saved, open_with_tower, panorama,
+  quick_pan, rect, rooms, rounded, set_captions, settings, shown, timing, type_in, upright,
 }
 import ../rules/geometry { Artwork }
 import ../rules/plan { Plan }
@@ -28,9 +28,9 @@ test "the sample's warnings give their figures, and lead to their frames" {
 }
 
 test "a subject from edge to edge isn't too large, and both exports have all of it" {
-  (artwork, area, start_column, length) = each(
-    (panorama, rect(3000, 0, 1500, 5000), 3, "5000.000"),
-    (upright, rect(0, 5000, 4000, 800), 2, "4000.000"),
+  (artwork, area, start, side, length) = each(
+    (panorama, rect(3000, 0, 1500, 5000), "y", "height", "5000.000"),
+    (upright, rect(0, 5000, 4000, 800), "x", "width", "4000.000"),
   )
 
   tab = open_with_tower(artwork, area)
@@ -39,10 +39,8 @@ test "a subject from edge to edge isn't too large, and both exports have all of 
   for button in ["Export", "Wide as CSV", "Tall, 1080 × 1920", "Tall as CSV"] { tab.click(button) }
   expect tab.downloads().map(file => file.text().lines().size) == [601, 601]
   for file in tab.downloads() {
-    for line in file.text().lines()[1..] {
-      cells = line.split(',').list()
-      expect cells[start_column] == "0.000" and cells[start_column + 2] == length
-    }
+    expect column(file.text(), start).all(it => it == "0.000")
+    expect column(file.text(), side).all(it => it == length)
   }
 }
 
@@ -139,7 +137,7 @@ test "on the graph, only the tall curve crosses the line, and just where it's sh
 test "moves over the limit are warned of last, in time order, and the limit is saved" {
   tab = open_tab("/")
   others = tab.texts(css(".message"))
-  tab.click(css("#video-settings"))
+  tab.click(settings)
   enter(tab, "Fast above (%)", "100")
   tab.reload()
   expect tab.is_visible("4 warnings") and tab.count(css(".fast-mark")) == 2
@@ -151,7 +149,7 @@ test "moves over the limit are warned of last, in time order, and the limit is s
 
   tab.click(css(".message", showing: "102%"))
   expect tab.is_visible("Moving from keyframe 4 to 5")
-  tab.click(css("#video-settings"))
+  tab.click(settings)
   enter(tab, "Fast above (%)", "108")
   expect tab.texts(css(".message")) == others and tab.count(css(".fast-mark")) == 0
 }
@@ -207,7 +205,7 @@ test "Slow down refuses to pass five minutes, and says why" {
 
 test "all four kinds of warning are listed in their order, and Export counts them" {
   tab = open_tab("/")
-  tab.click(css("#video-settings"))
+  tab.click(settings)
   tab.type("Resolution", "4K")
   enter(tab, "Tall: captions (%)", "25")
   enter(tab, "Fast above (%)", "101")
@@ -348,15 +346,13 @@ test "a double click on Widen widens one stretch, as one step of Undo" {
   expect rooms(tab)[0] == 100 and tab.is_disabled("Undo")
 }
 
-// Starts again on keyframe 4 of a plan with ten warnings, with something typed in a field.
-fn start_typing(tab: BrowserTab, field: Str, text: Str) {
+// Starts again on keyframe 4 of a plan with ten warnings.
+fn load_ten_warnings(tab: BrowserTab) {
   var made = sample.harbor()
   made.quality.resolution = :ultra_hd
   made.speed_limit = 10
   tab.store(:local, "plan", json.encode(made))
   tab.click("Keyframe 4")
-  if not tab.is_visible(field) { tab.click(css("#video-settings")) }
-  tab.type(field, text)
 }
 
 fn outcome(tab: BrowserTab) -> (Text?, List<Text>) {
@@ -379,14 +375,16 @@ test "however the list changes under a press, no other warning acts, and none ac
     ("Tall: too fast from 1.00 s", "button.small"),
   ] {
     // The keyboard gives what's right.
-    start_typing(tab, field, text)
+    load_ten_warnings(tab)
+    type_in(tab, field, text)
     tab.press("enter")
     untouched = outcome(tab)
     tab.press_in(button_of(tab, headline, button), "enter")
     acted = outcome(tab)
     expect acted != untouched
 
-    start_typing(tab, field, text)
+    load_ten_warnings(tab)
+    type_in(tab, field, text)
     wait(1s)
     press_by(tab, way, button_of(tab, headline, button))
     expect outcome(tab) == acted or (outcome(tab) == untouched and not is_steady)
