@@ -12,14 +12,25 @@ pub fn rect(x: Int, y: Int, width: Int, height: Int) -> Rect {
   Rect { x: x * 1000, y: y * 1000, width: width * 1000, height: height * 1000 }
 }
 
-// A part of any artwork, in shares out of 255.
-pub data Patch { x: u8, y: u8, width: u8, height: u8 }
+// A part of any artwork, as shares of its sides. With i8 shares, it can also be inside out.
+pub data Patch<Share = u8> { x: Share, y: Share, width: Share, height: Share }
 
-pub fn Patch.on(self, artwork: Artwork) -> Rect {
-  (across, down) = (artwork.width, artwork.height)
-  artwork.place(
-    rect(across * @x / 255, down * @y / 255, across * @width / 255, down * @height / 255)
-  )
+// A share of `whole` is a whole side. The rectangle may be empty, or over the artwork's edge.
+pub fn Patch.scaled_to<Share: Number>(self, artwork: Artwork, whole: Int) -> Rect {
+  bounds = artwork.bounds()
+  Rect {
+    x: part_of(bounds.width, F64(@x), whole),
+    y: part_of(bounds.height, F64(@y), whole),
+    width: part_of(bounds.width, F64(@width), whole),
+    height: part_of(bounds.height, F64(@height), whole),
+  }
+}
+
+fn part_of(side: Int, share: F64, whole: Int) -> Int { side * share.to_int_clamped() / whole }
+
+// From one pixel to all of the artwork, and always inside it.
+pub fn Patch.on<Share: Number>(self, artwork: Artwork) -> Rect {
+  artwork.place(@scaled_to(artwork, 255))
 }
 
 pub const gull = 1

@@ -1,5 +1,5 @@
 import ../drawn { drawn_plan }
-import ../helpers { panorama, point, rect }
+import ../helpers { Patch, panorama, point, rect }
 import ./camera { Version }
 import ./geometry { Artwork }
 
@@ -44,20 +44,19 @@ test "a pan between two of the largest frames reaches both edges all the way" {
   }
 }
 
-// These are shares of the artwork, out of 255.
-data Aim { x: u8, y: u8, scale: u8 }
-
-fn Aim.frame(self, camera: Camera) -> Rect {
-  bounds = camera.artwork.bounds()
-  center = Point { x: bounds.width * @x / 255, y: bounds.height * @y / 255 }
-  camera.fit(center, camera.version.scale_to_cover(camera.overview()) * @scale / 255)
+// It's centered on the patch's corner, and is sized as a share of the largest frame. Merely
+// covering the patch would nearly always give the largest, on artwork that's long and thin.
+fn frame_from(patch: Patch, camera: Camera) -> Rect {
+  area = patch.scaled_to(camera.artwork, 255)
+  largest = camera.version.scale_to_cover(camera.overview())
+  camera.fit(Point { x: area.x, y: area.y }, largest * patch.width / 255)
 }
 
 test "a move joins its ends, and never needs an edge to stop it" (
   artwork: Artwork,
   version: Version,
-  start: Aim,
-  end: Aim,
+  start: Patch,
+  end: Patch,
   pace: Pace,
   pull_back: PullBack,
 ) {
@@ -66,12 +65,13 @@ test "a move joins its ends, and never needs an edge to stop it" (
 
 test "no edge stops a move that pulls back to a largest frame whose scale has a fraction" {
   lens = Camera { artwork: Artwork { width: 26_885, height: 119 }, version: :tall }
-  expect_smooth(lens, Aim { x: 0, y: 0, scale: 0 }, Aim { x: 1, y: 0, scale: 0 }, :steady, :half)
+  corner: Patch = Patch { x: 0, y: 0, width: 0, height: 0 }
+  expect_smooth(lens, corner, Patch { ..corner, x: 1 }, :steady, :half)
 }
 
-fn expect_smooth(lens: Camera, start: Aim, end: Aim, pace: Pace, pull_back: PullBack) {
+fn expect_smooth(lens: Camera, start: Patch, end: Patch, pace: Pace, pull_back: PullBack) {
   version = lens.version
-  (from, to) = (start.frame(lens), end.frame(lens))
+  (from, to) = (frame_from(start, lens), frame_from(end, lens))
   move = Move(lens, from, to, pace, pull_back)
   for step in 0..=20 {
     (center, scale) = move.at(F64(step) / 20.0)

@@ -1,4 +1,4 @@
-import ../helpers { gull, plan_of, rect }
+import ../helpers { Patch, gull, plan_of, rect }
 import ./close_ups
 import ./framing
 import ./pacing
@@ -7,13 +7,11 @@ import ./subjects
 import ./track
 import ./widening
 
-// A rectangle in hundredths of the artwork, which may be empty, inside out or far over the edge.
-data Rough { x: i8, y: i8, width: i8, height: i8 }
-
+// A patch is in hundredths here, so it may be empty, inside out or far over the edge.
 type Edit =
-  | reframe(at: u8, wanted: Rough)
+  | reframe(at: u8, wanted: Patch<i8>)
   | add_keyframe(at: u8)
-  | mark(id: u8, wanted: Rough)
+  | mark(id: u8, wanted: Patch<i8>)
   | visit(id: u8, at: u8)
   | remove_subject(id: u8)
   | slide(index: u8, to: i16)
@@ -31,18 +29,14 @@ type Edit =
   | fit(i16)
   | even_out
 
-fn Rough.on(self, made: Plan) -> Rect {
-  (across, down) = (made.artwork.width * 10, made.artwork.height * 10)
-  Rect { x: across * @x, y: down * @y, width: across * @width, height: down * @height }
-}
-
 fn apply(edit made: Plan, change: Edit) {
   (frames, keyframes) = (made.timeline.frame_count, made.timeline.keyframes.size)
   before = copy made
   match change {
-    :reframe(at, wanted) => framing.reframe(edit made, frames * at / 256, wanted.on(before))
+    :reframe(at, wanted) =>
+      framing.reframe(edit made, frames * at / 256, wanted.scaled_to(before.artwork, 100))
     :add_keyframe(at) => framing.add_keyframe(edit made, frames * at / 256)
-    :mark(id, wanted) => subjects.mark(edit made, id % 3, wanted.on(before))
+    :mark(id, wanted) => subjects.mark(edit made, id % 3, wanted.scaled_to(before.artwork, 100))
     :visit(id, at) => subjects.visit(edit made, id % 3, frames * at / 256)
     :remove_subject(id) => made.remove_subject(id % 3)
     :slide(index, to) => made.timeline.slide(Int(index) % keyframes, to)
@@ -111,7 +105,7 @@ test "a keyframe that's made before the first or after the last eases and pulls 
   var made = plan_of([Shot { ..pulled, pace: :steady, pull_back: :half }])
   made.timeline.slide(0, 100)
   at: u8 = each(0, 255)
-  drawn = Rough { x: 0, y: 0, width: 50, height: 50 }
+  drawn = Patch<i8> { x: 0, y: 0, width: 50, height: 50 }
   apply(edit made, each(Edit.add_keyframe(at), Edit.reframe(at, drawn), Edit.visit(gull, at)))
   added = made.timeline.keyframes[if at == 0 { 0 } else { 1 }].shot
   expect added.pace == :eased and added.pull_back == :full

@@ -5,6 +5,10 @@ import ./softness { Quality, Resolution }
 import ./timeline { Timeline }
 import ./track
 
+fn soft_in(made: Plan, version: Version) -> List<Stretch> {
+  made.quality.soft_stretches(version, track.frames(made, version))
+}
+
 test "widening every soft stretch leaves none" (
   sizes: [u8; 3],
   quality: Quality,
@@ -16,15 +20,8 @@ test "widening every soft stretch leaves none" (
   }))
 
   made.quality = quality
-  for stretch in quality.soft_stretches(version, track.frames(made, version)) {
-    widen(edit made, version, stretch)
-  }
-
-  expect quality.soft_stretches(version, track.frames(made, version)).is_empty()
-}
-
-fn soft_in(made: Plan, version: Version) -> List<Stretch> {
-  made.quality.soft_stretches(version, track.frames(made, version))
+  for stretch in soft_in(made, version) { widen(edit made, version, stretch) }
+  expect soft_in(made, version).is_empty()
 }
 
 // Presses Widen on one warning after another. There's at most one for each keyframe.
