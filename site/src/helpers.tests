@@ -125,8 +125,8 @@ pub fn column(file: Str, name: Str) -> List<Text> {
 
 fn cells_of(file: Str) -> List<List<Str>> { file.lines().map(line => line.split(',').list()) }
 
-// A blank plan with one subject, which is selected.
-pub fn open_with_tower(artwork: Artwork, area: Rect) -> BrowserTab {
+// A blank plan with one subject, which is called Tower and is selected.
+pub fn open_with_subject(artwork: Artwork, area: Rect) -> BrowserTab {
   var made = Plan.blank(artwork)
   made.set_subject(1, "Tower", area)
   tab = open_saved(json.encode(made))
@@ -148,7 +148,7 @@ pub fn outline(tab: BrowserTab, selector: Str) -> Text {
 }
 
 // The figures under the wide and the tall preview.
-pub fn captions(tab: BrowserTab) -> List<Text> { tab.texts(css(".preview figcaption")) }
+pub fn preview_figures(tab: BrowserTab) -> List<Text> { tab.texts(css(".preview figcaption")) }
 
 // The name of the subject that each keyframe holds, which is empty if it holds none.
 pub fn held_names(tab: BrowserTab) -> List<Text> { tab.texts(css(".held-name")) }

@@ -58,19 +58,19 @@ fn measure(plan: Plan, tall: [Rect], id: Int, worst: Int) -> Covered {
 spec fn is_measured(plan: Plan, tall: [Rect], found: Covered) -> Bool {
   height = plan.subjects.get(found.id)?.area.height else return false
   is_worst_frame(plan, tall, found.id, found.worst, tall.size)
-    and (found.percent - 1) * height < share_at(plan, tall, found.id, found.worst)
-    and share_at(plan, tall, found.id, found.worst) <= found.percent * height
+    and (found.percent - 1) * height < covered_height_at(plan, tall, found.id, found.worst)
+    and covered_height_at(plan, tall, found.id, found.worst) <= found.percent * height
     and 1 <= found.percent <= 100
 }
 
 spec fn needs_warning(plan: Plan, tall: [Rect], id: Int) -> Bool {
   plan.tall_captions > 0
     and not track.too_large(plan, :tall).has(id)
-    and any at in 0..tall.size { share_at(plan, tall, id, at) > 0 }
+    and any at in 0..tall.size { covered_height_at(plan, tall, id, at) > 0 }
 }
 
 // How much of a subject's height is below the band's top, times 100. It's 0 unless it's kept there.
-spec fn share_at(plan: Plan, tall: [Rect], id: Int, at: Int) -> Int {
+spec fn covered_height_at(plan: Plan, tall: [Rect], id: Int, at: Int) -> Int {
   require 0 <= at < tall.size
 
   area = plan.subjects.get(id)?.area else return 0
@@ -83,14 +83,14 @@ spec fn share_at(plan: Plan, tall: [Rect], id: Int, at: Int) -> Int {
 spec fn is_worst_frame(plan: Plan, tall: [Rect], id: Int, frame: Int?, end: Int) -> Bool {
   require end <= tall.size
 
-  worst = frame else return every at in 0..end { share_at(plan, tall, id, at) == 0 }
+  worst = frame else return every at in 0..end { covered_height_at(plan, tall, id, at) == 0 }
   0 <= worst < end
-    and share_at(plan, tall, id, worst) > 0
+    and covered_height_at(plan, tall, id, worst) > 0
     and (every at in 0..worst {
-      share_at(plan, tall, id, at) < share_at(plan, tall, id, worst)
+      covered_height_at(plan, tall, id, at) < covered_height_at(plan, tall, id, worst)
     })
     and every at in 0..end {
-      share_at(plan, tall, id, at) <= share_at(plan, tall, id, worst)
+      covered_height_at(plan, tall, id, at) <= covered_height_at(plan, tall, id, worst)
     }
 }
 

@@ -46,10 +46,10 @@ test "of the settings that give the same tall frame, a new keyframe gets the lea
 data Stop { framing: Patch, is_free: Bool, tall_shift: TallShift, tall_height: TallHeight }
 
 // The camera rests until frame 2, moves until frame 8, and then rests again.
-data Journey { artwork: Artwork, subject: Patch, stops: [Stop; 2] }
+data TwoStops { artwork: Artwork, subject: Patch, stops: [Stop; 2] }
 type FreeFrame = Int where 0 <= it <= 10 and it != 2 and it != 8
 
-fn Journey.planned(self) -> Plan {
+fn TwoStops.planned(self) -> Plan {
   keyframes = List.filled_by(2, i => Keyframe {
     arrives: 2 + i * 6,
     leaves: 2 + i * 6,
@@ -66,15 +66,15 @@ fn Journey.planned(self) -> Plan {
   made
 }
 
-fn Journey.keeps_subject(self, frame: FreeFrame) -> Bool {
+fn TwoStops.keeps_subject(self, frame: FreeFrame) -> Bool {
   (frame > 8 or not @stops[0].is_free) and (frame < 2 or not @stops[1].is_free)
 }
 
 test "no setting of a slider comes nearer to the old tall frame than a new keyframe's" (
-  journey: Journey,
+  setup: TwoStops,
   frame: FreeFrame,
 ) {
-  var made = journey.planned()
+  var made = setup.planned()
   before = track.frames(made, :tall)[frame]
   add_keyframe(edit made, frame)
   after = track.frames(made, :tall)[frame]
@@ -94,15 +94,15 @@ test "no setting of a slider comes nearer to the old tall frame than a new keyfr
 }
 
 test "a drawn keyframe stays where it's put, and holds a kept subject that's all inside it" (
-  journey: Journey,
+  setup: TwoStops,
   frame: FreeFrame,
   drawn: Patch,
 ) {
-  var made = journey.planned()
-  wide = made.camera(:wide).cover(drawn.on(journey.artwork))
-  reframe(edit made, frame, drawn.on(journey.artwork))
+  var made = setup.planned()
+  wide = made.camera(:wide).cover(drawn.on(setup.artwork))
+  reframe(edit made, frame, drawn.on(setup.artwork))
   expect track.frames(made, :wide)[frame] == wide
-  if journey.keeps_subject(frame) and wide.contains(journey.subject.on(journey.artwork)) {
+  if setup.keeps_subject(frame) and wide.contains(setup.subject.on(setup.artwork)) {
     expect made.timeline.shot_at(frame) == Shot { framing: wide, subject: gull }
   } else {
     expect made.timeline.shot_at(frame) == Shot { framing: wide }

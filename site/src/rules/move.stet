@@ -77,8 +77,8 @@ fn Move.on_route(self, time: F64) -> (Point, Int) {
   evenly_between(before.pose, after.pose, share).rounded(@camera)
 }
 
-// A journey is long if neither end's frame would reach from the one center to the other. The inner
-// controls are then widened, and otherwise they lie on the straight line.
+// A move is a long journey if neither end's frame would reach from the one center to the other. The
+// inner controls are then pulled back, and otherwise they lie on the straight line.
 fn control_poses(camera: Camera, from: Pose, to: Pose, pull_back: PullBack) -> [Pose; 4] {
   reach = max(
     (to.x - from.x).abs() / F64(camera.version.across),
@@ -87,12 +87,12 @@ fn control_poses(camera: Camera, from: Pose, to: Pose, pull_back: PullBack) -> [
 
   // The curve gets only three quarters of the way to its inner controls.
   lift = max(0.0, reach - max(from.scale, to.scale)) * pull_back.share / 0.75
-  leaving = widened(camera, blend(from, to, 0.1), lift)
-  arriving = widened(camera, blend(from, to, 0.9), lift)
+  leaving = pulled_back(camera, blend(from, to, 0.1), lift)
+  arriving = pulled_back(camera, blend(from, to, 0.9), lift)
   [from, leaving, arriving, to]
 }
 
-fn widened(camera: Camera, pose: Pose, lift: F64) -> Pose {
+fn pulled_back(camera: Camera, pose: Pose, lift: F64) -> Pose {
   (center, scale) = Pose { ..pose, scale: pose.scale + lift }.rounded(camera)
   pose_of(camera, camera.fit(center, scale))
 }

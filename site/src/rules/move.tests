@@ -26,7 +26,7 @@ test "a long journey pulls back until the frame reaches both ends" {
   expect widths == [6000.0, 3800.0, 1600.0]
 }
 
-test "a short journey doesn't pull back" {
+test "a short move doesn't pull back" {
   expect width_at(Move(wide, west, rect(5700, 4800, 1600, 900), :eased, :full), 0.5) == 1600.0
 }
 

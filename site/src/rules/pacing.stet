@@ -4,7 +4,7 @@ import ./rate { Rate }
 import ./sharing { share_out }
 import ./speed
 import ./timeline { Timeline, has_same_stops, is_pushed, is_retimed, longest_video }
-import ./track { Journey }
+import ./track { MoveTrack }
 
 part lemmas/pacing
 
@@ -14,12 +14,12 @@ import ./geometry { Rect }
 pub type Misfit = only_cuts | too_long | too_short(shortest: Int)
 
 // Both versions of a move, to be tried at other lengths than it has.
-data Trial { wide: Journey, tall: Journey, rate: Rate }
+data Trial { wide: MoveTrack, tall: MoveTrack, rate: Rate }
 
 fn Trial.new(plan: Plan, index: Int) -> Trial {
   Trial {
-    wide: track.journey(plan, :wide, index),
-    tall: track.journey(plan, :tall, index),
+    wide: track.move_track(plan, :wide, index),
+    tall: track.move_track(plan, :tall, index),
     rate: plan.timeline.rate,
   }
 }
@@ -89,11 +89,11 @@ spec fn Trial.is_over(self, length: Int, limit: Int) -> Bool {
   is_ever_over(@wide, @rate, length, limit) or is_ever_over(@tall, @rate, length, limit)
 }
 
-spec fn is_ever_over(way: Journey, rate: Rate, length: Int, limit: Int) -> Bool {
+spec fn is_ever_over(way: MoveTrack, rate: Rate, length: Int, limit: Int) -> Bool {
   any step in 0..length { is_over_at(way, rate, step, length, limit) }
 }
 
-spec fn is_over_at(way: Journey, rate: Rate, step: Int, length: Int, limit: Int) -> Bool {
+spec fn is_over_at(way: MoveTrack, rate: Rate, step: Int, length: Int, limit: Int) -> Bool {
   opaque
 
   speed.between(way.frame(step, length), way.frame(step + 1, length), rate) > limit

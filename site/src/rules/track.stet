@@ -8,8 +8,9 @@ import ./timeline { is_retimed }
 
 part lemmas/track
 
-// One version of one move, apart from its timing. `kept` is the subject that it keeps in view.
-pub type Journey {
+// One version of one move, which gives its frames at any length. `kept` is the subject that it
+// keeps in view.
+pub type MoveTrack {
   camera: Camera,
   start: Rect,
   end: Rect,
@@ -71,11 +72,11 @@ pub fn frames(plan: Plan, version: Version) -> List<Rect> {
     plan.camera(version).cover(result[at], subject: plan.kept_area(at)) == result[at]
   }
 
-  // A move's frames are its journey's, so that can tell what they'd be at another length.
-  claim every at in 0..result.size { follows_journey(plan, version, at, result[at]) }
+  // A move's frames are those of its own track, so that can tell what they'd be at another length.
+  claim every at in 0..result.size { follows_move_track(plan, version, at, result[at]) }
 
-  journeys = List.filled_by(plan.timeline.move_count(), i => journey(plan, version, i))
-  List.filled_by(plan.timeline.frame_count, at => frame_at(plan, version, journeys, at))
+  moves = List.filled_by(plan.timeline.move_count(), i => move_track(plan, version, i))
+  List.filled_by(plan.timeline.frame_count, at => frame_at(plan, version, moves, at))
 }
 
 // The ids of the subjects that are held, but that no frame of this version has room for.
@@ -111,14 +112,14 @@ spec fn keeps_to_keyframes(plan: Plan, version: Version, at: Int, frame: Rect) -
   }
 }
 
-spec fn follows_journey(plan: Plan, version: Version, at: Int, frame: Rect) -> Bool {
+spec fn follows_move_track(plan: Plan, version: Version, at: Int, frame: Rect) -> Bool {
   opaque
 
   :moving(to) = plan.timeline.phase_at(at) else return true
   (first, last) = (plan.timeline.keyframes[to - 1].leaves, plan.timeline.keyframes[to].arrives)
-  journey(plan, version, to - 1) returns _
-    and journey(plan, version, to - 1).frame(at - first, last - first) returns _
-    and frame == journey(plan, version, to - 1).frame(at - first, last - first)
+  move_track(plan, version, to - 1) returns _
+    and move_track(plan, version, to - 1).frame(at - first, last - first) returns _
+    and frame == move_track(plan, version, to - 1).frame(at - first, last - first)
 }
 
 // The lesser width of the two ends of the move that arrives at this keyframe.
@@ -139,13 +140,13 @@ spec fn has_sharp_keyframes(plan: Plan, version: Version, at: Int) -> Bool {
   }
 }
 
-pub fn journey(plan: Plan, version: Version, index: Int) -> Journey {
+pub fn move_track(plan: Plan, version: Version, index: Int) -> MoveTrack {
   require 0 <= index < plan.timeline.move_count()
   claim joins_keyframes(plan, version, index, result)
 
   (from, to) = (plan.timeline.keyframes[index].shot, plan.timeline.keyframes[index + 1].shot)
   (start, end) = (plan.frame_of(from, version), plan.frame_of(to, version))
-  Journey {
+  MoveTrack {
     camera: plan.camera(version),
     start,
     end,
@@ -155,7 +156,7 @@ pub fn journey(plan: Plan, version: Version, index: Int) -> Journey {
   }
 }
 
-spec fn joins_keyframes(plan: Plan, version: Version, index: Int, way: Journey) -> Bool {
+spec fn joins_keyframes(plan: Plan, version: Version, index: Int, way: MoveTrack) -> Bool {
   require 0 <= index < plan.timeline.move_count()
 
   (from, to) = (plan.timeline.keyframes[index].shot, plan.timeline.keyframes[index + 1].shot)
@@ -166,7 +167,7 @@ spec fn joins_keyframes(plan: Plan, version: Version, index: Int, way: Journey) 
 }
 
 // Its rectangle after `step` frames, if it lasts for `length`.
-pub fn Journey.frame(self, step: Int, length: Int) -> Rect {
+pub fn MoveTrack.frame(self, step: Int, length: Int) -> Rect {
   spec is_between = 0 < step < length
   claim if is_between { @camera.cover(result, subject: @kept) == result }
   claim if is_between and @kept is some(area) and @camera.artwork.bounds().contains(area) {
@@ -181,16 +182,16 @@ pub fn Journey.frame(self, step: Int, length: Int) -> Rect {
   band.lowered(@camera.fit(center, scale, subject: @kept), @kept, @band_percent, @camera.artwork)
 }
 
-fn frame_at(plan: Plan, version: Version, journeys: [Journey], at: Int) -> Rect {
-  proved require journeys.size == plan.timeline.move_count()
-  proved require every i in 0..journeys.size {
-    journey(plan, version, i) returns _ and identical(journeys[i], journey(plan, version, i))
+fn frame_at(plan: Plan, version: Version, moves: [MoveTrack], at: Int) -> Rect {
+  proved require moves.size == plan.timeline.move_count()
+  proved require every i in 0..moves.size {
+    move_track(plan, version, i) returns _ and identical(moves[i], move_track(plan, version, i))
   }
 
-  proved require every i in 0..journeys.size { joins_keyframes(plan, version, i, journeys[i]) }
+  proved require every i in 0..moves.size { joins_keyframes(plan, version, i, moves[i]) }
 
   claim keeps_to_keyframes(plan, version, at, result)
-  claim follows_journey(plan, version, at, result)
+  claim follows_move_track(plan, version, at, result)
   claim shows_or_reports(plan, version, plan.timeline.kept_at(at), result)
   claim plan.camera(version).cover(result, subject: plan.kept_area(at)) == result
 
@@ -198,9 +199,9 @@ fn frame_at(plan: Plan, version: Version, journeys: [Journey], at: Int) -> Rect 
     :resting(on) => plan.frame_of(plan.timeline.keyframes[on].shot, version)
     :moving(next) => {
       (first, last) = plan.timeline.move_ends(next - 1)
-      prove journeys[next - 1].kept == plan.kept_area(at)
-      prove journeys[next - 1].camera == plan.camera(version)
-      journeys[next - 1].frame(at - first, last - first)
+      prove moves[next - 1].kept == plan.kept_area(at)
+      prove moves[next - 1].camera == plan.camera(version)
+      moves[next - 1].frame(at - first, last - first)
     }
   }
 }

@@ -1,8 +1,8 @@
 import json
 import test_tabs { BrowserTab, css, open_tab, role }
 import ../helpers {
-  captions, drag, enter, held_names, move_texts, open_saved, quick_pan, sample_holds, sample_moves,
-  scrub_to, shown,
+  drag, enter, held_names, move_texts, open_saved, preview_figures, quick_pan, sample_holds,
+  sample_moves, scrub_to, shown,
 }
 
 with test_tabs
@@ -94,13 +94,13 @@ test "a keyframe that's added where a subject is kept holds it, and both frames 
   tab.type("Keep in view", "Lighthouse")
   enter(tab, "Width", "12000")
   scrub_to(tab, 75)
-  before = captions(tab)
+  before = preview_figures(tab)
   expect before == ["Wide 8198 × 4611 at 119, 2839", "Tall 2594 × 4611 at 623, 2839"]
   if each(false, true) { tab.press("a") } else { tab.click("Add a keyframe here") }
-  expect captions(tab) == before
+  expect preview_figures(tab) == before
   expect tab.texts(css(".held-name"))[..4] == ["Lighthouse", "Lighthouse", "Lighthouse", "Train"]
   tab.click("Undo")
-  expect tab.count(css(".marker")) == 6 and captions(tab) == before
+  expect tab.count(css(".marker")) == 6 and preview_figures(tab) == before
 }
 
 test "a keyframe that's added where the camera rests has the same subject and tall frame" {
@@ -118,9 +118,9 @@ test "where no subject is kept, a new keyframe holds nothing, and its sliders co
   tab = open_tab("/")
   scrub_to(tab, 75)
   wide = shown(tab).0
-  expect captions(tab)[1] == "Tall 4157 × 7391 at 4290, 281"
+  expect preview_figures(tab)[1] == "Tall 4157 × 7391 at 4290, 281"
   tab.click("Add a keyframe here")
-  expect captions(tab)[1] == "Tall 4158 × 7392 at 4281, 0" and shown(tab).0 == wide
+  expect preview_figures(tab)[1] == "Tall 4158 × 7392 at 4281, 0" and shown(tab).0 == wide
   expect tab.value("Tall: left or right") == "16" and tab.value("Tall: more room") == "236"
   expect tab.value("Keep in view") == ""
 }
@@ -164,10 +164,10 @@ test "a steady move that doesn't pull back stays so when a keyframe is added in 
   scrub_to(tab, 105)
   tab.click("Add a keyframe here")
   scrub_to(tab, 45)
-  expect captions(tab)[0] == "Wide 5295 × 2978 at 1364, 2993"
+  expect preview_figures(tab)[0] == "Wide 5295 × 2978 at 1364, 2993"
   scrub_to(tab, 68)
-  expect captions(tab)[0] == "Wide 4858 × 2733 at 3028, 2126"
-  expect captions(tab)[1].starts_with("Tall 1537 × 2733 at ")
+  expect preview_figures(tab)[0] == "Wide 4858 × 2733 at 3028, 2126"
+  expect preview_figures(tab)[1].starts_with("Tall 1537 × 2733 at ")
 }
 
 test "both parts of a move have its settings, however the keyframe between them is made" {
@@ -215,7 +215,7 @@ test "no setting of a move changes what a keyframe holds" {
   ] {
     tab.type(field, choice)
     expect held_names(tab) == sample_holds
-    expect captions(tab)[1] == "Tall 1266 × 2250 at 7767, 420"
+    expect preview_figures(tab)[1] == "Tall 1266 × 2250 at 7767, 420"
   }
 }
 

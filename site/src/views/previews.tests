@@ -2,8 +2,8 @@ import csv
 import json
 import test_tabs { BrowserTab, css, open_tab, role }
 import ../helpers {
-  captions, enter, exported, move_texts, open_saved, outline, rect, rectangles, set_captions, shown,
-  timing, tower_plan,
+  enter, exported, move_texts, open_saved, outline, preview_figures, rect, rectangles, set_captions,
+  shown, timing, tower_plan,
 }
 import ../rules/exports { Row }
 import ../rules/shot { Shot }
@@ -23,7 +23,7 @@ test "a band of 40 shades two fifths of just the tall preview, and survives a re
   expect outline(tab, "dialog .is-tall .band") == "4101.563 4675 3796.875 2700"
 }
 
-fn open_tower(percent: Int) -> BrowserTab {
+fn open_tower_plan(percent: Int) -> BrowserTab {
   tab = open_saved(json.encode(tower_plan()))
   set_captions(tab, percent)
   tab
@@ -55,7 +55,7 @@ test "the tower's tall frame goes down by just enough in every row, and comes ba
     (40, 0, "2400.000"),
   )
 
-  tab = open_tower(before)
+  tab = open_tower_plan(before)
   set_captions(tab, percent)
   files = exported(tab).map(it => rectangles(it))
   expect files[0] == List.filled(600, "4080.000 2400.000 3840.000 2160.000")
@@ -63,7 +63,7 @@ test "the tower's tall frame goes down by just enough in every row, and comes ba
 }
 
 test "the tall frame is only lowered while the tower is held, and follows it down" {
-  tab = open_tower(25)
+  tab = open_tower_plan(25)
   tab.type("Keep in view", "Nothing")
   expect shown(tab).1 == "5392.5 2400 1215 2160"
   tab.type("Keep in view", "Tower")
@@ -75,7 +75,7 @@ test "the tall frame is only lowered while the tower is held, and follows it dow
 }
 
 test "the two sliders still set a lowered frame's size, and its place from left to right" {
-  tab = open_tower(25)
+  tab = open_tower_plan(25)
   tab.type("Tall: more room", "150")
   expect shown(tab).1 == "5088.75 1970 1822.5 3240"
   tab.type("Tall: more room", "100")
@@ -122,10 +122,11 @@ test "a move's speed and its warning follow the lowered frames" {
   expect timing(tab).0 == [0, 62] and tab.is_visible("No warnings")
 }
 
-test "the stage, the caption, Watch and all three exports have the lowered frame" {
-  tab = open_tower(25)
+test "the stage, the preview's figures, Watch and all three exports have the lowered frame" {
+  tab = open_tower_plan(25)
   expect outline(tab, ".frame.is-tall") == "5392.5 2780 1215 2160"
-  expect captions(tab) == ["Wide 3840 × 2160 at 4080, 2400", "Tall 1215 × 2160 at 5393, 2780"]
+  expect preview_figures(tab)
+    == ["Wide 3840 × 2160 at 4080, 2400", "Tall 1215 × 2160 at 5393, 2780"]
   for button in ["Export", "Tall, 1080 × 1920", "Tall as CSV", "Both as JSON"] { tab.click(button) }
   expect tab.downloads()[0].text().lines()[1]
     == "0,0,5392.500,2780.000,1215.000,2160.000,6000.000,3860.000,88.8889"

@@ -1,7 +1,7 @@
 import test_tabs { BrowserTab, css, open_tab, role }
 import ../helpers {
-  captions, drag, enter, held_names, open_with_tower, outline, panorama, rect, sample_holds,
-  saved_timeline, scrub_to, settings, shown,
+  drag, enter, held_names, open_with_subject, outline, panorama, preview_figures, rect,
+  sample_holds, saved_timeline, scrub_to, settings, shown,
 }
 import ../rules/geometry { Artwork }
 
@@ -83,9 +83,10 @@ test "a tour of 99 subjects lengthens the video, and one of 100 is refused" {
 }
 
 test "a close-up that the page chooses has just enough room to be sharp on a phone" {
-  tab = open_with_tower(panorama, rect(8000, 3000, 500, 600))
+  tab = open_with_subject(panorama, rect(8000, 3000, 500, 600))
   tab.click(each("Tour them all", "Hold it at 0.00 s"))
-  expect captions(tab) == ["Wide 1920 × 1080 at 7290, 2760", "Tall 1081 × 1922 at 7709, 2339"]
+  expect preview_figures(tab)
+    == ["Wide 1920 × 1080 at 7290, 2760", "Tall 1081 × 1922 at 7709, 2339"]
   expect tab.value("Tall: more room") == "178" and tab.is_visible("No warnings")
 }
 
@@ -98,13 +99,13 @@ test "on blank paper, the previews show the subjects themselves" {
 }
 
 test "a box that's begun above the artwork ends where it's let go" {
-  tab = open_with_tower(panorama, rect(0, 0, 10, 10))
+  tab = open_with_subject(panorama, rect(0, 0, 10, 10))
   drag(tab, (5000.0, -2000.0), (6000.0, 1000.0))
   expect outline(tab, ".subject.selected") == "5000 0 1000 1000"
 }
 
 test "a drag that misses the artwork draws no subject and no frame" {
-  tab = open_with_tower(panorama, rect(0, 0, 10, 10))
+  tab = open_with_subject(panorama, rect(0, 0, 10, 10))
   for tool in ["Subjects", "Camera"] {
     tab.click(tool)
     drag(tab, (1000.0, -2000.0), (3000.0, -500.0))
@@ -114,16 +115,16 @@ test "a drag that misses the artwork draws no subject and no frame" {
 }
 
 test "a small subject's close-up is sharp on ordinary artwork" {
-  tab = open_with_tower(Artwork { width: 4000, height: 3000 }, rect(1800, 1400, 300, 200))
+  tab = open_with_subject(Artwork { width: 4000, height: 3000 }, rect(1800, 1400, 300, 200))
   tab.click("Tour them all")
-  expect captions(tab) == ["Wide 1920 × 1080 at 990, 960", "Tall 1081 × 1922 at 1409, 539"]
+  expect preview_figures(tab) == ["Wide 1920 × 1080 at 990, 960", "Tall 1081 × 1922 at 1409, 539"]
   expect tab.value("Tall: more room") == "178" and tab.is_visible("No warnings")
 }
 
 test "a close-up that's still soft at two thirds of the largest frame stays there" {
-  tab = open_with_tower(Artwork { width: 2400, height: 1800 }, rect(1050, 800, 300, 200))
+  tab = open_with_subject(Artwork { width: 2400, height: 1800 }, rect(1050, 800, 300, 200))
   tab.click("Tour them all")
-  expect captions(tab)[0] == "Wide 1600 × 900 at 400, 450"
+  expect preview_figures(tab)[0] == "Wide 1600 × 900 at 400, 450"
   expect tab.texts(css("li.is-wide small")) == ["The artwork is enlarged to as much as 120%."]
   expect tab.count(css("li.is-wide button", text: "Widen")) == 1
   expect tab.value("Tall: more room") == "100"
@@ -141,5 +142,6 @@ test "a subject that's moved is still held, and both frames go with it" {
 
   tab.click("Keyframe 4")
   expect held_names(tab) == sample_holds
-  expect captions(tab) == ["Wide 2400 × 1350 at 11700, 5200", "Tall 759 × 1350 at 12500, 5200"]
+  expect preview_figures(tab)
+    == ["Wide 2400 × 1350 at 11700, 5200", "Tall 759 × 1350 at 12500, 5200"]
 }

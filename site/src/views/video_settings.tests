@@ -1,7 +1,7 @@
 import json
 import test_tabs { BrowserTab, css, open_tab }
 import ../helpers {
-  captions, column, enter, exported, exported_rows, held_names, move_texts, open_saved,
+  column, enter, exported, exported_rows, held_names, move_texts, open_saved, preview_figures,
   sample_holds, saved_timeline, settings, shown, timing, type_in,
 }
 import ../rules/sample
@@ -89,7 +89,7 @@ test "another rate or length leaves every keyframe holding its subject" {
   tab.click(settings)
   enter(tab, field, text)
   expect tab.texts(settings) == [summary] and held_names(tab) == sample_holds
-  expect captions(tab)[1] == "Tall 1772 × 3150 at 1034, 3600"
+  expect preview_figures(tab)[1] == "Tall 1772 × 3150 at 1034, 3600"
   expect tab.count(css(".message"), showing: "Tall: Train is too large") == 1
 }
 

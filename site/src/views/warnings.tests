@@ -2,8 +2,9 @@ import json
 import test_tabs { BrowserTab, css, open_tab, role, wait }
 import ../drawn { drawn_plan }
 import ../helpers {
-  captions, column, enter, exported_rows, move_texts, open_saved, open_with_tower, panorama,
-  quick_pan, rect, rooms, rounded, set_captions, settings, shown, timing, type_in, upright,
+  column, enter, exported_rows, move_texts, open_saved, open_with_subject, panorama,
+  preview_figures, quick_pan, rect, rooms, rounded, set_captions, settings, shown, timing, type_in,
+  upright,
 }
 import ../rules/geometry { Artwork }
 import ../rules/plan { Plan }
@@ -33,7 +34,7 @@ test "a subject from edge to edge isn't too large, and both exports have all of 
     (upright, rect(0, 5000, 4000, 800), "x", "width", "4000.000"),
   )
 
-  tab = open_with_tower(artwork, area)
+  tab = open_with_subject(artwork, area)
   tab.click("Hold it at 0.00 s")
   expect tab.texts(css(".message")) == [] and tab.is_visible("No warnings")
   for button in ["Export", "Wide as CSV", "Tall, 1080 × 1920", "Tall as CSV"] { tab.click(button) }
@@ -45,7 +46,7 @@ test "a subject from edge to edge isn't too large, and both exports have all of 
 }
 
 test "a warning rounds the largest frame's size down" {
-  tab = open_with_tower(panorama, rect(3000, 2000, 2812, 1000))
+  tab = open_with_subject(panorama, rect(3000, 2000, 2812, 1000))
   tab.click("Hold it at 0.00 s")
   expect tab.is_visible("No warnings")
   tab.click("Subjects")
@@ -55,7 +56,7 @@ test "a warning rounds the largest frame's size down" {
 }
 
 test "a subject is reported for each version that it's too large for" {
-  tab = open_with_tower(upright, rect(1000, 2000, 500, 2251))
+  tab = open_with_subject(upright, rect(1000, 2000, 500, 2251))
   tab.click("Hold it at 0.00 s")
   expect tab.texts(css(".message"))
     == ["Wide: Tower is too large to fit It's 500 × 2251, and the largest frame is 4000 × 2250."]
@@ -80,7 +81,7 @@ test "Widen goes just far enough, and leaves the other version alone if that's s
 
 test "Widen is offered on upright artwork that's at least as broad as the tall video" {
   (width, offers) = each((1079, 0), (1080, 1), (1137, 1), (1138, 1))
-  tab = open_with_tower(Artwork { width, height: 4000 }, rect(0, 0, 10, 10))
+  tab = open_with_subject(Artwork { width, height: 4000 }, rect(0, 0, 10, 10))
   widen = css("li.is-tall button", text: "Widen")
   expect tab.count(widen) == offers and tab.count(css("li.is-tall .hopeless")) == 1 - offers
   if offers == 1 {
@@ -90,12 +91,12 @@ test "Widen is offered on upright artwork that's at least as broad as the tall v
 }
 
 test "a strip that's drawn for phones is sharp in tall, after a tour or after Widen" {
-  tab = open_with_tower(Artwork { width: 1080, height: 8000 }, rect(200, 1000, 600, 500))
+  tab = open_with_subject(Artwork { width: 1080, height: 8000 }, rect(200, 1000, 600, 500))
   tab.click("Tour them all")
   expect tab.texts(css("li.is-tall small")) == []
   expect tab.texts(css("li.is-wide small"))
     == ["The artwork is enlarged to as much as 178%.", "Needs larger artwork"]
-  expect captions(tab)[1] == "Tall 1080 × 1920 at 0, 290"
+  expect preview_figures(tab)[1] == "Tall 1080 × 1920 at 0, 290"
   for keyframe in ["Keyframe 2", "Keyframe 1"] {
     tab.click(keyframe)
     expect tab.value("Tall: more room") == "317"

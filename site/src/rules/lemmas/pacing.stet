@@ -27,14 +27,14 @@ proof fn trial_foretells_warning(
     trial.wide.frame(step, length) returns _
       and trial.wide.frame(step, length) == wide[first + step]
   } by {
-    track.journey_outlasts_retiming(before, after, :wide, index, step)
+    track.move_track_outlasts_retiming(before, after, :wide, index, step)
   }
 
   prove every step in 0..=length {
     trial.tall.frame(step, length) returns _
       and trial.tall.frame(step, length) == tall[first + step]
   } by {
-    track.journey_outlasts_retiming(before, after, :tall, index, step)
+    track.move_track_outlasts_retiming(before, after, :tall, index, step)
   }
 
   same_frames_are_as_fast(trial.wide, after.timeline, wide, index, limit)
@@ -42,7 +42,7 @@ proof fn trial_foretells_warning(
 }
 
 proof fn same_frames_are_as_fast(
-  way: Journey,
+  way: MoveTrack,
   line: Timeline,
   frames: [Rect],
   index: Int,

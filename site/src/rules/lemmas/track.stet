@@ -1,12 +1,12 @@
 part of track
 
-// A journey gives each frame of its move, including the two that belong to the holds.
-proof fn journey_gives_frame(plan: Plan, version: Version, index: Int, step: Int) {
+// A move's track gives each of its frames, including the two that belong to the holds.
+proof fn move_track_gives_frame(plan: Plan, version: Version, index: Int, step: Int) {
   require 0 <= index < plan.timeline.move_count() and 0 <= step <= plan.timeline.move_length(index)
   require not plan.timeline.is_cut(index) and frames(plan, version) returns _
-  claim journey(plan, version, index) returns _
-  claim journey(plan, version, index).frame(step, plan.timeline.move_length(index)) returns _
-  claim journey(plan, version, index).frame(step, plan.timeline.move_length(index))
+  claim move_track(plan, version, index) returns _
+  claim move_track(plan, version, index).frame(step, plan.timeline.move_length(index)) returns _
+  claim move_track(plan, version, index).frame(step, plan.timeline.move_length(index))
     == frames(plan, version)[plan.timeline.keyframes[index].leaves + step]
 
   first = plan.timeline.keyframes[index].leaves
@@ -18,12 +18,12 @@ proof fn journey_gives_frame(plan: Plan, version: Version, index: Int, step: Int
       == plan.frame_of(plan.timeline.keyframes[index + 1].shot, version)
   } else {
     prove plan.timeline.phase_at(at) == :moving(index + 1)
-    prove follows_journey(plan, version, at, frames(plan, version)[at])
+    prove follows_move_track(plan, version, at, frames(plan, version)[at])
   }
 }
 
 // It goes on doing so, however the plan is retimed.
-pub proof fn journey_outlasts_retiming(
+pub proof fn move_track_outlasts_retiming(
   before: Plan,
   after: Plan,
   version: Version,
@@ -34,15 +34,15 @@ pub proof fn journey_outlasts_retiming(
   require before.band_percent(version) == after.band_percent(version)
   require is_retimed(before.timeline, after.timeline) and 0 <= index < after.timeline.move_count()
   require 0 <= step <= after.timeline.move_length(index) and not after.timeline.is_cut(index)
-  require journey(before, version, index) returns _ and frames(after, version) returns _
-  claim journey(before, version, index).frame(step, after.timeline.move_length(index)) returns _
-  claim journey(before, version, index).frame(step, after.timeline.move_length(index))
+  require move_track(before, version, index) returns _ and frames(after, version) returns _
+  claim move_track(before, version, index).frame(step, after.timeline.move_length(index)) returns _
+  claim move_track(before, version, index).frame(step, after.timeline.move_length(index))
     == frames(after, version)[after.timeline.keyframes[index].leaves + step]
 
-  journey_gives_frame(after, version, index, step)
+  move_track_gives_frame(after, version, index, step)
   prove before.timeline.keyframes[index].shot == after.timeline.keyframes[index].shot
   prove before.timeline.keyframes[index + 1].shot == after.timeline.keyframes[index + 1].shot
-  prove identical(journey(before, version, index), journey(after, version, index))
+  prove identical(move_track(before, version, index), move_track(after, version, index))
 }
 
 // The band never changes any frame of the wide version.
@@ -54,13 +54,13 @@ pub proof fn wide_ignores_the_band(before: Plan, after: Plan, at: Int) {
 
   if before.timeline.phase_at(at) is :moving(to) {
     step = at - before.timeline.keyframes[to - 1].leaves
-    journey_gives_frame(before, :wide, to - 1, step)
-    journey_outlasts_retiming(before, after, :wide, to - 1, step)
+    move_track_gives_frame(before, :wide, to - 1, step)
+    move_track_outlasts_retiming(before, after, :wide, to - 1, step)
   }
 }
 
 // In a move, too, the band only takes the route's own frame down, by just enough.
-pub proof fn band_only_lowers_a_move(way: Journey, step: Int, length: Int) {
+pub proof fn band_only_lowers_a_move(way: MoveTrack, step: Int, length: Int) {
   require 0 < step < length and way.frame(step, length) returns _
 
   spec proposed = way.move.at(F64(step) / F64(length))
@@ -89,8 +89,12 @@ pub proof fn kept_subject_is_above_the_band(plan: Plan, at: Int) {
     :resting(on) => band_only_lowers_a_keyframe(plan, plan.timeline.keyframes[on].shot, :tall)
     :moving(to) => {
       step = at - plan.timeline.keyframes[to - 1].leaves
-      journey_gives_frame(plan, :tall, to - 1, step)
-      band_only_lowers_a_move(journey(plan, :tall, to - 1), step, plan.timeline.move_length(to - 1))
+      move_track_gives_frame(plan, :tall, to - 1, step)
+      band_only_lowers_a_move(
+        move_track(plan, :tall, to - 1),
+        step,
+        plan.timeline.move_length(to - 1),
+      )
     }
   }
 }
