@@ -35,7 +35,7 @@ test "a band that isn't a whole thousandth of a pixel high is cleared completely
   expect lowered(frame, rect(0, 15, 1, 1), 1, upright).y == 145
 }
 
-// The ticket's words.
+// The rule for being clear of the band: the subject's bottom is at or above the band's top.
 fn plainly_clear(frame: Rect, subject: Rect, percent: Int) -> Bool {
   (subject.y + subject.height) * 100 <= frame.y * 100 + frame.height * (100 - percent)
 }

@@ -1,4 +1,5 @@
 // The edits that choose how long the moves last.
+import ./geometry { Rect }
 import ./plan { Plan }
 import ./rate { Rate }
 import ./sharing { share_out }
@@ -7,8 +8,6 @@ import ./timeline { Timeline, has_same_stops, is_pushed, is_retimed, longest_vid
 import ./track { MoveTrack }
 
 part lemmas/pacing
-
-import ./geometry { Rect }
 
 // Why Fit refused. `shortest` is the fewest frames that it would accept.
 pub type Misfit = only_cuts | too_long | too_short(shortest: Int)

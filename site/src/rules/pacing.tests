@@ -83,7 +83,8 @@ fn timed_plan(seed: u64, stops: Stops) -> Plan {
   made
 }
 
-// The ticket's words: a frame at a time, until the last keyframe leaves at `end`.
+// The rule by which Fit and Even out share time: a frame at a time, until the last keyframe leaves
+// at `end`.
 fn plainly_shared(line: Timeline, least: [Int], weights: [Int], end: Int) -> List<Keyframe> {
   var lengths = least.list()
   loop {

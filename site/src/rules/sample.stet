@@ -1,4 +1,5 @@
-// The plan that a first visit opens with. It has one warning of each kind, on purpose.
+// The plan that a first visit opens with. It has two warnings on purpose: a subject that's too
+// large, and a soft stretch.
 import ./geometry { Artwork, Rect }
 import ./plan { Plan }
 import ./shot { Shot }

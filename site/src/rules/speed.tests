@@ -20,7 +20,7 @@ test "a speed of exactly a half rounds up" {
   expect between(from, from.shifted(3999, 0), :fps_30) == 7
 }
 
-// The ticket's words, in floating point, on two rows of an export.
+// The definition of a move's speed, in floating point, on two rows of an export.
 fn plain_speed(from: Row, to: Row, rate: Rate) -> F64 {
   travels = [
     from.x - to.x,

@@ -277,8 +277,8 @@ test "a subject is listed from a sliver to all of its height, but only while it'
   expect under_captions(tab) == []
 }
 
-// From the ticket's words: the least whole percent that's enough, and the first frame with the
-// most.
+// The rule for a subject that's under the captions: its warning gives the least whole percent
+// that's enough, and leads to the first frame with the most.
 fn plainly_covered(made: Plan) -> List<(Text, Int)> {
   tall = track.frames(made, :tall)
   var found = List<(Text, Int)>()
